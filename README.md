@@ -1,0 +1,3 @@
+# symbols
+
+A Stet package that keeps a directory of listed securities up to date from a venue's daily reference files.

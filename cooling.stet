@@ -1,0 +1,83 @@
+// The holiday calendar, and how long a freed ticker has to wait.
+
+import time { Date }
+
+// Saturdays and Sundays are never business days, so they needn't be listed.
+pub data Calendar { holidays: Set<Date> = Set() }
+
+pub fn Calendar.is_business_day(self, date: Date) -> Bool {
+  claim result == (date.weekday() is 1..=5 and not @holidays.has(date))
+
+  date.weekday() <= 5 and not @holidays.has(date)
+}
+
+// With no days at all, a ticker could pass from one company to another overnight.
+pub type BusinessDays = Int where it >= 1
+
+pub data Cooling { business_days: BusinessDays, calendar: Calendar = Calendar {} }
+
+// Returns the first date on which another listing may take a ticker. `freed` is the first date on
+// which its holder no longer had it, and counts toward the period. Returns none if the period runs
+// past the last Date.
+pub fn Cooling.end(self, freed: Date) -> Date? {
+  claim every date: Date {
+    (result is some(end) and end <= date) == @has_passed(freed, date)
+  }
+
+  var left: Int = @business_days
+  for day in freed.day_number()..last_day {
+    invariant left >= 1
+    invariant left == @business_days - @calendar.count(freed.day_number(), day)
+
+    if @calendar.is_business_day(Date.from_day_number(day)) { left -= 1 }
+    if left == 0 {
+      proof time.date_round_trip_from_day(day + 1)
+      proof count_only_grows(@calendar, freed.day_number(), day + 1)
+      proof count_only_grows(@calendar, freed.day_number(), day)
+      return Date.from_day_number(day + 1)
+    }
+  }
+
+  proof count_only_grows(@calendar, freed.day_number(), last_day)
+  none
+}
+
+const last_day = time.date(Moment.from_ms(time.max_millis)).day_number()
+
+// Whether a whole cooling period fits between `freed` and the start of `date`.
+pub spec fn Cooling.has_passed(self, freed: Date, date: Date) -> Bool {
+  claim if result { freed < date }
+
+  @calendar.count(freed.day_number(), date.day_number()) >= @business_days
+}
+
+// The number of business days from the day `first` up to, but not including, the day `end`.
+pub spec fn Calendar.count(self, first: time.DayNumber, end: time.DayNumber) -> Int {
+  claim result >= 0
+  decreases max(end - first, 0)
+
+  if end <= first { return 0 }
+  @count(first, end - 1) + Int(@is_business_day(Date.from_day_number(end - 1)))
+}
+
+proof fn count_only_grows(calendar: Calendar, first: time.DayNumber, end: time.DayNumber) {
+  claim every other: time.DayNumber {
+    (if other <= end { calendar.count(first, other) <= calendar.count(first, end) })
+      and if other >= end { calendar.count(first, other) >= calendar.count(first, end) }
+  } by {
+    count_grows(calendar, first, other, end)
+    count_grows(calendar, first, end, other)
+  }
+}
+
+proof fn count_grows(
+  calendar: Calendar,
+  first: time.DayNumber,
+  a: time.DayNumber,
+  b: time.DayNumber,
+) {
+  claim if a <= b { calendar.count(first, a) <= calendar.count(first, b) }
+  decreases max(b - a, 0)
+
+  if a < b { count_grows(calendar, first, a, b - 1) }
+}

@@ -1,0 +1,123 @@
+// The venue's daily reference file, which lists every security that's live on its date.
+//
+//     date,2027-03-01
+//     security_id,ticker,venue,name
+//     US0001,ACME,XNYS,"Acme, Inc."
+//     end,1
+//
+// Without the last line, a download that broke off would read as a mass delisting.
+
+import csv
+import time { Date }
+import ./listing { Details, Name, SecurityId, Ticker, Venue }
+import ./rejection { Flaw, Reason, Rejected }
+
+pub data ReferenceFile { date: Date, rows: List<Row> }
+pub data Row { security_id: SecurityId, details: Details }
+
+pub fn Row.new(
+  take security_id: SecurityId,
+  take ticker: Ticker,
+  take venue: Venue,
+  take name: Name,
+) -> Row {
+  Row { security_id, details: Details { ticker, venue, name } }
+}
+
+// Reads a file, and reports every row that's malformed. Its columns may be in any order. Other
+// columns are ignored, and so are spaces around a cell.
+pub fn ReferenceFile.parse(bytes: [u8]) -> ReferenceFile fails Rejected {
+  text = bytes.utf8() else fail Rejected { reasons: [:not_utf8] }
+  lines = read_lines(text)
+  first = lines.first() else fail malformed(1, :no_date)
+  date = date_of(first) else fail malformed(first.number, :no_date)
+  last = lines[lines.size - 1]
+  declared = row_count_of(last) else fail malformed(last.number, :no_end)
+  if lines.size < 3 { fail malformed(last.number, :needs_column("security_id")) }
+
+  columns = find_columns(lines[1])
+  body = lines[2..lines.size - 1]
+  var rows = List<Row>(), reasons = List<Reason>()
+  for line in body {
+    row = columns.row_of(line) catch flaw {
+      reasons.push(:malformed(line.number, flaw))
+      continue
+    }
+
+    rows.push(row)
+  }
+
+  if declared != body.size {
+    reasons.push(:malformed(last.number, :wrong_row_count(declared, body.size)))
+  }
+
+  if not reasons.is_empty() { fail Rejected { reasons } }
+  ReferenceFile { date, rows }
+}
+
+// Writes the file in the form that `parse` reads.
+pub fn ReferenceFile.to_csv(self) -> Text {
+  var out = csv.Writer.for_programs(',', line_ending: :lf)
+  out.write_row(["date", "{@date}"])
+  out.write_row(["security_id", "ticker", "venue", "name"])
+  for row in @rows {
+    out.write_row([row.security_id, row.details.ticker, row.details.venue, row.details.name])
+  }
+
+  out.write_row(["end", "{@rows.size}"])
+  out.take_text()
+}
+
+data Line { number: Int, cells: List<Text> }
+
+// Where each column is, and how many there are in all.
+data Columns { security_id: Size, ticker: Size, venue: Size, name: Size, count: Size }
+  where security_id < count and ticker < count and venue < count and name < count
+
+fn read_lines(text: Str) -> List<Line> fails Rejected {
+  var reader = csv.reader(text, ','), lines = List<Line>()
+  while reader.next() catch e { fail malformed(e.line, :bad_csv(e.kind)) } {
+    lines.push(Line { number: reader.line, cells: reader.row.map(cell => copy cell.trim()) })
+  }
+
+  lines
+}
+
+fn date_of(line: Line) -> Date? {
+  ["date", date] = line.cells else return none
+  Date.parse(date)
+}
+
+fn row_count_of(line: Line) -> Int? {
+  ["end", count] = line.cells else return none
+  count.to_int()
+}
+
+fn find_columns(header: Line) -> Columns fails Rejected {
+  Columns {
+    security_id: find_column(header, "security_id"),
+    ticker: find_column(header, "ticker"),
+    venue: find_column(header, "venue"),
+    name: find_column(header, "name"),
+    count: header.cells.size,
+  }
+}
+
+fn find_column(header: Line, name: Str) -> Size fails Rejected {
+  if header.cells.find(name) is some(at) and not header.cells[at + 1..].has(name) { return at }
+  fail malformed(header.number, :needs_column(name))
+}
+
+fn Columns.row_of(self, line: Line) -> Row fails Flaw {
+  cells = line.cells
+  if cells.size != @count { fail :wrong_cell_count }
+  security_id = SecurityId.of(cells[@security_id]) else fail :bad_cell("security_id")
+  ticker = Ticker.of(cells[@ticker]) else fail :bad_cell("ticker")
+  venue = Venue.of(cells[@venue]) else fail :bad_cell("venue")
+  name = Name.of(cells[@name]) else fail :bad_cell("name")
+  Row(security_id, ticker, venue, name)
+}
+
+fn malformed(line: Int, take flaw: Flaw) -> Rejected {
+  Rejected { reasons: [:malformed(line, flaw)] }
+}

@@ -1,0 +1,74 @@
+import ./helpers { march }
+
+const top = "date,2027-03-01\nsecurity_id,ticker,venue,name\n"
+const sample = top + "US1,ACME,XNYS,\"Acme, Inc.\"\nUS2,BRK B,XNAS,Société Brick\nend,2\n"
+
+fn reasons_for(bytes: [u8]) -> List<Reason> {
+  _ = ReferenceFile.parse(bytes) catch e { return e.reasons }
+  []
+}
+
+test "a file is read, and written back the same" {
+  file = ReferenceFile.parse(sample)
+  expect file.date == march(1)
+  expect file.rows
+    == [Row("US1", "ACME", "XNYS", "Acme, Inc."), Row("US2", "BRK B", "XNAS", "Société Brick")]
+  expect file.to_csv() == sample
+}
+
+test "whatever is written reads back the same" (file: ReferenceFile) {
+  expect ReferenceFile.parse(file.to_csv()) == file
+}
+
+test "a row may look like the first or the last line" {
+  file = ReferenceFile {
+    date: march(1),
+    rows: [Row("end", "1", "X", "a\nend,1"), Row("date", "2", "X", "\"")],
+  }
+
+  expect ReferenceFile.parse(file.to_csv()) == file
+}
+
+test "column order, other columns, spaces, blank lines, CR LF and a byte-order mark don't matter" {
+  text = "\u{feff}date, 2027-03-01\r\nname,lot,ticker, venue,security_id\r\n\r\nAcme ,100, ACME,XNYS,US1\r\nend,1"
+  expect ReferenceFile.parse(text).rows == [Row("US1", "ACME", "XNYS", "Acme")]
+}
+
+test "a file that's cut short is rejected, wherever the cut is" {
+  rows = List.filled_by(12, n => Row("US{n}", "T{n}", "XNYS", "Café, {n}"))
+  text = ReferenceFile { date: march(1), rows }.to_csv()
+  for size in 0..text.size - 1 { expect not reasons_for(text.bytes[..size]).is_empty() }
+}
+
+test "every malformed row is reported with its line" {
+  rows =
+    "US1,,XNYS,Acme\nUS2,OK,XNYS,Fine\nUS3,BOLT,XNYS\n ,A,X,N\nUS5,АCME,X,N\nUS6,B,,N\nUS7,C,X, \n"
+  expect reasons_for(top + rows + "end,8\n") == [
+    :malformed(3, :bad_cell("ticker")),
+    :malformed(5, :wrong_cell_count),
+    :malformed(6, :bad_cell("security_id")),
+    :malformed(7, :bad_cell("ticker")),  // Its first letter is Cyrillic.
+    :malformed(8, :bad_cell("venue")),
+    :malformed(9, :bad_cell("name")),
+    :malformed(10, :wrong_row_count(8, 7)),
+  ]
+}
+
+test reasons_for {
+  ""                                      => [:malformed(1, :no_date)]
+  "<html>Not found</html>"                => [:malformed(1, :no_date)]
+  "date,2027-02-30\nsecurity_id,ticker,venue,name\nend,0" => [:malformed(1, :no_date)]
+  "date,2027-03-01\nend,0"                => [:malformed(2, :needs_column("security_id"))]
+  "date,2027-03-01\nsecurity_id,ticker,name\nend,0" => [:malformed(2, :needs_column("venue"))]
+  "date,2027-03-01\nsecurity_id,ticker,venue,name,ticker\nend,0" => [:malformed(2, :needs_column("ticker"))]
+  top + "US1,ACME,XNYS,Acme, Inc.\nend,1" => [:malformed(3, :wrong_cell_count)]
+  top + "US1,ACME,XNYS,\"Acme\nend,1"     => [:malformed(3, :bad_csv(:unclosed_quote))]
+  top + "end,0\nUS1,ACME,XNYS,Acme"       => [:malformed(4, :no_end)]
+  top + "end,0"                           => []
+  [0xff]                                  => [:not_utf8]
+}
+
+test "a rejection says what's wrong in words" {
+  expect "{Rejected { reasons: reasons_for(top + "US1,ACME\nend,2") }}"
+    == "line 3: the row doesn't have one cell for each column; line 4: the row count is 2, but the file has 1"
+}

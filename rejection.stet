@@ -1,0 +1,44 @@
+// Why a reference file is rejected.
+
+import csv
+
+// There's always at least one reason.
+pub data Rejected { reasons: List<Reason> }
+
+pub type Reason = not_utf8 | malformed(line: Int, flaw: Flaw)
+
+pub type Flaw =
+  | bad_csv(csv.ErrorKind)
+  | no_date
+  | needs_column(Text)
+  | wrong_cell_count
+  | bad_cell(column: Text)
+  | no_end
+  | wrong_row_count(declared: Int, found: Int)
+
+Rejected is Shown {
+  fn text(self) -> Text { @reasons.map(reason => "{reason}").join("; ") }
+}
+
+Reason is Shown {
+  fn text(self) -> Text {
+    match self {
+      :not_utf8 => "the file isn't UTF-8"
+      :malformed(line, flaw) => "line {line}: {flaw}"
+    }
+  }
+}
+
+Flaw is Shown {
+  fn text(self) -> Text {
+    match self {
+      :bad_csv(kind) => "{kind.message()}"
+      :no_date => "the file has to begin with date,YYYY-MM-DD"
+      :needs_column(column) => "there has to be exactly one {column} column"
+      :wrong_cell_count => "the row doesn't have one cell for each column"
+      :bad_cell(column) => "the {column} is blank, or has a character that isn't allowed"
+      :no_end => "the file has to finish with end,ROW_COUNT, and may have been cut short"
+      :wrong_row_count(declared, found) => "the row count is {declared}, but the file has {found}"
+    }
+  }
+}

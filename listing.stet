@@ -1,5 +1,7 @@
 // What's known about one listed security.
 
+import time { Date }
+
 // Codes are compared exactly, since venues give meaning to case: BCPC and BCpC are two securities.
 // They're printable ASCII, so that no invisible or look-alike letter can make a second ACME.
 pub type Code = Text
@@ -13,3 +15,50 @@ pub type Name = Text where not it.is_empty() and it == it.trim()
 
 // The parts of a listing that can change from one day to the next.
 pub data Details { ticker: Ticker, venue: Venue, name: Name }
+
+// A listing's details from `date` until the next entry. With no details, it was delisted.
+pub data Entry { date: Date, details: Details? }
+
+// The history is oldest first, and is only ever added to.
+pub data Listing { security_id: SecurityId, history: List<Entry> = [] }
+
+// Returns none if the security wasn't listed on that date.
+pub fn Listing.details_on(self, date: Date) -> read Details? {
+  entry = try @history.last_where(entry => entry.date <= date)
+  try entry.details
+}
+
+pub fn Listing.has_ticker_on(self, ticker: Str, date: Date) -> Bool {
+  @details_on(date) is some(details) and details.ticker == ticker
+}
+
+// Returns the date on which this listing last gave up a ticker, or none if it still has it or never
+// had it.
+pub fn Listing.freed(self, ticker: Str) -> Date? {
+  claim every date: Date {
+    if @has_ticker_on(ticker, date) {
+      if result is some(freed) {
+        date < freed
+      } else {
+        @history.last() is some(last) and last.has(ticker)
+      }
+    }
+  }
+
+  held = try @history.find_last_where(entry => entry.has(ticker))
+  @history.get(held + 1)?.date
+}
+
+pub fn Entry.has(self, ticker: Str) -> Bool {
+  @details is some(details) and details.ticker == ticker
+}
+
+pub fn Listing.record(edit self, take entry: Entry) {
+  claim @security_id == old @security_id and @history == old @history + [old entry]
+  claim every date: Date {
+    @details_on(date)
+      == if date >= old entry.date { old entry.details } else { (old self).details_on(date) }
+  }
+
+  @history.push(entry)
+}

@@ -1,0 +1,150 @@
+// Every listing that there has ever been, and the ways to look one up.
+
+import idmap { Id, IdMap }
+import time { Date }
+import ./cooling { Cooling }
+import ./listing { Details, Entry, Listing, SecurityId, Ticker }
+
+// The permanent internal number that trades refer to.
+pub type Number = Id<Listing>
+
+pub type Directory {
+  pub readonly cooling: Cooling,
+  // The date of the latest file that was applied.
+  pub readonly as_of: Date? = none,
+  // A delisted security stays here, so that its trades still find it.
+  listings: IdMap<Listing> = IdMap.new(),
+  numbers: Map<SecurityId, Number> = Map(),
+  // The listings that have ever had each ticker.
+  holders: Map<Ticker, List<Number>> = Map(),
+}
+  // On any date, a ticker belongs to at most one listing.
+  claim every ticker: Ticker, date: Date, a: Number, b: Number {
+    if @has_ticker(a, ticker, date) and @has_ticker(b, ticker, date) { a == b }
+  }
+
+  // Each security has one listing, and each listing is of one security.
+  claim every security_id: SecurityId, number: Number {
+    (@numbers.get(security_id) == number) == (@listing(number)?.security_id == security_id)
+  }
+
+  claim every ticker: Ticker, date: Date, number: Number {
+    if @has_ticker(number, ticker, date) { @holders_of(ticker).has(number) }
+  }
+
+  // No history runs ahead of the files.
+  claim every number: Number {
+    if @listing(number) is some(listing) {
+      every entry in listing.history { @has_reached(entry.date) }
+    }
+  }
+
+// The failure for a question about a date whose file hasn't been applied yet.
+pub data NotKnownYet { date: Date }
+
+NotKnownYet is Shown {
+  fn text(self) -> Text { "the directory hasn't reached {@date} yet" }
+}
+
+pub fn Directory.new(take cooling: Cooling) -> Directory { Directory { cooling } }
+
+// Changes the period or its calendar, as when next year's holidays are announced. That affects the
+// tickers that are already cooling too.
+pub fn Directory.set_cooling(edit self, take cooling: Cooling) { @cooling = cooling }
+
+// Returns the listing that had a ticker on a date, which is the one that a trade of that date is
+// in. Once it has answered for a date, the answer never changes.
+pub fn Directory.find(self, ticker: Str, date: Date) -> Number? fails NotKnownYet {
+  claim fails == not @has_reached(date)
+  claim if succeeds {
+    every number: Number { (result == number) == @has_ticker(number, ticker, date) }
+  }
+
+  if not @has_reached(date) { fail NotKnownYet { date } }
+  @holder_on(ticker, date)
+}
+
+// Returns the listing with this number, even if it has been delisted.
+pub fn Directory.listing(self, number: Number) -> read Listing? { @listings.get(number) }
+
+pub fn Directory.number_of(self, security_id: Str) -> Number? { @numbers.get(security_id) }
+
+// Returns the number of every listing, live or delisted, oldest first.
+pub fn Directory.all_numbers(self) -> List<Number> { @listings.ids() }
+
+// Returns true if a file of this date, or a later one, has been applied.
+pub fn Directory.has_reached(self, date: Date) -> Bool { @as_of is some(latest) and date <= latest }
+
+pub fn Directory.has_ticker(self, number: Number, ticker: Str, date: Date) -> Bool {
+  has_ticker_in(@listings, number, ticker, date)
+}
+
+// Returns none if the security wasn't listed on that date.
+fn Directory.details_of(self, security_id: Str, date: Date) -> read Details? {
+  listing = try @listing(try @number_of(security_id))
+  listing.details_on(date)
+}
+
+fn Directory.holders_of(self, ticker: Str) -> [Number] { @holders.get(ticker) else [] }
+
+fn Directory.holder_on(self, ticker: Str, date: Date) -> Number? {
+  claim every number: Number { (result == number) == @has_ticker(number, ticker, date) }
+
+  @holders_of(ticker).first_where(number => @has_ticker(number, ticker, date))
+}
+
+// Adds an entry to a security's history, and returns its number. This is the only code that changes
+// a listing.
+fn Directory.record(edit self, security_id: SecurityId, entry: Entry) -> Number {
+  proved require @as_of == entry.date
+  proved require if entry.details is some(details) {
+    every other: Number {
+      if @has_ticker(other, details.ticker, entry.date) { @number_of(security_id) == other }
+    }
+  }
+
+  claim @as_of == old @as_of and identical(@cooling, old @cooling)
+  claim @number_of(security_id) == result
+  claim (old self).number_of(security_id) == result or (old self).listing(result) is none
+  claim every other: SecurityId {
+    other == security_id or @number_of(other) == (old self).number_of(other)
+  }
+
+  claim every other: Number {
+    other == result or @listing(other) == (old self).listing(other)
+  }
+
+  claim every date: Date {
+    @details_of(security_id, date)
+      == if date >= entry.date { entry.details } else { (old self).details_of(security_id, date) }
+  }
+
+  number = @numbers.get(security_id) else { @listings.add(Listing { security_id }) }
+  @numbers[security_id] = number
+  @listings.at(number).record(entry)
+  if entry.details is some(details) {
+    @holders.get_or_insert(details.ticker, []).push_unique(number)
+  }
+
+  prove every other: Number, ticker: Ticker, date: Date {
+    has_ticker_in(@listings, other, ticker, date)
+      == if other == number and date >= entry.date {
+        entry.has(ticker)
+      } else {
+        has_ticker_in(old @listings, other, ticker, date)
+      }
+  }
+
+  prove every other: Number, ticker: Ticker, date: Date {
+    if date >= entry.date {
+      has_ticker_in(old @listings, other, ticker, date)
+        == has_ticker_in(old @listings, other, ticker, entry.date)
+    }
+  }
+
+  number
+}
+
+fn has_ticker_in(listings: IdMap<Listing>, number: Number, ticker: Str, date: Date) -> Bool {
+  listings.get(number) is some(listing) and listing.has_ticker_on(ticker, date)
+}

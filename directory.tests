@@ -1,0 +1,37 @@
+import ./helpers { march }
+
+fn Directory.set(edit self, day: Int, security_id: SecurityId, ticker: Ticker?) -> Number {
+  @as_of = march(day)
+  details =
+    ticker.map(each_ticker => Details { ticker: each_ticker, venue: "XNYS", name: "A name" })
+  @record(security_id, Entry { date: march(day), details })
+}
+
+test "a ticker leads to whoever had it on the day" {
+  var directory = Directory(Cooling { business_days: 3 })
+  acme = directory.set(2, "US1", "ACME")
+  expect directory.set(4, "US1", none) == acme
+  newcomer = directory.set(10, "US2", "ACME")
+
+  expect directory.find("ACME", march(1)) is none
+  expect directory.find("ACME", march(3)) == acme
+  expect directory.find("ACME", march(4)) is none
+  expect directory.find("ACME", march(10)) == newcomer
+  expect directory.find("acme", march(10)) is none
+  expect directory.all_numbers() == [acme, newcomer]
+}
+
+test "it doesn't guess about a day whose file is still to come" {
+  var directory = Directory(Cooling { business_days: 3 })
+  expect directory.find("ACME", march(1)) fails NotKnownYet { .. }
+  _ = directory.set(1, "US1", "ACME")
+  expect directory.find("ACME", march(2)) fails NotKnownYet { .. }
+}
+
+test "a number can be stored as an integer, and still finds a delisted security" {
+  var directory = Directory(Cooling { business_days: 3 })
+  stored = directory.set(1, "US1", "ACME").number()
+  _ = directory.set(2, "US1", none)
+  expect directory.listing(Number.from_number(stored))?.security_id == "US1"
+  expect directory.listing(Number.from_number(stored + 1)) is none
+}

@@ -68,6 +68,40 @@ pub fn ReferenceFile.to_csv(self) -> Text {
   out.take_text()
 }
 
+// Returns a reason for each row that repeats an earlier one's security or ticker.
+pub fn ReferenceFile.duplicates(self) -> List<Reason> {
+  claim result.is_empty() == are_distinct(@rows)
+
+  var reasons = List<Reason>(), seen = Set<SecurityId>(), claimants = Map<Ticker, SecurityId>()
+  for at, row in @rows {
+    invariant reasons.is_empty() == are_distinct(@rows[..at])
+    invariant every id: SecurityId {
+      seen.has(id) == any i in 0..at { @rows[i].security_id == id }
+    }
+
+    invariant every ticker: Ticker {
+      claimants.has(ticker) == any i in 0..at { @rows[i].details.ticker == ticker }
+    }
+
+    if seen.has(row.security_id) {
+      reasons.push(:duplicate_security(row.security_id))
+    } else if claimants.get(row.details.ticker) is some(first) {
+      reasons.push(:duplicate_ticker(row.details.ticker, first, row.security_id))
+    }
+
+    seen.add(row.security_id)
+    _ = claimants.get_or_insert(row.details.ticker, row.security_id)
+  }
+
+  reasons
+}
+
+pub spec fn are_distinct(rows: [Row]) -> Bool {
+  every i in 0..rows.size, j in 0..i {
+    rows[i].security_id != rows[j].security_id and rows[i].details.ticker != rows[j].details.ticker
+  }
+}
+
 data Line { number: Int, cells: List<Text> }
 
 // Where each column is, and how many there are in all.

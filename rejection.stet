@@ -1,11 +1,16 @@
 // Why a reference file is rejected.
 
 import csv
+import ./listing { SecurityId, Ticker }
 
 // There's always at least one reason.
 pub data Rejected { reasons: List<Reason> }
 
-pub type Reason = not_utf8 | malformed(line: Int, flaw: Flaw)
+pub type Reason =
+  | not_utf8
+  | malformed(line: Int, flaw: Flaw)
+  | duplicate_security(SecurityId)
+  | duplicate_ticker(ticker: Ticker, first: SecurityId, second: SecurityId)
 
 pub type Flaw =
   | bad_csv(csv.ErrorKind)
@@ -25,6 +30,8 @@ Reason is Shown {
     match self {
       :not_utf8 => "the file isn't UTF-8"
       :malformed(line, flaw) => "line {line}: {flaw}"
+      :duplicate_security(security_id) => "{security_id} has more than one row"
+      :duplicate_ticker(ticker, first, second) => "{first} and {second} both claim {ticker}"
     }
   }
 }

@@ -1,9 +1,13 @@
 // Every listing that there has ever been, and the ways to look one up.
 
+part applying
+
 import idmap { Id, IdMap }
 import time { Date }
 import ./cooling { Cooling }
-import ./listing { Details, Entry, Listing, SecurityId, Ticker }
+import ./listing { Details, Entry, Listing, Name, SecurityId, Ticker, Venue }
+import ./reference { ReferenceFile, Row, are_distinct }
+import ./rejection { Reason, Rejected }
 
 // The permanent internal number that trades refer to.
 pub type Number = Id<Listing>

@@ -7,6 +7,13 @@ fn Directory.set(edit self, day: Int, security_id: SecurityId, ticker: Ticker?) 
   @record(security_id, Entry { date: march(day), details })
 }
 
+// An IdMap has no `==`, so neither does a Directory.
+fn Directory.is_same_as(self, other: Directory) -> Bool {
+  (@cooling, @as_of, @numbers, @holders)
+      == (other.cooling, other.as_of, other.numbers, other.holders)
+    and @listings.values == other.listings.values
+}
+
 test "a ticker leads to whoever had it on the day" {
   var directory = Directory(Cooling { business_days: 3 })
   acme = directory.set(2, "US1", "ACME")

@@ -1,6 +1,14 @@
 import time { Date }
+import ./reference { ReferenceFile, Row }
 
 // A day of March 2027, which begins on a Monday. A larger number runs on into the months after.
 pub fn march(day: Int) -> Date {
   Date { year: 2027, month: 3, day: 1 }.plus_days(day - 1) else panic("that's near 2027")
+}
+
+pub const acme = Row("US1", "ACME", "XNYS", "Acme")
+pub const bolt = Row("US2", "BOLT", "XNAS", "Bolt")
+
+pub fn file_of(day: Int, rows: [Row]) -> ReferenceFile {
+  ReferenceFile { date: march(day), rows: copy rows }
 }

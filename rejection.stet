@@ -1,6 +1,7 @@
 // Why a reference file is rejected.
 
 import csv
+import time { Date }
 import ./listing { SecurityId, Ticker }
 
 // There's always at least one reason.
@@ -11,6 +12,13 @@ pub type Reason =
   | malformed(line: Int, flaw: Flaw)
   | duplicate_security(SecurityId)
   | duplicate_ticker(ticker: Ticker, first: SecurityId, second: SecurityId)
+  // The holder had the ticker until this file. Even if it gives it up now, it has to cool first.
+  | ticker_taken(ticker: Ticker, wanted_by: SecurityId, holder: SecurityId)
+  // `free_on` is none if the period runs past the year 9999.
+  | ticker_cooling(ticker: Ticker, wanted_by: SecurityId, free_on: Date?)
+  // The directory has already reached this date, and the file disagrees with what it has for it.
+  | rewrites_history(Date)
+  | future_date(Date)
 
 pub type Flaw =
   | bad_csv(csv.ErrorKind)
@@ -32,6 +40,14 @@ Reason is Shown {
       :malformed(line, flaw) => "line {line}: {flaw}"
       :duplicate_security(security_id) => "{security_id} has more than one row"
       :duplicate_ticker(ticker, first, second) => "{first} and {second} both claim {ticker}"
+      :ticker_taken(ticker, wanted_by, holder) =>
+        "{wanted_by} can't have {ticker} until {holder} has freed it and it has cooled"
+      :ticker_cooling(ticker, wanted_by, some(free_on)) =>
+        "{wanted_by} can't have {ticker}, which is cooling until {free_on}"
+      :ticker_cooling(ticker, wanted_by, none) =>
+        "{wanted_by} can't have {ticker}, which is cooling"
+      :rewrites_history(date) => "the file disagrees with what the directory already has for {date}"
+      :future_date(date) => "the file is dated {date}, which is still to come"
     }
   }
 }

@@ -3,14 +3,23 @@
 pub module
 
 import ./cooling
+import ./directory
 import ./listing
 import ./reference
 import ./rejection
+
+pub type Directory = directory.Directory
+pub type Number = directory.Number
+pub type Change = directory.Change
+pub type Event = directory.Event
+pub type NotKnownYet = directory.NotKnownYet
 
 pub type BusinessDays = cooling.BusinessDays
 pub type Calendar = cooling.Calendar
 pub type Cooling = cooling.Cooling
 
+pub type Listing = listing.Listing
+pub type Entry = listing.Entry
 pub type SecurityId = listing.SecurityId
 pub type Ticker = listing.Ticker
 pub type Venue = listing.Venue

@@ -1,0 +1,142 @@
+import ./cooling { Calendar }
+import ./helpers { acme, bolt, file_of, march }
+
+// Another company that wants Acme's ticker.
+const mining = Row("US3", "ACME", "XNYS", "Acme Mining")
+
+// It has Acme and Bolt as of Monday the 1st. Tickers cool for three days, and the 8th is a holiday.
+fn started() -> Directory {
+  var directory =
+    Directory(Cooling { business_days: 3, calendar: Calendar { holidays: Set.of([march(8)]) } })
+  _ = directory.apply(file_of(1, [acme, bolt]), march(1)) catch e { panic("{e}") }
+  directory
+}
+
+fn Directory.events(edit self, day: Int, rows: [Row]) -> List<Event> {
+  @apply(file_of(day, rows), today: march(day)).map(change => change.event)
+}
+
+// Returns why a file is rejected, and checks that it changed nothing.
+fn Directory.refusal(edit self, day: Int, rows: [Row]) -> List<Reason> {
+  before = copy self
+  _ = @apply(file_of(day, rows), today: march(31)) catch e {
+    expect @is_same_as(before)
+    return e.reasons
+  }
+
+  []
+}
+
+test "a new listing gets a number of its own" {
+  var directory = started()
+  cog = Row("US9", "COG", "XNYS", "Cog")
+  changes = directory.apply(file_of(2, [cog, acme, bolt]), today: march(2))
+  number = directory.find("COG", march(2)) else panic("it's listed")
+  expect changes == [Change { number, security_id: "US9", event: :listed(cog.details) }]
+  expect directory.all_numbers().count(other => other == number) == 1
+}
+
+test "a new name, ticker and venue keep the number and the history" {
+  var directory = started()
+  number = directory.number_of("US1") else panic("it's listed")
+  zenith = Row("US1", "ZEN", "XNAS", "Zenith")
+  expect directory.events(2, [zenith, bolt])
+    == [:renamed("Acme", "Zenith"), :ticker_changed("ACME", "ZEN"), :venue_changed("XNYS", "XNAS")]
+
+  expect directory.find("ZEN", march(2)) == number and directory.find("ACME", march(1)) == number
+  expect directory.find("ACME", march(2)) is none
+  expect directory.listing(number)?.history == [
+    Entry { date: march(1), details: acme.details },
+    Entry { date: march(2), details: zenith.details },
+  ]
+}
+
+test "a freed ticker is refused until it has cooled, over a weekend and a holiday" {
+  var directory = started()
+  expect directory.events(4, [bolt]) == [:delisted(acme.details)]
+  for day in 5..=9 {
+    expect directory.refusal(day, [bolt, mining]) == [:ticker_cooling("ACME", "US3", march(10))]
+  }
+
+  expect directory.events(10, [bolt, mining]) == [:listed(mining.details)]
+  expect directory.find("ACME", march(10)) == directory.number_of("US3")
+  expect directory.find("ACME", march(3)) == directory.number_of("US1")
+}
+
+test "a ticker change frees a ticker to cool, and can't take one that's cooling" {
+  var directory = started()
+  zenith = Row("US1", "ZEN", "XNYS", "Acme")
+  _ = directory.events(2, [zenith, bolt])
+  expect directory.refusal(4, [zenith, Row("US2", "ACME", "XNAS", "Bolt")])
+    == [:ticker_cooling("ACME", "US2", march(5))]
+}
+
+test "two listings can't swap tickers" {
+  var directory = started()
+  expect directory.refusal(2, [
+    Row("US1", "BOLT", "XNYS", "Acme"),
+    Row("US2", "ACME", "XNAS", "Bolt"),
+  ]) == [:ticker_taken("BOLT", "US1", "US2"), :ticker_taken("ACME", "US2", "US1")]
+}
+
+test "a ticker can't change hands in one file, but cools once the newcomer is left out" {
+  var directory = started()
+  expect directory.refusal(2, [bolt, mining]) == [:ticker_taken("ACME", "US3", "US1")]
+  _ = directory.events(2, [bolt])
+  expect directory.events(5, [bolt, mining]) == [:listed(mining.details)]
+}
+
+test "a security that comes back has its old number, and its ticker at once" {
+  var directory = started()
+  _ = directory.events(2, [bolt])
+  expect directory.events(3, [acme, bolt]) == [:listed(acme.details)]
+  expect directory.find("ACME", march(3)) == directory.find("ACME", march(1))
+  expect directory.all_numbers().size == 2
+}
+
+test "a change of calendar affects what's cooling, but takes no live ticker away" {
+  var directory = started()
+  _ = directory.events(2, [bolt])
+  _ = directory.events(5, [mining])
+  directory.set_cooling(Cooling { business_days: 10 })
+  expect directory.refusal(12, [mining, Row("US4", "BOLT", "XNAS", "Bolt Two")])
+    == [:ticker_cooling("BOLT", "US4", march(19))]
+}
+
+test "a rejection gives every conflict, and applies none of the good rows" {
+  var directory = started()
+  _ = directory.events(2, [bolt])
+  rows = [
+    Row("US2", "BOLT", "XNAS", "Bolt Group"),
+    mining,
+    Row("US4", "COG", "XNYS", "Cog"),
+    Row("US5", "COG", "XNAS", "Cogent"),
+  ]
+  expect "{Rejected { reasons: directory.refusal(3, rows) }}"
+    == "US4 and US5 both claim COG; US3 can't have ACME, which is cooling until 2027-03-05"
+}
+
+test "a file that comes again changes nothing, in any row order and after later ones" {
+  var directory = started()
+  _ = directory.events(2, [bolt])
+  before = copy directory
+  expect directory.events(2, [bolt]).is_empty() and directory.events(1, [bolt, acme]).is_empty()
+  expect directory.is_same_as(before)
+}
+
+test "another file for the same day, or for a day that was skipped, can't rewrite history" {
+  var directory = started()
+  expect directory.refusal(1, [acme]) == [:rewrites_history(march(1))]
+  _ = directory.events(3, [bolt])
+  expect directory.refusal(2, [bolt]) == [:rewrites_history(march(2))]
+}
+
+test "a file from the future is rejected" {
+  var directory = started()
+  expect directory.refusal(32, [acme, bolt]) == [:future_date(march(32))]
+}
+
+test "a file with no rows delists everything" {
+  var directory = started()
+  expect directory.events(2, []) == [:delisted(acme.details), :delisted(bolt.details)]
+}

@@ -17,6 +17,33 @@ pub type Event =
 //
 // `today` keeps out a file with a mistyped date, after which every real one would be too old.
 pub fn Directory.apply(edit self, file: ReferenceFile, today: Date) -> List<Change> fails Rejected {
+  // A rejected file changes nothing, and neither does a second file for a date.
+  claim if fails or (old self).has_reached(file.date) { identical(self, old self) }
+  claim if succeeds and (old self).has_reached(file.date) { result.is_empty() }
+
+  claim if file.date <= today and (old self).has_no_conflict_with(file) { succeeds }
+  claim if succeeds {
+    are_distinct(file.rows) and @has_reached(file.date) and @agrees_with(file)
+  }
+
+  // No ticker goes to another company while late reports may still be coming in.
+  claim if succeeds {
+    every row in file.rows { (old self).is_safe_to_give(row, file.date) }
+  }
+
+  // No security's number changes.
+  claim every id: SecurityId {
+    (old self).number_of(id) is none or @number_of(id) == (old self).number_of(id)
+  }
+
+  // The past doesn't change, so a late report still finds the same company.
+  claim every date: Date {
+    if (old self).has_reached(date) {
+      @has_reached(date)
+        and every id: SecurityId { @details_of(id, date) == (old self).details_of(id, date) }
+    }
+  }
+
   if file.date > today { fail Rejected { reasons: [:future_date(file.date)] } }
   var reasons = file.duplicates()
   if @has_reached(file.date) {
@@ -24,13 +51,57 @@ pub fn Directory.apply(edit self, file: ReferenceFile, today: Date) -> List<Chan
     fail Rejected { reasons: reasons + [:rewrites_history(file.date)] }
   }
 
-  for row in file.rows { reasons += @ticker_conflicts(row, file.date) }
+  for at, row in file.rows {
+    invariant if @has_no_conflict_with(file) { reasons.is_empty() }
+    invariant if reasons.is_empty() {
+      are_distinct(file.rows)
+        and every done in file.rows[..at] { @is_safe_to_give(done, file.date) }
+    }
+
+    reasons += @ticker_conflicts(row, file.date)
+  }
+
   if not reasons.is_empty() { fail Rejected { reasons } }
+
+  @advance(file)
+}
+
+// Makes the directory agree with a file that has no conflicts.
+fn Directory.advance(edit self, file: ReferenceFile) -> List<Change> {
+  proved require not @has_reached(file.date) and are_distinct(file.rows)
+  proved require every row in file.rows { @is_safe_to_give(row, file.date) }
+
+  claim @as_of == file.date and @agrees_with(file)
+  claim every id: SecurityId {
+    (old self).number_of(id) is none or @number_of(id) == (old self).number_of(id)
+  }
+
+  claim every id: SecurityId, date: Date {
+    if date < file.date { @details_of(id, date) == (old self).details_of(id, date) }
+  }
 
   updates = @diff(file)
   @as_of = file.date
   var changes = List<Change>()
-  for update in updates {
+  for at, update in updates {
+    invariant @as_of == file.date
+    invariant every id: SecurityId {
+      (old self).number_of(id) is none or @number_of(id) == (old self).number_of(id)
+    }
+
+    invariant every id: SecurityId, date: Date {
+      if date < file.date { @details_of(id, date) == (old self).details_of(id, date) }
+    }
+
+    invariant every id: SecurityId {
+      @details_of(id, file.date) == (old self).details_of(id, file.date)
+        or says(file.rows, id, @details_of(id, file.date))
+    }
+
+    invariant every done in updates[..at] {
+      says(file.rows, done.security_id, @details_of(done.security_id, file.date))
+    }
+
     events = events_between(@details_of(update.security_id, file.date), update.details)
     number = @record(update.security_id, Entry { date: file.date, details: update.details })
     for event in events {
@@ -46,8 +117,29 @@ data Update { security_id: SecurityId, details: Details? }
 
 // Returns the rows that differ from the directory on the file's date, and then the delistings.
 fn Directory.diff(self, file: ReferenceFile) -> List<Update> {
+  claim every update in result { says(file.rows, update.security_id, update.details) }
+  claim result.is_empty() == @agrees_with(file)
+  claim every id: SecurityId {
+    says(file.rows, id, @details_of(id, file.date))
+      or any update in result { update.security_id == id }
+  }
+
   var updates = List<Update>(), in_file = Set<SecurityId>()
-  for row in file.rows {
+  for at, row in file.rows {
+    invariant every id: SecurityId {
+      in_file.has(id) == any i in 0..at { file.rows[i].security_id == id }
+    }
+
+    invariant every update in updates { says(file.rows, update.security_id, update.details) }
+    invariant every update in updates {
+      @details_of(update.security_id, file.date) != update.details
+    }
+
+    invariant every done in file.rows[..at] {
+      @details_of(done.security_id, file.date) == done.details
+        or updates.has(Update { security_id: done.security_id, details: done.details })
+    }
+
     in_file.add(row.security_id)
     if @details_of(row.security_id, file.date) != row.details {
       updates.push(Update { security_id: row.security_id, details: row.details })
@@ -55,6 +147,23 @@ fn Directory.diff(self, file: ReferenceFile) -> List<Update> {
   }
 
   for security_id, _ in @numbers {
+    invariant every update in updates { says(file.rows, update.security_id, update.details) }
+    invariant every update in updates {
+      @details_of(update.security_id, file.date) != update.details
+    }
+
+    invariant every row in file.rows {
+      @details_of(row.security_id, file.date) == row.details
+        or updates.has(Update { security_id: row.security_id, details: row.details })
+    }
+
+    invariant every id: SecurityId {
+      _rest.has(id)
+        or in_file.has(id)
+        or @details_of(id, file.date) is none
+        or any update in updates { update.security_id == id }
+    }
+
     if not in_file.has(security_id) and @details_of(security_id, file.date) is not none {
       updates.push(Update { security_id, details: none })
     }
@@ -65,13 +174,29 @@ fn Directory.diff(self, file: ReferenceFile) -> List<Update> {
 
 // Returns the reasons that a row can't have its ticker from this date on.
 fn Directory.ticker_conflicts(self, row: Row, date: Date) -> List<Reason> {
+  proved require not @has_reached(date)
+
+  claim if @may_have_ticker(row, date) { result.is_empty() }
+  claim if result.is_empty() { @is_safe_to_give(row, date) }
+
   ticker = row.details.ticker
 
   // A listing keeps its ticker even if the cooling period has grown since it was given it.
   if @details_of(row.security_id, date)?.ticker == ticker { return [] }
 
   var reasons = List<Reason>()
-  for number in @holders_of(ticker) {
+  for at, number in @holders_of(ticker) {
+    invariant if @may_have_ticker(row, date) { reasons.is_empty() }
+    invariant if reasons.is_empty() {
+      every other in @holders_of(ticker)[..at] {
+        every day: Date {
+          if @has_ticker(other, ticker, day) and @number_of(row.security_id) != other {
+            @cooling.has_passed_since(day, date)
+          }
+        }
+      }
+    }
+
     holder = @listing(number) else panic("a listing is never removed")
 
     // A listing can take its own ticker back at once, since late reports would still find it.
@@ -80,6 +205,7 @@ fn Directory.ticker_conflicts(self, row: Row, date: Date) -> List<Reason> {
       reasons.push(:ticker_taken(ticker, row.security_id, holder.security_id))
     } else if holder.freed(ticker) is some(freed) {
       free_on = @cooling.end(freed)
+      proof @cooling.covers_earlier_days(freed, date)
       if not (free_on is some(end) and end <= date) {
         reasons.push(:ticker_cooling(ticker, row.security_id, free_on))
       }
@@ -101,5 +227,54 @@ fn events_between(before: Details?, after: Details?) -> List<Event> {
       if was.venue != now.venue { events.push(:venue_changed(was.venue, now.venue)) }
       events
     }
+  }
+}
+
+// The claims above are written in terms of these definitions, which are never compiled.
+
+pub spec fn Directory.has_no_conflict_with(self, file: ReferenceFile) -> Bool {
+  are_distinct(file.rows)
+    and if @has_reached(file.date) {
+      @agrees_with(file)
+    } else {
+      every row in file.rows { @may_have_ticker(row, file.date) }
+    }
+}
+
+// On the file's date, the directory lists each of its rows, and nothing else.
+pub spec fn Directory.agrees_with(self, file: ReferenceFile) -> Bool {
+  (every row in file.rows { @details_of(row.security_id, file.date) == row.details })
+    and every id: SecurityId {
+      @details_of(id, file.date) is none or any row in file.rows { row.security_id == id }
+    }
+}
+
+// The security has the row's ticker already, or else every other holder freed it long enough ago.
+pub spec fn Directory.may_have_ticker(self, row: Row, date: Date) -> Bool {
+  @details_of(row.security_id, date)?.ticker == row.details.ticker or every other: Number {
+    if @listing(other) is some(holder) and holder.security_id != row.security_id {
+      not holder.has_ticker_on(row.details.ticker, date)
+        and if holder.freed(row.details.ticker) is some(freed) { @cooling.has_passed(freed, date) }
+    }
+  }
+}
+
+// The security has the row's ticker already, or else a whole cooling period lies between `date` and
+// every day on which another listing had it.
+pub spec fn Directory.is_safe_to_give(self, row: Row, date: Date) -> Bool {
+  @details_of(row.security_id, date)?.ticker == row.details.ticker
+    or every other: Number, day: Date {
+      if @has_ticker(other, row.details.ticker, day) and @number_of(row.security_id) != other {
+        @cooling.has_passed_since(day, date)
+      }
+    }
+}
+
+// Whether the rows give a security these details, or leave it out if there are none.
+spec fn says(rows: [Row], id: SecurityId, details: Details?) -> Bool {
+  if details is none {
+    every row in rows { row.security_id != id }
+  } else {
+    any row in rows { row.security_id == id and details == row.details }
   }
 }

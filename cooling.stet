@@ -51,6 +51,11 @@ pub spec fn Cooling.has_passed(self, freed: Date, date: Date) -> Bool {
   @calendar.count(freed.day_number(), date.day_number()) >= @business_days
 }
 
+// Whether a whole cooling period fits after `day` and before `date`.
+pub spec fn Cooling.has_passed_since(self, day: Date, date: Date) -> Bool {
+  day < date and @calendar.count(day.day_number() + 1, date.day_number()) >= @business_days
+}
+
 // The number of business days from the day `first` up to, but not including, the day `end`.
 pub spec fn Calendar.count(self, first: time.DayNumber, end: time.DayNumber) -> Int {
   claim result >= 0
@@ -58,6 +63,30 @@ pub spec fn Calendar.count(self, first: time.DayNumber, end: time.DayNumber) -> 
 
   if end <= first { return 0 }
   @count(first, end - 1) + Int(@is_business_day(Date.from_day_number(end - 1)))
+}
+
+pub proof fn Cooling.covers_earlier_days(self, freed: Date, date: Date) {
+  claim every day: Date {
+    if day < freed and @has_passed(freed, date) { @has_passed_since(day, date) }
+  } by {
+    if day < freed {
+      count_shrinks(@calendar, day.day_number() + 1, freed.day_number(), date.day_number())
+    }
+  }
+}
+
+proof fn count_shrinks(
+  calendar: Calendar,
+  a: time.DayNumber,
+  b: time.DayNumber,
+  end: time.DayNumber,
+) {
+  require a <= b
+
+  claim calendar.count(b, end) <= calendar.count(a, end)
+  decreases max(end - b, 0)
+
+  if b < end { count_shrinks(calendar, a, b, end - 1) }
 }
 
 proof fn count_only_grows(calendar: Calendar, first: time.DayNumber, end: time.DayNumber) {

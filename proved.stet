@@ -1,0 +1,38 @@
+// Laws about several calls. This file is only here for its proofs, and users can't import it.
+
+import time { Date }
+import ./directory { Directory, Number }
+import ./reference { ReferenceFile }
+
+// A file that has been applied is accepted again, reports no changes, and makes none.
+pub fn apply_twice(edit directory: Directory, file: ReferenceFile, today: Date) -> ProofOnly<Bool> {
+  claim result
+
+  _ = directory.apply(file, today) catch _ { return proof_only(true) }
+  spec once = directory
+  changes = directory.apply(file, today) catch _ { return proof_only(false) }
+  proof_only(changes.is_empty() and identical(directory, once))
+}
+
+// A late trade report finds what a prompt one would have, whatever files have come since.
+pub fn report_late(
+  edit directory: Directory,
+  ticker: Str,
+  traded: Date,
+  files: [ReferenceFile],
+  today: Date,
+) -> Bool {
+  claim if (old directory).has_reached(traded) { succeeds and result }
+
+  prompt = directory.find(ticker, traded)
+  for file in files {
+    invariant directory.has_reached(traded)
+    invariant every number: Number {
+      (prompt == number) == directory.has_ticker(number, ticker, traded)
+    }
+
+    _ = directory.apply(file, today) catch _ { continue }
+  }
+
+  directory.find(ticker, traded) == prompt
+}

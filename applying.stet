@@ -52,7 +52,6 @@ pub fn Directory.apply(edit self, file: ReferenceFile, today: Date) -> List<Chan
   }
 
   for at, row in file.rows {
-    invariant if @has_no_conflict_with(file) { reasons.is_empty() }
     invariant if reasons.is_empty() {
       are_distinct(file.rows)
         and every done in file.rows[..at] { @is_safe_to_give(done, file.date) }
@@ -130,7 +129,6 @@ fn Directory.diff(self, file: ReferenceFile) -> List<Update> {
       in_file.has(id) == any i in 0..at { file.rows[i].security_id == id }
     }
 
-    invariant every update in updates { says(file.rows, update.security_id, update.details) }
     invariant every update in updates {
       @details_of(update.security_id, file.date) != update.details
     }

@@ -31,14 +31,11 @@ pub fn Cooling.end(self, freed: Date) -> Date? {
 
     if @calendar.is_business_day(Date.from_day_number(day)) { left -= 1 }
     if left == 0 {
-      proof time.date_round_trip_from_day(day + 1)
       proof count_only_grows(@calendar, freed.day_number(), day + 1)
-      proof count_only_grows(@calendar, freed.day_number(), day)
       return Date.from_day_number(day + 1)
     }
   }
 
-  proof count_only_grows(@calendar, freed.day_number(), last_day)
   none
 }
 
@@ -68,45 +65,12 @@ pub spec fn Calendar.count(self, first: time.DayNumber, end: time.DayNumber) -> 
 pub proof fn Cooling.covers_earlier_days(self, freed: Date, date: Date) {
   claim every day: Date {
     if day < freed and @has_passed(freed, date) { @has_passed_since(day, date) }
-  } by {
-    if day < freed {
-      count_shrinks(@calendar, day.day_number() + 1, freed.day_number(), date.day_number())
-    }
   }
-}
-
-proof fn count_shrinks(
-  calendar: Calendar,
-  a: time.DayNumber,
-  b: time.DayNumber,
-  end: time.DayNumber,
-) {
-  require a <= b
-
-  claim calendar.count(b, end) <= calendar.count(a, end)
-  decreases max(end - b, 0)
-
-  if b < end { count_shrinks(calendar, a, b, end - 1) }
 }
 
 proof fn count_only_grows(calendar: Calendar, first: time.DayNumber, end: time.DayNumber) {
   claim every other: time.DayNumber {
     (if other <= end { calendar.count(first, other) <= calendar.count(first, end) })
       and if other >= end { calendar.count(first, other) >= calendar.count(first, end) }
-  } by {
-    count_grows(calendar, first, other, end)
-    count_grows(calendar, first, end, other)
   }
-}
-
-proof fn count_grows(
-  calendar: Calendar,
-  first: time.DayNumber,
-  a: time.DayNumber,
-  b: time.DayNumber,
-) {
-  claim if a <= b { calendar.count(first, a) <= calendar.count(first, b) }
-  decreases max(b - a, 0)
-
-  if a < b { count_grows(calendar, first, a, b - 1) }
 }

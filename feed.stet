@@ -1,0 +1,69 @@
+// Gets each morning's reference file from the venue.
+//
+//     for date in feed.due_dates(directory, today) {
+//       file = feed.file_for(date, Feed.fetch("reference.venue.example", date))
+//       for change in directory.apply(file, today) { … }
+//     }
+//
+// The program calls `Feed.fetch` itself. A package that picked the host would have to be trusted.
+
+pub module
+
+import net { Host }
+import time { Date }
+import ./symbols { Directory, ReferenceFile, Rejected }
+
+pub port Feed {
+  // Downloads the file that the venue published for a date.
+  fetch(venue: Host, date: Date) dials venue within 5m
+    -> file(List<u8>) | not_published | unreachable
+}
+
+// The failure for a file that's still to come, and is worth asking for again.
+pub data NotArrived { date: Date, cause: Cause }
+
+// With `earlier_file`, the venue sent an old file again. With `broken`, the call broke off.
+pub type Cause = not_published | earlier_file | unreachable | timed_out | canceled | broken
+
+NotArrived is Shown {
+  fn text(self) -> Text { "the file for {@date} hasn't arrived: {describe(@cause)}" }
+}
+
+table describe(cause: Cause) -> Str {
+  :not_published => "the venue hasn't published it"
+  :earlier_file  => "the venue sent an earlier one"
+  :unreachable   => "the venue can't be reached"
+  :timed_out     => "the venue took too long"
+  :canceled      => "the download was canceled"
+  :broken        => "the download broke off"
+}
+
+// Returns the business days up to today whose files haven't been applied, oldest first. A new
+// directory starts with today's.
+pub fn due_dates(directory: Directory, today: Date) -> List<Date> {
+  first = directory.as_of else today
+  first.through(today).filter(
+    date => not directory.has_reached(date) and directory.cooling.calendar.is_business_day(date)
+  )
+}
+
+// Reads what the feed answered when it was asked for a date. The file is for that date or a later
+// one, so an old file that comes again is never mistaken for the one that's due.
+pub fn file_for(date: Date, answer: Feed.fetch) -> ReferenceFile fails NotArrived | Rejected {
+  claim if succeeds { answer is :file(_) and result.date >= date }
+
+  cause: Cause = match answer {
+    :file(bytes) => {
+      file = ReferenceFile.parse(bytes)
+      if file.date >= date { return file }
+      :earlier_file
+    }
+    :not_published => :not_published
+    :unreachable => :unreachable
+    :timed_out => :timed_out
+    :canceled => :canceled
+    :malformed | :cut_short(_) => :broken
+  }
+
+  fail NotArrived { date, cause }
+}

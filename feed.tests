@@ -1,5 +1,7 @@
+import tasks
 import ./cooling { Calendar, Cooling }
-import ./helpers { acme, file_of, march }
+import ./helpers { acme, bolt, file_of, march }
+import ./symbols { Change, Row }
 
 fn new_directory() -> Directory {
   Directory(Cooling { business_days: 3, calendar: Calendar { holidays: Set.of([march(8)]) } })
@@ -37,4 +39,93 @@ test "a file that hasn't come says why" {
   }
 
   expect false
+}
+
+// The loop that a program runs each morning. It adds to `changes` as it goes, since it may fail.
+fn catch_up(edit directory: Directory, today: Date, edit changes: List<Change>) {
+  for date in due_dates(directory, today) {
+    file = file_for(date, Feed.fetch("reference.venue.example", date))
+    changes += directory.apply(file, today)
+  }
+}
+
+fn outcome(edit directory: Directory, day: Int) -> Text {
+  var changes = List<Change>()
+  catch_up(edit directory, march(day), edit changes) catch e { return "{e}" }
+  changes.size.with_noun("change", "changes")
+}
+
+table message_for(fault: Fault) -> Str {
+  :late       => "hasn't published"
+  :slow       => "took too long"
+  :down       => "can't be reached"
+  :twice      => "sent an earlier one"
+  :truncated  => "may have been cut short"
+  :lost_row   => "the row count is 2, but the file has 1"
+  :garbled    => "isn't UTF-8"
+  :error_page => "has to begin with date"
+}
+
+test "each fault leaves the directory at yesterday, until the file comes" with feed {
+  fault = each(Fault.all)
+  Feed.publish(file_of(1, [acme]))
+  Feed.publish(file_of(2, [acme, bolt]), faults: [fault])
+
+  var directory = new_directory()
+  expect outcome(edit directory, 1) == "1 change"
+  expect outcome(edit directory, 2).contains(message_for(fault))
+  expect directory.as_of == march(1) and directory.number_of("US2") is none
+  expect outcome(edit directory, 2) == "1 change"
+  expect outcome(edit directory, 2) == "0 changes"
+  expect Feed.fetch.calls.size == 3
+}
+
+test "a file with a date in the future doesn't block the real one" with feed {
+  var directory = new_directory()
+  Feed.publish_bytes(march(1), file_of(400, [acme]).to_csv())
+  expect outcome(edit directory, 1) == "the file is dated 2028-04-03, which is still to come"
+  Feed.publish(file_of(1, [acme]))
+  expect outcome(edit directory, 1) == "1 change"
+}
+
+// A listing, a ticker change, a quiet day, a delisting, and a freed ticker that's used again.
+fn first_week() -> List<ReferenceFile> {
+  zenith = Row("US1", "ZEN", "XNYS", "Acme")
+  mining = Row("US3", "ACME", "XNYS", "Acme Mining")
+  [
+    file_of(1, [acme, bolt]),
+    file_of(2, [zenith, bolt]),
+    file_of(3, [zenith, bolt]),
+    file_of(4, [zenith]),
+    file_of(5, [zenith, mining]),
+  ]
+}
+
+type Faults = List<Fault> where it.size <= 3
+
+test "whatever the faults, a week brings the same changes, each once" (faults: [Faults; 5])
+    with feed {
+  var calm = new_directory(), expected = List<Change>()
+  for at, file in first_week() {
+    expected += calm.apply(file, file.date)
+    Feed.publish(file, faults[at])
+  }
+
+  // After the first day there's one try each morning, so a backlog builds up.
+  var directory = new_directory(), changes = List<Change>()
+  for day in [1, 1, 1, 1, 2, 3, 4] + List.filled(13, 5) {
+    catch_up(edit directory, march(day), edit changes) catch _ {}
+  }
+
+  expect changes == expected and directory.as_of == march(5)
+  for number in calm.all_numbers() { expect directory.listing(number) == calm.listing(number) }
+}
+
+test "the fake feed can be called from several tasks at once" with feed {
+  file = file_of(1, [acme])
+  Feed.publish(file, faults: [:late])
+  answers =
+    simulate(only: [], () => tasks.map([1, 2, 3], _ => Feed.fetch("venue.example", march(1))))
+  expect answers.count(answer => answer is :not_published) == 1
+  expect answers.count(answer => answer == :file(bytes_of(file))) == 2
 }

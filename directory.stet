@@ -1,7 +1,8 @@
 // Every listing that there has ever been, and the ways to look one up.
 
-part applying
+part applying, saving
 
+import bytes { Bytes }
 import idmap { Id, IdMap }
 import time { Date }
 import ./cooling { Cooling }

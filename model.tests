@@ -1,6 +1,7 @@
 // Compares the package with a slow model that's written from the spec, and that keeps nothing but
 // the files that were accepted. Its days are numbers, and day 1 is a Monday.
 
+import bytes
 import ./helpers { file_of, march }
 import ./symbols { Calendar, Cooling, Directory, Number, Row }
 
@@ -53,7 +54,7 @@ fn Model.accepts(self, file: ModelFile) -> Bool {
 // Each file is an edit of the last good one, since a random file would seldom be accepted.
 type Edit = put(ModelRow) | add(ModelRow) | remove(Few)
 type Edits = List<Edit> where it.size <= 3
-data Step { gap: Gap, edits: Edits }
+data Step { gap: Gap, edits: Edits, restarts: Bool = false }
 type Steps = List<Step> where it.size <= 25
 
 fn Model.next_file(self, step: Step) -> ModelFile {
@@ -108,6 +109,11 @@ fn compare(period: Period, holidays: List<Holiday>, steps: [Step]) {
   var directory = Directory(Cooling { business_days: period, calendar })
   var model = Model { period, holidays }, numbers = Map<Int, Number>()
   for step in steps {
+    if step.restarts {
+      directory =
+        bytes.try_decode<Directory>(bytes.encode(directory)) else panic("it was just saved")
+    }
+
     file = model.next_file(step)
     expect is_accepted(edit directory, file) == model.accepts(file)
     if model.accepts(file) and file.day > model.last_day() { model.files.push(file) }

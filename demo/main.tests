@@ -1,0 +1,34 @@
+import system { FakeLog, FakeStdout }
+import ../symbols { ReferenceFile, Row }
+
+test "the demo follows the week" {
+  var stdout = FakeStdout.new()
+  code = with Console = edit stdout, Log = FakeLog.new() { main() }
+  expect code == 0
+  expect stdout.out.utf8_lossy().lines() == [
+    "2027-03-24 #0 listed as ACME (Acme, Inc.)",
+    "2027-03-24 #1 listed as BOLT (Bolt)",
+    "2027-03-25 #0 renamed from Acme, Inc. to Zenith",
+    "2027-03-25 #0 changed its ticker from ACME to ZEN",
+    "2027-03-29 #1 delisted, which frees BOLT",
+    "2027-03-30 #2 listed as ACME (Acme Mining)",
+    "2027-03-31 not applied: US1 and US5 both claim ZEN; US5 can't have ZEN until US1 has freed it and it has cooled",
+    "A trade in ACME on 2027-03-24 goes to #0",
+    "Nobody had ACME on 2027-03-29",
+    "A trade in ACME on 2027-03-30 goes to #2",
+  ]
+}
+
+// This is how a program that imports the package tests itself against a bad feed.
+test "a file that's late, repeated or malformed is applied on the next try" with feed {
+  acme = Row("US1", "ACME", "XNYS", "Acme")
+  Feed.publish(ReferenceFile { date: march(1), rows: [acme] })
+  Feed.publish(ReferenceFile { date: march(2), rows: [] }, faults: [each(feed.Fault.all)])
+
+  var directory = Directory(Cooling { business_days: 5 })
+  catch_up(edit directory, march(1))
+  catch_up(edit directory, march(2)) catch _ {}
+  expect directory.as_of == march(1)
+  catch_up(edit directory, march(2))
+  expect directory.find("ACME", march(2)) is none
+}

@@ -12,6 +12,18 @@ pub type Event =
   | venue_changed(from: Venue, to: Venue)
   | delisted(Details)
 
+Event is Shown {
+  fn text(self) -> Text {
+    match self {
+      :listed(details) => "listed as {details.ticker} ({details.name})"
+      :renamed(from, to) => "renamed from {from} to {to}"
+      :ticker_changed(from, to) => "changed its ticker from {from} to {to}"
+      :venue_changed(from, to) => "moved from {from} to {to}"
+      :delisted(details) => "delisted, which frees {details.ticker}"
+    }
+  }
+}
+
 // Brings the directory up to a file's date, and returns what changed. A file that says only what
 // the directory already has for its date, as a repeat does, returns no changes.
 //

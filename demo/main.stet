@@ -3,7 +3,7 @@
 import net { Host }
 import time { Date }
 import ../feed { Feed }
-import ../symbols { Calendar, Cooling, Directory, Event }
+import ../symbols { Calendar, Cooling, Directory }
 
 const files = embed "files/"
 
@@ -24,18 +24,8 @@ fn catch_up(edit directory: Directory, today: Date) {
   for date in feed.due_dates(directory, today) {
     file = feed.file_for(date, Feed.fetch("reference.venue.example", date))
     for change in directory.apply(file, today) {
-      Console.print("{date} #{change.number.number()} {describe(change.event)}")
+      Console.print("{date} #{change.number.number()} {change.event}")
     }
-  }
-}
-
-fn describe(event: Event) -> Text {
-  match event {
-    :listed(details) => "listed as {details.ticker} ({details.name})"
-    :renamed(from, to) => "renamed from {from} to {to}"
-    :ticker_changed(from, to) => "changed its ticker from {from} to {to}"
-    :venue_changed(from, to) => "moved from {from} to {to}"
-    :delisted(details) => "delisted, which frees {details.ticker}"
   }
 }
 

@@ -14,3 +14,18 @@
 5. Applying the same day's file twice leaves the directory unchanged.
 6. A rejected file changes nothing, and the rejection gives the reasons.
 7. After a file is accepted, the directory lists just what that file lists.
+
+## Other rules
+- The cooling period is at least one business day. Saturdays and Sundays are never business days.
+- A listing can take back its own freed ticker at once. A security that comes back is reported as `listed`, with its old number.
+- A new period or calendar applies to tickers that were freed earlier, but takes no live ticker away.
+- A directory knows nothing of the tickers that were freed before its first file.
+- A file for a date that the directory has reached is accepted only if it agrees with what the directory has for that date, in any row order. So a correction has to wait for the next day's file.
+- A day can be skipped by applying a later file. The skipped day then keeps the previous day's listings for good, and its changes take the later date.
+- A file dated after `today` is rejected. One dated on a weekend or a holiday is accepted, but is never due.
+- A file with no rows, and a count of 0, delists everything.
+- A security may have only one row in a file, even if the rows are the same.
+- Tickers, venues and security ids are printable ASCII, and case matters. No cell may be blank.
+- A file's columns may be in any order. Other columns, blank lines and spaces around a cell are ignored.
+- Conflicts are looked for only in a file that's well formed.
+- Numbers start at 0, and are given out in the order of the file's rows.

@@ -1,3 +1,91 @@
 # symbols
+A Stet package that keeps a directory of listed securities up to date from a venue's daily reference file. It finds new listings, renames, ticker changes and delistings, and gives each listing a permanent number. A freed ticker can't go to another company until it has cooled, so a late trade report can't land on the wrong one. A file that conflicts is rejected whole, with the reasons.
 
-A Stet package that keeps a directory of listed securities up to date from a venue's daily reference files.
+## Start here
+Add the package to your program. It needs no grants.
+
+    stet add PATH/TO/THIS/FOLDER backoffice/symbols
+
+```stet
+import time { Date }
+import backoffice/symbols { Calendar, Cooling, Directory }
+import backoffice/symbols/feed { Feed }
+
+fn new_directory(holidays: [Date]) -> Directory {
+  Directory(Cooling { business_days: 5, calendar: Calendar { holidays: Set.of(holidays) } })
+}
+
+// Fails at the first file that's late or rejected. It's safe to call again.
+fn catch_up(edit directory: Directory, today: Date) {
+  for date in feed.due_dates(directory, today) {
+    file = feed.file_for(date, Feed.fetch("reference.venue.example", date))
+    for change in directory.apply(file, today) {
+      Console.print("{change.security_id}: {change.event}")
+    }
+  }
+}
+```
+You write the provider of `Feed` that downloads from your venue, and each fetch has five minutes. demo/main.stet is a whole program with a small one, and `stet run demo/main.stet` runs it.
+
+| Call | What it does |
+|-|-|
+| `directory.apply(file, today)` | Applies a file and returns its changes, or fails with `Rejected { reasons }`. A repeat returns no changes. |
+| `directory.find(ticker, date)` | Returns the number of the listing that had the ticker on that date. It fails with `NotKnownYet` for a date after `directory.as_of`. |
+| `directory.listing(number)` | Returns a listing, live or delisted, with its `history` and `details_on(date)`. |
+| `directory.number_of(security_id)`, `all_numbers()` | Return one security's number, or all of them. |
+| `number.number()`, `Number.from_number(n)` | Turn a number into a u64 to store with a trade, and back. |
+| `directory.set_cooling(cooling)` | Changes the period or the holidays. Keep the holidays up to date, since one that's missing shortens the cooling. |
+| `ReferenceFile.parse(bytes)`, `file.to_csv()` | Read and write a file that doesn't come through the feed. |
+| `bytes.encode(directory)`, `bytes.try_decode<Directory>(saved)` | Save and load. Save before you hand out a new number. |
+
+## The reference file
+    date,2027-03-01
+    security_id,ticker,venue,name
+    US1,ACME,XNYS,"Acme, Inc."
+    US2,BOLT,XNAS,Bolt
+    end,2
+
+It's CSV in UTF-8, and lists every security that's live on its date, so one that's left out is delisted. The `security_id`, such as an ISIN, says which listing a row is. The last line counts the rows, so that a broken download can't pass for a mass delisting. If your venue has another format, build a `ReferenceFile` from it.
+
+A ticker is freed on the date of the first file without it, and that day counts toward its cooling. With a period of three days and no holidays, one that's freed on Thursday can be used again on Tuesday.
+
+To get past a rejected file, correct its `rows` and apply it again. NOTES.md has the finer rules.
+
+## Testing your program against a bad feed
+A test that says `with feed` gets a fake venue. Each fetch meets the next fault that you list, and then the file arrives. The faults are `late`, `slow`, `down`, `twice`, `truncated`, `lost_row`, `garbled` and `error_page`, and `Feed.publish_bytes` serves anything else.
+
+```stet
+import backoffice/symbols { ReferenceFile, Row }
+
+test "a bad delivery is put right on the next try" with feed {
+  monday = Date { year: 2027, month: 3, day: 1 }
+  tuesday = Date { ..monday, day: 2 }
+  Feed.publish(ReferenceFile { date: monday, rows: [Row("US1", "ACME", "XNYS", "Acme")] })
+  Feed.publish(
+    ReferenceFile { date: tuesday, rows: [Row("US1", "ZEN", "XNYS", "Zenith")] },
+    faults: [each(feed.Fault.all)],
+  )
+
+  var directory = new_directory([])
+  catch_up(edit directory, monday)
+  catch_up(edit directory, tuesday) catch _ {}
+  expect directory.as_of == monday
+  catch_up(edit directory, tuesday)
+  expect directory.find("ZEN", tuesday) == directory.find("ACME", monday)
+}
+```
+
+## What's proved
+- On any date, a ticker belongs to at most one listing, and `find` returns that listing. That holds for a loaded directory too.
+- When a file gives a listing a ticker, a whole cooling period of business days has passed since any other listing had it.
+- No file changes a security's number, and no two securities share one.
+- Once `find` has answered for a date, no later file changes the answer.
+- A file that's applied twice in a row is accepted again, and changes nothing. No file for a date that has already been reached changes anything.
+- A rejected file changes nothing.
+- After a file is accepted, the directory lists exactly its rows on its date.
+- A file with no conflict is accepted, unless it's dated after today. That a ticker's cooling starts no later than it should is only tested.
+
+## What's only tested
+Reading and writing files, the changes that `apply` reports, which reasons a rejection gives, which dates are due, the fake feed, and that a loaded directory is the one that was saved. The package is also compared with a slow model of the spec, and run with 100,000 listings, where a day's file takes about a fifth of a second.
+
+A ticker, venue, id or name that your own code puts in a `Row` is checked at run time, and a bad one panics. Use `Ticker.of(text)` and the like for text from outside.

@@ -33,6 +33,12 @@ pub fn Directory.apply(edit self, file: ReferenceFile, today: Date) -> List<Chan
   claim if fails or (old self).has_reached(file.date) { identical(self, old self) }
   claim if succeeds and (old self).has_reached(file.date) { result.is_empty() }
 
+  // No file changes the cooling. A new one takes the directory to its date and no further, so that
+  // the next day's file isn't shut out.
+  claim identical(@cooling, old @cooling)
+  claim if succeeds and not (old self).has_reached(file.date) { @as_of == file.date }
+  claim if file.date > today { fails }
+
   claim if file.date <= today and (old self).has_no_conflict_with(file) { succeeds }
   claim if succeeds {
     are_distinct(file.rows) and @has_reached(file.date) and @agrees_with(file)
@@ -83,6 +89,7 @@ fn Directory.advance(edit self, file: ReferenceFile) -> List<Change> {
   proved require every row in file.rows { @is_safe_to_give(row, file.date) }
 
   claim @as_of == file.date and @agrees_with(file)
+  claim identical(@cooling, old @cooling)
   claim every id: SecurityId {
     (old self).number_of(id) is none or @number_of(id) == (old self).number_of(id)
   }
@@ -95,7 +102,7 @@ fn Directory.advance(edit self, file: ReferenceFile) -> List<Change> {
   @as_of = file.date
   var changes = List<Change>()
   for at, update in updates {
-    invariant @as_of == file.date
+    invariant @as_of == file.date and identical(@cooling, old @cooling)
     invariant every id: SecurityId {
       (old self).number_of(id) is none or @number_of(id) == (old self).number_of(id)
     }

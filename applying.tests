@@ -103,6 +103,21 @@ test "a change of calendar affects what's cooling, but takes no live ticker away
     == [:ticker_cooling("BOLT", "US4", march(19))]
 }
 
+test "holidays that are added while a ticker is cooling make it wait longer" {
+  var directory = started()
+  _ = directory.events(2, [bolt])
+  holidays = Set.of([march(3), march(5), march(8)])
+  directory.set_cooling(Cooling { business_days: 3, calendar: Calendar { holidays } })
+  expect directory.refusal(9, [mining]) == [:ticker_cooling("ACME", "US3", march(10))]
+  expect directory.events(10, [bolt, mining]) == [:listed(mining.details)]
+}
+
+test "a late file takes the directory to its own date, and not to today" {
+  var directory = started()
+  _ = directory.apply(file_of(2, [acme]), today: march(5))
+  expect directory.as_of == march(2)
+}
+
 test "a rejection gives every conflict, and applies none of the good rows" {
   var directory = started()
   _ = directory.events(2, [bolt])

@@ -51,11 +51,21 @@ NotKnownYet is Shown {
   fn text(self) -> Text { "the directory hasn't reached {@date} yet" }
 }
 
-pub fn Directory.new(take cooling: Cooling) -> Directory { Directory { cooling } }
+pub fn Directory.new(take cooling: Cooling) -> Directory {
+  claim identical(result.cooling, old cooling) and result.as_of is none
+  claim every number: Number { result.listing(number) is none }
+
+  Directory { cooling }
+}
 
 // Changes the period or its calendar, as when next year's holidays are announced. That affects the
 // tickers that are already cooling too.
-pub fn Directory.set_cooling(edit self, take cooling: Cooling) { @cooling = cooling }
+pub fn Directory.set_cooling(edit self, take cooling: Cooling) {
+  // The period and every holiday are kept as they were given, and nothing else changes.
+  claim identical(self, Directory { ..old self, cooling: old cooling })
+
+  @cooling = cooling
+}
 
 // Returns the listing that had a ticker on a date, which is the one that a trade of that date is
 // in. Once it has answered for a date, the answer never changes.

@@ -1,8 +1,11 @@
+import codec
+import ./cooling { Calendar }
 import ./helpers { acme, bolt, file_of, march }
 
 // ACME has changed hands, BOLT is cooling, and the last file brought no changes.
 fn busy() -> Directory {
-  var directory = Directory(Cooling { business_days: 3 })
+  calendar = Calendar { holidays: Set.of([march(26)]) }
+  var directory = Directory(Cooling { business_days: 3, calendar })
   mining = Row("US3", "ACME", "XNYS", "Acme Mining")
   zenith = Row("US1", "ZEN", "XNYS", "Acme")
   for file in [
@@ -28,6 +31,20 @@ test "a loaded directory is the same, and carries on as the saved one would" {
   expect loaded.apply(file_of(10, newcomer), march(10)) fails Rejected { .. }
   expect loaded.apply(file_of(11, newcomer), march(11))
     == directory.apply(file_of(11, newcomer), march(11))
+}
+
+// What the first version of the package saved for `busy()`. Don't write it again with a later one.
+const first_version = [
+  "83530ee85eff9e1996518294719ea9038162816119a751a503501d766bc375822b08c2aa198e5183661bdf3064f5",
+  "44584e415344426f6c7444424f4c540043555332822b08c2aa198e5183661bdf3064f544584e59534441636d6544",
+  "41434d450143555331822b08c2aa198f5183661bdf3064f544584e59534441636d65435a454e0143555331822b08",
+  "c2aa199551e00043555332822b08c2aa19955183661bdf3064f544584e59534b41636d65204d696e696e67444143",
+  "4d450243555333",
+].join("")
+
+test "a directory that the first version saved still loads" {
+  saved = codec.from_hex(first_version) else panic("it's hex")
+  expect load(saved) is some(loaded) and loaded.is_same_as(busy())
 }
 
 test "a directory that has had no file can be saved" {

@@ -116,6 +116,10 @@ fn Directory.advance(edit self, file: ReferenceFile) -> List<Change> {
         or says(file.rows, id, @details_of(id, file.date))
     }
 
+    invariant every later in updates[at..] {
+      every entry in @history_of(later.security_id) { entry.date < file.date }
+    }
+
     invariant every done in updates[..at] {
       says(file.rows, done.security_id, @details_of(done.security_id, file.date))
     }
@@ -136,6 +140,7 @@ data Update { security_id: SecurityId, details: Details? }
 // Returns the rows that differ from the directory on the file's date, and then the delistings.
 fn Directory.diff(self, file: ReferenceFile) -> List<Update> {
   claim every update in result { says(file.rows, update.security_id, update.details) }
+  claim if are_distinct(file.rows) { has_each_security_once(result) }
   claim result.is_empty() == @agrees_with(file)
   claim every id: SecurityId {
     says(file.rows, id, @details_of(id, file.date))
@@ -144,6 +149,8 @@ fn Directory.diff(self, file: ReferenceFile) -> List<Update> {
 
   var updates = List<Update>(), in_file = Set<SecurityId>()
   for at, row in file.rows {
+    invariant every update in updates { in_file.has(update.security_id) }
+    invariant if are_distinct(file.rows) { has_each_security_once(updates) }
     invariant every id: SecurityId {
       in_file.has(id) == any i in 0..at { file.rows[i].security_id == id }
     }
@@ -164,6 +171,11 @@ fn Directory.diff(self, file: ReferenceFile) -> List<Update> {
   }
 
   for security_id, _ in @numbers {
+    invariant every update in updates {
+      in_file.has(update.security_id) or not _rest.has(update.security_id)
+    }
+
+    invariant if are_distinct(file.rows) { has_each_security_once(updates) }
     invariant every update in updates { says(file.rows, update.security_id, update.details) }
     invariant every update in updates {
       @details_of(update.security_id, file.date) != update.details
@@ -294,4 +306,8 @@ spec fn says(rows: [Row], id: SecurityId, details: Details?) -> Bool {
   } else {
     any row in rows { row.security_id == id and details == row.details }
   }
+}
+
+spec fn has_each_security_once(updates: [Update]) -> Bool {
+  every j in 0..updates.size, i in 0..j { updates[i].security_id != updates[j].security_id }
 }

@@ -44,6 +44,15 @@ pub type Directory {
     }
   }
 
+  // Each listing has a history, which is oldest first and has at most one entry for a day.
+  claim every number: Number {
+    if @listing(number) is some(listing) {
+      listing.history.size > 0 and every j in 0..listing.history.size, i in 0..j {
+        listing.history[i].date < listing.history[j].date
+      }
+    }
+  }
+
 // The failure for a question about a date whose file hasn't been applied yet.
 pub data NotKnownYet { date: Date }
 
@@ -100,6 +109,12 @@ fn Directory.details_of(self, security_id: Str, date: Date) -> read Details? {
   listing.details_on(date)
 }
 
+fn Directory.history_of(self, security_id: Str) -> [Entry] {
+  number = @number_of(security_id) else return []
+  listing = @listing(number) else return []
+  listing.history
+}
+
 fn Directory.holders_of(self, ticker: Str) -> [Number] { @holders.get(ticker) else [] }
 
 fn Directory.holder_on(self, ticker: Str, date: Date) -> Number? {
@@ -112,6 +127,7 @@ fn Directory.holder_on(self, ticker: Str, date: Date) -> Number? {
 // a listing.
 fn Directory.record(edit self, security_id: SecurityId, entry: Entry) -> Number {
   proved require @as_of == entry.date
+  proved require every earlier in @history_of(security_id) { earlier.date < entry.date }
   proved require if entry.details is some(details) {
     every other: Number {
       if @has_ticker(other, details.ticker, entry.date) { @number_of(security_id) == other }
@@ -127,6 +143,10 @@ fn Directory.record(edit self, security_id: SecurityId, entry: Entry) -> Number 
 
   claim every other: Number {
     other == result or @listing(other) == (old self).listing(other)
+  }
+
+  claim every id: SecurityId {
+    @history_of(id) == (old self).history_of(id) + if id == security_id { [entry] } else { [] }
   }
 
   claim every date: Date {

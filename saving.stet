@@ -40,11 +40,13 @@ pub Directory is StandIn {
   }
 }
 
-// Returns false if the entry is out of order, shares a live ticker or would get another number.
-// Cooling isn't checked again, since the period may have been shorter at the time.
+// Returns false if the entry is out of order, is its listing's second of the day, shares a live
+// ticker or would get another number. Cooling isn't checked again, since the period may have been
+// shorter at the time.
 fn Directory.restore(edit self, saved: SavedEntry) -> Bool {
   entry = saved.entry
   if @as_of is some(latest) and entry.date < latest { return false }
+  if @history_of(saved.security_id).last()?.date == entry.date { return false }
   @as_of = entry.date
 
   if entry.details is some(details) and @holder_on(details.ticker, entry.date) is some(holder) {

@@ -57,7 +57,7 @@ test "a save that's cut short isn't loaded" {
   for size in 0..saved.size { expect load(saved[..size]) is none }
 }
 
-type Damage = shared_ticker | other_number | out_of_order | early_date | no_date
+type Damage = shared_ticker | other_number | out_of_order | twice_in_a_day | early_date | no_date
 
 test "a history that breaks a rule isn't loaded" {
   var saved = busy().stand_in()
@@ -66,6 +66,7 @@ test "a history that breaks a rule isn't loaded" {
     :shared_ticker => saved.journal[1].entry.details = bolt.details
     :other_number => saved.journal[0].number += 1
     :out_of_order => saved.journal[2].entry.date = march(9)
+    :twice_in_a_day => saved.journal[2].entry.date = march(1)
     :early_date => saved.as_of = march(7)
     :no_date => saved.as_of = none
   }

@@ -37,9 +37,8 @@ pub fn Directory.apply(edit self, file: ReferenceFile, today: Date) -> List<Chan
   // the next day's file isn't shut out.
   claim identical(@cooling, old @cooling)
   claim if succeeds and not (old self).has_reached(file.date) { @as_of == file.date }
-  claim if file.date > today { fails }
 
-  claim if file.date <= today and (old self).has_no_conflict_with(file) { succeeds }
+  claim succeeds == (file.date <= today and (old self).has_no_conflict_with(file))
   claim if succeeds {
     are_distinct(file.rows) and @has_reached(file.date) and @agrees_with(file)
   }
@@ -205,8 +204,7 @@ fn Directory.diff(self, file: ReferenceFile) -> List<Update> {
 fn Directory.ticker_conflicts(self, row: Row, date: Date) -> List<Reason> {
   proved require not @has_reached(date)
 
-  claim if @may_have_ticker(row, date) { result.is_empty() }
-  claim if result.is_empty() { @is_safe_to_give(row, date) }
+  claim result.is_empty() == @is_safe_to_give(row, date)
 
   ticker = row.details.ticker
 
@@ -215,7 +213,7 @@ fn Directory.ticker_conflicts(self, row: Row, date: Date) -> List<Reason> {
 
   var reasons = List<Reason>()
   for at, number in @holders_of(ticker) {
-    invariant if @may_have_ticker(row, date) { reasons.is_empty() }
+    invariant if @is_safe_to_give(row, date) { reasons.is_empty() }
     invariant if reasons.is_empty() {
       every other in @holders_of(ticker)[..at] {
         every day: Date {
@@ -235,6 +233,10 @@ fn Directory.ticker_conflicts(self, row: Row, date: Date) -> List<Reason> {
     } else if holder.freed(ticker) is some(freed) {
       free_on = @cooling.end(freed)
       proof @cooling.covers_earlier_days(freed, date)
+      prove holder.is_in_order() and @number_of(row.security_id) != number
+      prove freed.plus_days(-1) is some(eve)
+        and @has_ticker(number, ticker, eve)
+        and @cooling.has_passed_since(eve, date) == @cooling.has_passed(freed, date)
       if not (free_on is some(end) and end <= date) {
         reasons.push(:ticker_cooling(ticker, row.security_id, free_on))
       }
@@ -266,7 +268,7 @@ pub spec fn Directory.has_no_conflict_with(self, file: ReferenceFile) -> Bool {
     and if @has_reached(file.date) {
       @agrees_with(file)
     } else {
-      every row in file.rows { @may_have_ticker(row, file.date) }
+      every row in file.rows { @is_safe_to_give(row, file.date) }
     }
 }
 
@@ -276,16 +278,6 @@ pub spec fn Directory.agrees_with(self, file: ReferenceFile) -> Bool {
     and every id: SecurityId {
       @details_of(id, file.date) is none or any row in file.rows { row.security_id == id }
     }
-}
-
-// The security has the row's ticker already, or else every other holder freed it long enough ago.
-pub spec fn Directory.may_have_ticker(self, row: Row, date: Date) -> Bool {
-  @details_of(row.security_id, date)?.ticker == row.details.ticker or every other: Number {
-    if @listing(other) is some(holder) and holder.security_id != row.security_id {
-      not holder.has_ticker_on(row.details.ticker, date)
-        and if holder.freed(row.details.ticker) is some(freed) { @cooling.has_passed(freed, date) }
-    }
-  }
 }
 
 // The security has the row's ticker already, or else a whole cooling period lies between `date` and

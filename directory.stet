@@ -97,7 +97,11 @@ pub fn Directory.number_of(self, security_id: Str) -> Number? { @numbers.get(sec
 pub fn Directory.all_numbers(self) -> List<Number> { @listings.ids() }
 
 // Returns true if a file of this date, or a later one, has been applied.
-pub fn Directory.has_reached(self, date: Date) -> Bool { @as_of is some(latest) and date <= latest }
+pub fn Directory.has_reached(self, date: Date) -> Bool {
+  claim result == (@as_of is some(latest) and date.day_number() <= latest.day_number())
+
+  @as_of is some(latest) and date <= latest
+}
 
 pub fn Directory.has_ticker(self, number: Number, ticker: Str, date: Date) -> Bool {
   has_ticker_in(@listings, number, ticker, date)

@@ -24,6 +24,14 @@ pub data Listing { security_id: SecurityId, history: List<Entry> = [] }
 
 // Returns none if the security wasn't listed on that date.
 pub fn Listing.details_on(self, date: Date) -> read Details? {
+  // An entry holds from its own date until the next one's.
+  claim if every entry in @history { date < entry.date } { result is none }
+  claim every at, entry in @history {
+    if entry.date <= date and every later in @history[at + 1..] { date < later.date } {
+      result == entry.details
+    }
+  }
+
   entry = try @history.last_where(entry => entry.date <= date)
   try entry.details
 }
@@ -45,6 +53,11 @@ pub fn Listing.freed(self, ticker: Str) -> Date? {
     }
   }
 
+  // It had the ticker on the very day before, so the cooling starts no later than it should.
+  claim if @is_in_order() and result is some(freed) {
+    freed.plus_days(-1) is some(eve) and @has_ticker_on(ticker, eve)
+  }
+
   held = try @history.find_last_where(entry => entry.has(ticker))
   @history.get(held + 1)?.date
 }
@@ -61,4 +74,8 @@ pub fn Listing.record(edit self, take entry: Entry) {
   }
 
   @history.push(entry)
+}
+
+pub spec fn Listing.is_in_order(self) -> Bool {
+  every j in 0..@history.size, i in 0..j { @history[i].date < @history[j].date }
 }

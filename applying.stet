@@ -43,6 +43,13 @@ pub fn Directory.apply(edit self, file: ReferenceFile, today: Date) -> List<Chan
     are_distinct(file.rows) and @has_reached(file.date) and @agrees_with(file)
   }
 
+  // A rejection gives every reason that applies, and no other.
+  claim if fails Rejected(rejected) {
+    not rejected.reasons.is_empty() and every reason: Reason {
+      rejected.reasons.has(reason) == (old self).is_reason_to_reject(file, today, reason)
+    }
+  }
+
   // No ticker goes to another company while late reports may still be coming in.
   claim if succeeds {
     every row in file.rows { (old self).is_safe_to_give(row, file.date) }
@@ -72,6 +79,12 @@ pub fn Directory.apply(edit self, file: ReferenceFile, today: Date) -> List<Chan
     invariant if reasons.is_empty() {
       are_distinct(file.rows)
         and every done in file.rows[..at] { @is_safe_to_give(done, file.date) }
+    }
+
+    invariant every reason: Reason {
+      reasons.has(reason)
+        == (has_repeat(file.rows, reason)
+          or any done in file.rows[..at] { @is_reason_to_refuse(done, file.date, reason) })
     }
 
     reasons += @ticker_conflicts(row, file.date)
@@ -205,6 +218,9 @@ fn Directory.ticker_conflicts(self, row: Row, date: Date) -> List<Reason> {
   proved require not @has_reached(date)
 
   claim result.is_empty() == @is_safe_to_give(row, date)
+  claim every reason: Reason {
+    result.has(reason) == @is_reason_to_refuse(row, date, reason)
+  }
 
   ticker = row.details.ticker
 
@@ -222,6 +238,11 @@ fn Directory.ticker_conflicts(self, row: Row, date: Date) -> List<Reason> {
           }
         }
       }
+    }
+
+    invariant every reason: Reason {
+      reasons.has(reason)
+        == any other in @holders_of(ticker)[..at] { @stands_in_way(other, row, date, reason) }
     }
 
     holder = @listing(number) else panic("a listing is never removed")
@@ -270,6 +291,46 @@ pub spec fn Directory.has_no_conflict_with(self, file: ReferenceFile) -> Bool {
     } else {
       every row in file.rows { @is_safe_to_give(row, file.date) }
     }
+}
+
+// A file from the future isn't looked at any further, and nor is the cooling for a date that has
+// been reached.
+pub spec fn Directory.is_reason_to_reject(
+  self,
+  file: ReferenceFile,
+  today: Date,
+  reason: Reason,
+) -> Bool {
+  if file.date > today { return reason == :future_date(file.date) }
+  has_repeat(file.rows, reason)
+    or if @has_reached(file.date) {
+      reason == :rewrites_history(file.date)
+    } else {
+      any row in file.rows { @is_reason_to_refuse(row, file.date, reason) }
+    }
+}
+
+pub spec fn Directory.is_reason_to_refuse(self, row: Row, date: Date, reason: Reason) -> Bool {
+  @details_of(row.security_id, date)?.ticker != row.details.ticker
+    and any other: Number { @stands_in_way(other, row, date, reason) }
+}
+
+// Whether a reason says truly that another listing has the row's ticker, or freed it too recently.
+spec fn Directory.stands_in_way(self, other: Number, row: Row, date: Date, reason: Reason) -> Bool {
+  holder = @listing(other) else return false
+  if holder.security_id == row.security_id { return false }
+  match reason {
+    :ticker_taken(ticker, wanted_by, held_by) => ticker == row.details.ticker
+      and wanted_by == row.security_id
+      and held_by == holder.security_id
+      and holder.has_ticker_on(ticker, date)
+    :ticker_cooling(ticker, wanted_by, free_on) => ticker == row.details.ticker
+      and wanted_by == row.security_id
+      and holder.freed(ticker) is some(freed)
+      and not @cooling.has_passed(freed, date)
+      and free_on == @cooling.end(freed)
+    else => false
+  }
 }
 
 // On the file's date, the directory lists each of its rows, and nothing else.

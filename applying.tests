@@ -146,6 +146,15 @@ test "another file for the same day, or for a day that was skipped, can't rewrit
   expect directory.refusal(2, [bolt]) == [:rewrites_history(march(2))]
 }
 
+test "a file for a date that has been reached is also told of its duplicates" {
+  var directory = started()
+  expect directory.refusal(1, [acme, bolt, bolt, mining]) == [
+    :duplicate_security("US2"),
+    :duplicate_ticker("ACME", "US1", "US3"),
+    :rewrites_history(march(1)),
+  ]
+}
+
 test "a file from the future is rejected" {
   var directory = started()
   expect directory.refusal(32, [acme, bolt]) == [:future_date(march(32))]

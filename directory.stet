@@ -7,7 +7,7 @@ import idmap { Id, IdMap }
 import time { Date }
 import ./cooling { Cooling }
 import ./listing { Details, Entry, Listing, Name, SecurityId, Ticker, Venue }
-import ./reference { ReferenceFile, Row, are_distinct }
+import ./reference { ReferenceFile, Row, are_distinct, has_repeat }
 import ./rejection { Reason, Rejected }
 
 // The permanent internal number that trades refer to.

@@ -4,8 +4,7 @@ import csv
 import time { Date }
 import ./listing { SecurityId, Ticker }
 
-// There's always at least one reason.
-pub data Rejected { reasons: List<Reason> }
+pub data Rejected { reasons: List<Reason> } where not reasons.is_empty()
 
 pub type Reason =
   | not_utf8

@@ -50,6 +50,14 @@ pub fn Directory.apply(edit self, file: ReferenceFile, today: Date) -> List<Chan
     }
   }
 
+  // Each thing that the file changed is reported once, under its listing's number, and nothing
+  // else.
+  claim if succeeds {
+    has_each_once(result) and every change: Change {
+      result.has(change) == @has_changed_from(old self, file.date, change)
+    }
+  }
+
   // No ticker goes to another company while late reports may still be coming in.
   claim if succeeds {
     every row in file.rows { (old self).is_safe_to_give(row, file.date) }
@@ -110,6 +118,11 @@ fn Directory.advance(edit self, file: ReferenceFile) -> List<Change> {
     if date < file.date { @details_of(id, date) == (old self).details_of(id, date) }
   }
 
+  claim has_each_once(result)
+  claim every change: Change {
+    result.has(change) == @has_changed_from(old self, file.date, change)
+  }
+
   updates = @diff(file)
   @as_of = file.date
   var changes = List<Change>()
@@ -136,11 +149,41 @@ fn Directory.advance(edit self, file: ReferenceFile) -> List<Change> {
       says(file.rows, done.security_id, @details_of(done.security_id, file.date))
     }
 
+    invariant every later in updates[at..] {
+      @details_of(later.security_id, file.date)
+        == (old self).details_of(later.security_id, file.date)
+    }
+
+    invariant has_each_once(changes)
+    invariant every change: Change {
+      changes.has(change) == @has_changed_from(old self, file.date, change)
+    }
+
+    proof ticker_is_free(old self, self, file, update)
+    spec before = self
     events = events_between(@details_of(update.security_id, file.date), update.details)
     number = @record(update.security_id, Entry { date: file.date, details: update.details })
-    for event in events {
-      changes.push(Change { number, security_id: update.security_id, event })
+    news = changes_of(number, update.security_id, events)
+    prove every id: SecurityId {
+      id == update.security_id
+        or (@number_of(id) == before.number_of(id)
+          and @details_of(id, file.date) == before.details_of(id, file.date))
     }
+
+    prove every change in changes { change.security_id != update.security_id }
+    prove every change: Change {
+      if change.security_id == update.security_id {
+        news.has(change) == @has_changed_from(old self, file.date, change)
+      }
+    }
+
+    prove every change: Change {
+      if change.security_id != update.security_id {
+        changes.has(change) == @has_changed_from(old self, file.date, change)
+      }
+    }
+
+    changes += news
   }
 
   changes
@@ -267,7 +310,22 @@ fn Directory.ticker_conflicts(self, row: Row, date: Date) -> List<Reason> {
   reasons
 }
 
+fn changes_of(number: Number, security_id: SecurityId, events: [Event]) -> List<Change> {
+  claim if has_each_once(events) { has_each_once(result) }
+  claim every change: Change {
+    result.has(change)
+      == (change.number == number
+        and change.security_id == security_id
+        and events.has(change.event))
+  }
+
+  events.map(event => Change { number, security_id, event })
+}
+
 fn events_between(before: Details?, after: Details?) -> List<Event> {
+  claim has_each_once(result)
+  claim every event: Event { result.has(event) == is_event_between(before, after, event) }
+
   match (before, after) {
     (none, none) => []
     (none, some(now)) => [:listed(now)]
@@ -350,6 +408,36 @@ pub spec fn Directory.is_safe_to_give(self, row: Row, date: Date) -> Bool {
         @cooling.has_passed_since(day, date)
       }
     }
+}
+
+// Whether a change says truly how a listing differs from what an earlier directory had for a date.
+pub spec fn Directory.has_changed_from(
+  self,
+  earlier: Directory,
+  date: Date,
+  change: Change,
+) -> Bool {
+  id = change.security_id
+  @number_of(id) == change.number
+    and is_event_between(earlier.details_of(id, date), @details_of(id, date), change.event)
+}
+
+spec fn is_event_between(before: Details?, after: Details?, event: Event) -> Bool {
+  opaque
+
+  claim if result { before != after }
+
+  match event {
+    :listed(details) => before is none and after == details
+    :renamed(from, to) => from != to and before?.name == from and after?.name == to
+    :ticker_changed(from, to) => from != to and before?.ticker == from and after?.ticker == to
+    :venue_changed(from, to) => from != to and before?.venue == from and after?.venue == to
+    :delisted(details) => before == details and after is none
+  }
+}
+
+spec fn has_each_once<T: Exact>(items: [T]) -> Bool {
+  every j in 0..items.size, i in 0..j { not identical(items[i], items[j]) }
 }
 
 // Whether the rows give a security these details, or leave it out if there are none.

@@ -51,6 +51,12 @@ test "a new name, ticker and venue keep the number and the history" {
   ]
 }
 
+test "a move to another venue is reported by itself" {
+  var directory = started()
+  expect directory.events(2, [Row("US1", "ACME", "XNAS", "Acme"), bolt]).map(event => "{event}")
+    == ["moved from XNYS to XNAS"]
+}
+
 test "a freed ticker is refused until it has cooled, over a weekend and a holiday" {
   var directory = started()
   expect directory.events(4, [bolt]) == [:delisted(acme.details)]

@@ -1,6 +1,6 @@
 // Every listing that there has ever been, and the ways to look one up.
 
-part applying, saving
+part applying, saving, proofs/applying
 
 import bytes { Bytes }
 import idmap { Id, IdMap }

@@ -1,6 +1,6 @@
 // Every listing that there has ever been, and the ways to look one up.
 
-part applying, saving, proofs/applying
+part applying, saving, proofs/applying, proofs/saving
 
 import bytes { Bytes }
 import idmap { Id, IdMap }

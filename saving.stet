@@ -10,10 +10,27 @@ pub Directory is Bytes
 
 pub Directory is StandIn {
   fn stand_in(self) -> Saved {
+    claim @is_saved_as(result)
+
     var journal = List<SavedEntry>()
-    for id in @all_numbers() {
+    numbers = @all_numbers()
+    for at, id in numbers {
+      invariant every saved: SavedEntry {
+        journal.has(saved)
+          == (@has_entry(saved) and numbers[..at].has(Number.from_number(saved.number)))
+      }
+
       listing = @listings.at(id)
-      for entry in listing.history {
+      spec before = journal
+      for done, entry in listing.history {
+        invariant every saved: SavedEntry {
+          journal.has(saved)
+            == (before.has(saved)
+              or (saved.number == id.number()
+                and saved.security_id == listing.security_id
+                and listing.history[..done].has(saved.entry)))
+        }
+
         journal.push(SavedEntry { number: id.number(), security_id: listing.security_id, entry })
       }
     }
@@ -26,8 +43,15 @@ pub Directory is StandIn {
   rejection = "must be a directory's history, in order"
 
   fn from_stand_in(take saved: Saved) -> Directory? {
+    claim if result is some(loaded) { loaded.is_saved_as(old saved) }
+
     var directory = Directory(saved.cooling)
-    for each_entry in saved.journal {
+    for at, each_entry in saved.journal {
+      invariant identical(directory.cooling, old saved.cooling)
+      invariant every entry: SavedEntry {
+        (old saved.journal)[..at].has(entry) == directory.has_entry(entry)
+      }
+
       if not directory.restore(each_entry) { return none }
     }
 
@@ -40,10 +64,27 @@ pub Directory is StandIn {
   }
 }
 
+// A number that a trade stored before a restart finds the same listing, with the same history,
+// after it. This doesn't say that the save loads at all, which is left to tests.
+pub proof fn Directory.loads_as_saved(self) {
+  claim if bytes.try_decode<Directory>(bytes.encode(self)) is some(loaded) {
+    loaded.has_same_listings(self) and loaded.cooling == @cooling and loaded.as_of == @as_of
+  }
+
+  if Directory.from_stand_in(@stand_in()) is some(loaded) { same_entries(loaded, self) }
+}
+
 // Returns false if the entry is out of order, is its listing's second of the day, shares a live
 // ticker or would get another number. Cooling isn't checked again, since the period may have been
 // shorter at the time.
 fn Directory.restore(edit self, saved: SavedEntry) -> Bool {
+  claim identical(@cooling, old @cooling)
+  claim if result {
+    every other: SavedEntry {
+      @has_entry(other) == (other == saved or (old self).has_entry(other))
+    }
+  }
+
   entry = saved.entry
   if @as_of is some(latest) and entry.date < latest { return false }
   if @history_of(saved.security_id).last()?.date == entry.date { return false }
@@ -54,4 +95,21 @@ fn Directory.restore(edit self, saved: SavedEntry) -> Bool {
   }
 
   @record(saved.security_id, entry).number() == saved.number
+}
+
+// The journal has every entry of every history, under its listing's number, and no others.
+spec fn Directory.is_saved_as(self, saved: Saved) -> Bool {
+  identical(saved.cooling, @cooling)
+    and saved.as_of == @as_of
+    and every entry: SavedEntry { saved.journal.has(entry) == @has_entry(entry) }
+}
+
+spec fn Directory.has_entry(self, saved: SavedEntry) -> Bool {
+  @number_of(saved.security_id)?.number() == saved.number
+    and @history_of(saved.security_id).has(saved.entry)
+}
+
+spec fn Directory.has_same_listings(self, other: Directory) -> Bool {
+  (every id: SecurityId { @number_of(id) == other.number_of(id) })
+    and every number: Number { @listing(number) == other.listing(number) }
 }

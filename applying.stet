@@ -118,6 +118,7 @@ fn Directory.advance(edit self, file: ReferenceFile) -> List<Change> {
     if date < file.date { @details_of(id, date) == (old self).details_of(id, date) }
   }
 
+  claim every id: SecurityId { (old self).history_of(id).is_prefix_of(@history_of(id)) }
   claim has_each_once(result)
   claim every change: Change {
     result.has(change) == @has_changed_from(old self, file.date, change)
@@ -154,6 +155,7 @@ fn Directory.advance(edit self, file: ReferenceFile) -> List<Change> {
         == (old self).details_of(later.security_id, file.date)
     }
 
+    invariant every id: SecurityId { (old self).history_of(id).is_prefix_of(@history_of(id)) }
     invariant has_each_once(changes)
     invariant every change: Change {
       changes.has(change) == @has_changed_from(old self, file.date, change)

@@ -53,6 +53,9 @@ pub type Directory {
     }
   }
 
+  // This holds for methods that are added later too.
+  claim every pub method { @carries_on_from(old self) }
+
 // The failure for a question about a date whose file hasn't been applied yet.
 pub data NotKnownYet { date: Date }
 
@@ -94,7 +97,11 @@ pub fn Directory.listing(self, number: Number) -> read Listing? { @listings.get(
 pub fn Directory.number_of(self, security_id: Str) -> Number? { @numbers.get(security_id) }
 
 // Returns the number of every listing, live or delisted, oldest first.
-pub fn Directory.all_numbers(self) -> List<Number> { @listings.ids() }
+pub fn Directory.all_numbers(self) -> List<Number> {
+  claim every number: Number { result.has(number) == (@listing(number) is not none) }
+
+  @listings.ids()
+}
 
 // Returns true if a file of this date, or a later one, has been applied.
 pub fn Directory.has_reached(self, date: Date) -> Bool {
@@ -186,4 +193,19 @@ fn Directory.record(edit self, security_id: SecurityId, entry: Entry) -> Number 
 
 fn has_ticker_in(listings: IdMap<Listing>, number: Number, ticker: Str, date: Date) -> Bool {
   listings.get(number) is some(listing) and listing.has_ticker_on(ticker, date)
+}
+
+// Each security has the number that it had, and all of its history. No day that had been reached is
+// changed or forgotten.
+pub spec fn Directory.carries_on_from(self, earlier: Directory) -> Bool {
+  (every id: SecurityId {
+    (earlier.number_of(id) is none or @number_of(id) == earlier.number_of(id))
+      and earlier.history_of(id).is_prefix_of(@history_of(id))
+  })
+    and every date: Date {
+      if earlier.has_reached(date) {
+        @has_reached(date)
+          and every id: SecurityId { @details_of(id, date) == earlier.details_of(id, date) }
+      }
+    }
 }

@@ -14,6 +14,24 @@ pub fn apply_twice(edit directory: Directory, file: ReferenceFile, today: Date) 
   proof_only(changes.is_empty() and identical(directory, once))
 }
 
+// Once a file is accepted, each of its tickers leads to that row's security and details.
+pub fn find_row(edit directory: Directory, file: ReferenceFile, today: Date, at: Size) -> Bool {
+  require at < file.rows.size
+
+  claim succeeds and result
+
+  _ = directory.apply(file, today) catch _ { return true }
+  row = file.rows[at]
+  prove directory.number_of(row.security_id) is some(own)
+    and directory.has_ticker(own, row.details.ticker, file.date)
+    and directory.listing(own)?.security_id == row.security_id
+
+  number = directory.find(row.details.ticker, file.date) else return false
+  prove directory.number_of(row.security_id) == number
+  listing = directory.listing(number) else return false
+  listing.security_id == row.security_id and listing.details_on(file.date) == row.details
+}
+
 // A late trade report finds what a prompt one would have, whatever files have come since.
 pub fn report_late(
   edit directory: Directory,

@@ -41,6 +41,16 @@ table describe(cause: Cause) -> Str {
 // Returns the business days up to today whose files haven't been applied, oldest first. A new
 // directory starts with today's.
 pub fn due_dates(directory: Directory, today: Date) -> List<Date> {
+  claim every date: Date {
+    result.has(date)
+      == (date <= today
+        and directory.cooling.calendar.is_business_day(date)
+        and if directory.as_of is some(latest) { date > latest } else { date == today })
+  }
+
+  // A file that came out of turn would skip the ones before it for good.
+  claim every j in 0..result.size, i in 0..j { result[i] < result[j] }
+
   first = directory.as_of else today
   first.through(today).filter(
     date => not directory.has_reached(date) and directory.cooling.calendar.is_business_day(date)
@@ -51,6 +61,12 @@ pub fn due_dates(directory: Directory, today: Date) -> List<Date> {
 // one, so an old file that comes again is never mistaken for the one that's due.
 pub fn file_for(date: Date, answer: Feed.fetch) -> ReferenceFile fails NotArrived | Rejected {
   claim if succeeds { answer is :file(_) and result.date >= date }
+  claim if succeeds and answer is :file(bytes) { result == ReferenceFile.parse(bytes) }
+  claim if answer is :file(bytes)
+      and ReferenceFile.parse(bytes) returns file
+      and file.date >= date {
+    succeeds
+  }
 
   cause: Cause = match answer {
     :file(bytes) => {

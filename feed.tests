@@ -27,6 +27,16 @@ test "yesterday's file doesn't pass for today's" {
   expect file_for(march(3), :file(bytes_of(file))) fails NotArrived { cause: :earlier_file, .. }
 }
 
+test "a later file is taken in place of the one that was asked for" {
+  file = file_of(3, [acme])
+  expect file_for(march(2), :file(bytes_of(file))) == file
+}
+
+test "a download that was canceled or broke off says so" {
+  expect file_for(march(2), :canceled) fails NotArrived { cause: :canceled, .. }
+  expect file_for(march(2), :malformed) fails NotArrived { cause: :broken, .. }
+}
+
 test "a download that was interrupted isn't used" {
   answer: Feed.fetch = :cut_short(:file(bytes_of(file_of(2, [acme]))))
   expect file_for(march(2), answer) fails NotArrived { cause: :broken, .. }
@@ -78,6 +88,13 @@ test "each fault leaves the directory at yesterday, until the file comes" with f
   expect outcome(edit directory, 2) == "1 change"
   expect outcome(edit directory, 2) == "0 changes"
   expect Feed.fetch.calls.size == 3
+}
+
+test "no fault passes for a file, whatever the rows are" (file: ReferenceFile, fault: Fault)
+    with feed {
+  Feed.publish(file, faults: [fault])
+  expect file_for(file.date, Feed.fetch("venue.example", file.date)) fails _
+  expect file_for(file.date, Feed.fetch("venue.example", file.date)) == file
 }
 
 test "a file with a date in the future doesn't block the real one" with feed {

@@ -31,7 +31,12 @@ pub fn ReferenceFile.parse(bytes: [u8]) -> ReferenceFile fails Rejected {
   claim never panics
 
   text = bytes.utf8() else fail Rejected { reasons: [:not_utf8] }
-  lines = read_lines(text)
+
+  // Spaces around quotes aren't strict CSV. Only a file that has some pays for a second pass.
+  lines = read_lines(text) catch _ {
+    read_lines(csv.repair(text, ',', csv.Leniency { trim_around_quotes: true }))
+  }
+
   first = lines.first() else fail malformed(1, :no_date)
   date = date_of(first) else fail malformed(first.number, :no_date)
   last = lines[lines.size - 1]
@@ -142,6 +147,8 @@ data Columns { security_id: Size, ticker: Size, venue: Size, name: Size, count: 
 fn read_lines(text: Str) -> List<Line> fails Rejected {
   var reader = csv.reader(text, ','), lines = List<Line>()
   while reader.next() catch e { fail malformed(e.line, :bad_csv(e.kind)) } {
+    // The reader only skips a line that's quite empty, and not one that has spaces.
+    if reader.row is [only] and only.is_blank() { continue }
     lines.push(Line { number: reader.line, cells: reader.row.map(cell => copy cell.trim()) })
   }
 

@@ -34,6 +34,42 @@ test "column order, other columns, spaces, blank lines, CR LF and a byte-order m
   expect ReferenceFile.parse(text).rows == [Row("US1", "ACME", "XNYS", "Acme")]
 }
 
+table Padding | spaces: Str {
+  nothing     | ""
+  space       | " "
+  tab         | "\t "
+}
+
+// How a venue might write a file. Each line is followed by a blank one that holds the padding.
+data Layout { padding: Padding, quotes_all: Bool, first_column: u8, has_cr: Bool }
+
+fn Layout.line(self, cells: [Text]) -> Text {
+  ending = if @has_cr { "\r\n" } else { "\n" }
+  padded = cells.map(cell => {
+    is_plain = not @quotes_all and cell.bytes.all(b => b is not '"' | ',' | '\r' | '\n')
+    written = if is_plain { copy cell } else { "\"" + cell.replace("\"", "\"\"") + "\"" }
+    "{@padding.spaces}{written}{@padding.spaces}"
+  })
+
+  padded.join(",") + ending + @padding.spaces + ending
+}
+
+fn Layout.row(self, cells: [Text]) -> Text {
+  first = Int(@first_column) % cells.size
+  @line(cells[first..] + cells[..first])
+}
+
+test "a file reads the same however it's laid out" (file: ReferenceFile, layout: Layout) {
+  var text = layout.line(["date", "{file.date}"])
+  text += layout.row(["security_id", "ticker", "venue", "name", "lot"])
+  for row in file.rows {
+    Details { ticker, venue, name } = row.details
+    text += layout.row([row.security_id, ticker, venue, name, ""])
+  }
+
+  expect ReferenceFile.parse(text + layout.line(["end", "{file.rows.size}"])) == file
+}
+
 test "a file that's cut short is rejected, wherever the cut is" {
   rows = List.filled_by(12, n => Row("US{n}", "T{n}", "XNYS", "Café, {n}"))
   text = ReferenceFile { date: march(1), rows }.to_csv()
@@ -64,6 +100,10 @@ test reasons_for {
   top + "US1,ACME,XNYS,Acme, Inc.\nend,1" => [:malformed(3, :wrong_cell_count)]
   top + "US1,ACME,XNYS,\"Acme\nend,1"     => [:malformed(3, :bad_csv(:unclosed_quote))]
   top + "end,0\nUS1,ACME,XNYS,Acme"       => [:malformed(4, :no_end)]
+  top + "end,0\n \n"                      => []
+  top + "US1, \"ACME\" ,XNYS,Acme\n  \nend,1" => []
+  top + " \nUS1,AC\"ME,XNYS,Acme\nend,1"  => [:malformed(4, :bad_csv(:bare_quote))]
+  top + ",,,\nend,1"                      => [:malformed(3, :bad_cell("security_id"))]
   top + "end,0"                           => []
   [0xff]                                  => [:not_utf8]
 }

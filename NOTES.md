@@ -5,27 +5,32 @@
 - **What tells a ticker change from a delisting and a new listing?** The spec gives no file format. Here each row has a security id, such as an ISIN, which the venue must never give to another company. A delisted id that comes back is the same listing, with the same number.
 - **Does cooling apply to ticker changes?** The spec names only delistings and new listings. But a late report would land on the wrong company just the same, so here a ticker change frees the old ticker to cool, and can't take one that is cooling. Two listings can't swap tickers in a day.
 - **What if the venue really does reuse a ticker too soon?** The whole file is rejected, as the spec says, and so is each later one that does the same. If the old holder leaves in that same file, its ticker never starts to cool. Someone has to apply the file without the newcomer's row. There is no override.
+- **Should a longer period keep a listing from taking back its own ticker?** Say that A frees a ticker, B gets it once it has cooled, and then the period grows or a holiday is added. If B leaves and comes back before A's longer cooling has ended, it's refused. That's the safer reading of rule 2.
 
 ## Rules that must always hold
 1. On any date, a ticker belongs to at most one listing, and every live ticker leads to its listing.
 2. A freed ticker goes to no other company until the cooling period has passed, counted in business days against the holiday calendar.
-3. A listing keeps its number for good, through renames, ticker changes and delisting.
+3. A listing keeps its number and its history for good, through renames, ticker changes, delisting and restarts.
 4. A late trade report finds the company that had the ticker on the day of the trade, whatever has been applied since.
 5. Applying the same day's file twice leaves the directory unchanged.
 6. A rejected file changes nothing, and the rejection gives the reasons.
 7. After a file is accepted, the directory lists just what that file lists.
+8. Each change that a file makes is reported once.
 
 ## Other rules
 - The cooling period is at least one business day. Saturdays and Sundays are never business days.
-- A listing can take back its own freed ticker at once. A security that comes back is reported as `listed`, with its old number.
+- A listing can take back its own freed ticker at once, unless another listing has it or is still cooling it. A security that comes back is reported as `listed`, with its old number.
 - A new period or calendar applies to tickers that were freed earlier, but takes no live ticker away.
 - A directory knows nothing of the tickers that were freed before its first file.
-- A file for a date that the directory has reached is accepted only if it agrees with what the directory has for that date, in any row order. So a correction has to wait for the next day's file.
+- A file for a date that the directory has reached is accepted only if it agrees with what the directory has for that date, in any row order. So a correction has to wait for the next day's file. Its rejection gives its duplicates and `rewrites_history`, and says nothing of cooling.
 - A day can be skipped by applying a later file. The skipped day then keeps the previous day's listings for good, and its changes take the later date.
-- A file dated after `today` is rejected. One dated on a weekend or a holiday is accepted, but is never due.
+- If the venue answers with a later file than the one that was asked for, `file_for` returns it, and applying it skips the days between.
+- A file dated after `today` is rejected, with no other reason. One dated on a weekend or a holiday is accepted, but is never due.
 - A file with no rows, and a count of 0, delists everything.
-- A security may have only one row in a file, even if the rows are the same.
+- A security may have only one row in a file, even if the rows are the same. A row that repeats both a security and a ticker is reported as a duplicate security.
 - Tickers, venues and security ids are printable ASCII, and case matters. No cell may be blank.
 - A file's columns may be in any order. Other columns, blank lines and spaces around a cell are ignored.
 - Conflicts are looked for only in a file that's well formed.
 - Numbers start at 0, and are given out in the order of the file's rows.
+- Changes come in the order of the file's rows, and then the delistings by number. A listing's rename comes before its ticker change, and that before its move.
+- A rejection's duplicates come first, and then its other reasons in the order of the rows.

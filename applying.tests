@@ -109,6 +109,16 @@ test "a change of calendar affects what's cooling, but takes no live ticker away
     == [:ticker_cooling("BOLT", "US4", march(19))]
 }
 
+test "a longer period can keep a listing from taking back a ticker that another had before it" {
+  var directory = started()
+  _ = directory.events(2, [bolt])
+  _ = directory.events(5, [bolt, mining])
+  _ = directory.events(9, [bolt])
+  directory.set_cooling(Cooling { business_days: 10 })
+  expect directory.refusal(15, [bolt, mining]) == [:ticker_cooling("ACME", "US3", march(16))]
+  expect directory.events(16, [bolt, mining]) == [:listed(mining.details)]
+}
+
 test "holidays that are added while a ticker is cooling make it wait longer" {
   var directory = started()
   _ = directory.events(2, [bolt])

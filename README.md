@@ -76,16 +76,38 @@ test "a bad delivery is put right on the next try" with feed {
 ```
 
 ## What's proved
+**Tickers**
 - On any date, a ticker belongs to at most one listing, and `find` returns that listing. That holds for a loaded directory too.
-- When a file gives a listing a ticker, a whole cooling period of business days has passed since any other listing had it.
-- No file changes a security's number, and no two securities share one.
+- When a file gives a listing a ticker, a whole cooling period of business days has passed since any other listing had it. Once that period has passed, the ticker isn't refused.
+- The period and the holidays are just those that you last gave. No file changes them. Whether they're the venue's real ones is up to you.
+
+**Numbers and histories**
+- No call changes a security's number, and no two securities share one.
+- A history is only ever added to. It's oldest first, with at most one entry for a day.
 - Once `find` has answered for a date, no later file changes the answer.
+- If what `bytes.encode` saved loads, it has the saved directory's numbers, histories, cooling and `as_of`. That it does load is only tested. A save has no checksum, so this says nothing of one that was altered.
+
+**Applying a file**
+- A file is accepted if it has no conflict and isn't dated after today, and otherwise it's rejected.
+- After a file is accepted, the directory lists exactly its rows on its date. If that date is new, it becomes `as_of`.
+- `apply` reports each new listing, rename, ticker change, move to another venue and delisting once, with the right number and details, and reports nothing else.
 - A file that's applied twice in a row is accepted again, and changes nothing. No file for a date that has already been reached changes anything.
-- A rejected file changes nothing.
-- After a file is accepted, the directory lists exactly its rows on its date.
-- A file with no conflict is accepted, unless it's dated after today. That a ticker's cooling starts no later than it should is only tested.
+- A rejected file changes nothing. Its rejection has at least one reason, has every one that applies, and has no other. NOTES.md says which apply to a file that's dated in the past or the future.
+
+**The feed**
+- The dates that are due are just the business days after `as_of` and up to today, oldest first. For a new directory, only today can be due.
+- `file_for` returns a well-formed file as it was parsed, unless it's older than the one that was asked for. It returns no other.
+- No bytes make `ReferenceFile.parse` panic.
+
+The proofs about files start from a parsed `ReferenceFile`. They assume the claims of Stet's own libraries.
 
 ## What's only tested
-Reading and writing files, the changes that `apply` reports, which reasons a rejection gives, which dates are due, the fake feed, and that a loaded directory is the one that was saved. The package is also compared with a slow model of the spec, and run with 100,000 listings, where a day's file takes about a fifth of a second.
+- That a file is read and written correctly, and that a malformed one is rejected with the right reasons.
+- The order of the changes and of the reasons, their wording, and that numbers are given out in order from 0.
+- That every save loads, including one that the first version wrote.
+- The fake feed.
 
-A ticker, venue, id or name that your own code puts in a `Row` is checked at run time, and a bad one panics. Use `Ticker.of(text)` and the like for text from outside.
+The package is also compared with a slow model of the spec, on its changes, reasons, numbers and histories, while the cooling changes and the program restarts. It's run with 100,000 listings, where a day's file takes about a fifth of a second.
+
+## What's checked at run time
+A ticker, venue, id or name that your own code puts in a `Row` is checked at run time, and a bad one panics. Use `Ticker.of(text)` and the like for text from outside. The same goes for a period of less than one day, and a `Rejected` that you build with no reasons.

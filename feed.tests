@@ -105,6 +105,28 @@ test "a file with a date in the future doesn't block the real one" with feed {
   expect outcome(edit directory, 1) == "1 change"
 }
 
+test "a file that comes in place of an earlier one doesn't put a trade on the wrong company"
+    with feed {
+  // Acme is delisted on the 2nd. Once its ticker has cooled, Acme Mining has it for two days.
+  mining = Row("US3", "ACME", "XNYS", "Acme Mining")
+  Feed.publish(file_of(1, [acme]))
+  for day in 3..=11 {
+    Feed.publish(file_of(day, if day is 9..=10 { [mining] } else { [] }))
+  }
+
+  var directory = new_directory()
+  _ = outcome(edit directory, 1)
+
+  // The file for the 2nd is late, and until it comes the venue sends its newest one.
+  Feed.publish_bytes(march(2), file_of(11, []).to_csv())
+  _ = outcome(edit directory, 11)
+  Feed.publish(file_of(2, []))
+  _ = outcome(edit directory, 11)
+
+  number = directory.find("ACME", march(9)) else panic("it was listed that day")
+  expect directory.listing(number)?.security_id == "US3"
+}
+
 // A listing, a ticker change, a quiet day, a delisting, and a freed ticker that's used again.
 fn first_week() -> List<ReferenceFile> {
   zenith = Row("US1", "ZEN", "XNYS", "Acme")

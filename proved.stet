@@ -2,6 +2,7 @@
 
 import time { Date }
 import ./directory { Directory, Number }
+import ./feed { Feed }
 import ./reference { ReferenceFile }
 
 // A file that has been applied is accepted again, reports no changes, and makes none.
@@ -53,4 +54,21 @@ pub fn report_late(
   }
 
   directory.find(ticker, traded) == prompt
+}
+
+// One turn of the morning's loop. Whatever the venue answers, no business day is skipped: the
+// directory only comes to answer for one by applying that day's own file.
+pub fn take_due_file(edit directory: Directory, today: Date, answer: Feed.fetch) {
+  require directory.as_of is not none
+
+  claim every day: Date {
+    if directory.cooling.calendar.is_business_day(day)
+        and directory.has_reached(day)
+        and not (old directory).has_reached(day) {
+      answer is :file(bytes) and ReferenceFile.parse(bytes) returns file and file.date == day
+    }
+  }
+
+  date = feed.due_dates(directory, today).first() else return
+  _ = directory.apply(feed.file_for(date, answer), today)
 }

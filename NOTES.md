@@ -16,6 +16,7 @@
 6. A rejected file changes nothing, and the rejection gives the reasons.
 7. After a file is accepted, the directory lists just what that file lists.
 8. Each change that a file makes is reported once.
+9. Nothing that the venue sends makes the directory skip a business day. Only the caller can choose to.
 
 ## Other rules
 - The cooling period is at least one business day. Saturdays and Sundays are never business days.
@@ -24,7 +25,7 @@
 - A directory knows nothing of the tickers that were freed before its first file.
 - A file for a date that the directory has reached is accepted only if it agrees with what the directory has for that date, in any row order. So a correction has to wait for the next day's file. Its rejection gives its duplicates and `rewrites_history`, and says nothing of cooling.
 - A day can be skipped by applying a later file. The skipped day then keeps the previous day's listings for good, and its changes take the later date.
-- If the venue answers with a later file than the one that was asked for, `file_for` returns it, and applying it skips the days between.
+- If the venue answers with another day's file, earlier or later, the one that was asked for hasn't arrived.
 - A file dated after `today` is rejected, with no other reason. One dated on a weekend or a holiday is accepted, but is never due.
 - A file with no rows, and a count of 0, delists everything.
 - A security may have only one row in a file, even if the rows are the same. A row that repeats both a security and a ticker is reported as a duplicate security.

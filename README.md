@@ -49,7 +49,9 @@ It's CSV in UTF-8, and lists every security that's live on its date, so one that
 
 A ticker is freed on the date of the first file without it, and that day counts toward its cooling. With a period of three days and no holidays, one that's freed on Thursday can be used again on Tuesday.
 
-To get past a rejected file, correct its `rows` and apply it again. NOTES.md has the finer rules.
+To get past a rejected file, correct its `rows` and apply it again.
+
+A day whose file never comes holds up the later ones. If the venue was closed, add the day to the holidays. Otherwise you can skip it by fetching and applying the next day's file yourself, but `find` then answers for the skipped day from the day before, which may be wrong. NOTES.md has the finer rules.
 
 ## Testing your program against a bad feed
 A test that says `with feed` gets a fake venue. Each fetch meets the next fault that you list, and then the file arrives. The faults are `late`, `slow`, `down`, `twice`, `truncated`, `lost_row`, `garbled` and `error_page`, and `Feed.publish_bytes` serves anything else.
@@ -96,7 +98,8 @@ test "a bad delivery is put right on the next try" with feed {
 
 **The feed**
 - The dates that are due are just the business days after `as_of` and up to today, oldest first. For a new directory, only today can be due.
-- `file_for` returns a well-formed file as it was parsed, unless it's older than the one that was asked for. It returns no other.
+- `file_for` returns a well-formed file as it was parsed, if it's for the date that was asked for. It returns no other.
+- Once a directory has had a file, `catch_up`'s three steps (`due_dates`, `file_for` and `apply`) never skip a business day, whatever the venue sends.
 - No bytes make `ReferenceFile.parse` panic.
 
 The proofs about files start from a parsed `ReferenceFile`. They assume the claims of Stet's own libraries.

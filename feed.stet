@@ -22,8 +22,14 @@ pub port Feed {
 // The failure for a file that's still to come, and is worth asking for again.
 pub data NotArrived { date: Date, cause: Cause }
 
-// With `earlier_file`, the venue sent an old file again. With `broken`, the call broke off.
-pub type Cause = not_published | earlier_file | unreachable | timed_out | canceled | broken
+pub type Cause =
+  | not_published
+  | earlier_file  // The venue sent an old file again.
+  | later_file    // The venue sent a file out of turn, or one with a mistyped date.
+  | unreachable
+  | timed_out
+  | canceled
+  | broken  // The call broke off.
 
 NotArrived is Shown {
   fn text(self) -> Text { "the file for {@date} hasn't arrived: {describe(@cause)}" }
@@ -32,6 +38,7 @@ NotArrived is Shown {
 table describe(cause: Cause) -> Str {
   :not_published => "the venue hasn't published it"
   :earlier_file  => "the venue sent an earlier one"
+  :later_file    => "the venue sent a later one"
   :unreachable   => "the venue can't be reached"
   :timed_out     => "the venue took too long"
   :canceled      => "the download was canceled"
@@ -57,22 +64,22 @@ pub fn due_dates(directory: Directory, today: Date) -> List<Date> {
   )
 }
 
-// Reads what the feed answered when it was asked for a date. The file is for that date or a later
-// one, so an old file that comes again is never mistaken for the one that's due.
+// Reads what the feed answered when it was asked for a date. Only that date's file will do, since
+// an old one says nothing new, and applying a later one would skip the date for good.
 pub fn file_for(date: Date, answer: Feed.fetch) -> ReferenceFile fails NotArrived | Rejected {
-  claim if succeeds { answer is :file(_) and result.date >= date }
+  claim if succeeds { answer is :file(_) and result.date == date }
   claim if succeeds and answer is :file(bytes) { result == ReferenceFile.parse(bytes) }
   claim if answer is :file(bytes)
       and ReferenceFile.parse(bytes) returns file
-      and file.date >= date {
+      and file.date == date {
     succeeds
   }
 
   cause: Cause = match answer {
     :file(bytes) => {
       file = ReferenceFile.parse(bytes)
-      if file.date >= date { return file }
-      :earlier_file
+      if file.date == date { return file }
+      if file.date < date { :earlier_file } else { :later_file }
     }
     :not_published => :not_published
     :unreachable => :unreachable

@@ -27,9 +27,9 @@ test "yesterday's file doesn't pass for today's" {
   expect file_for(march(3), :file(bytes_of(file))) fails NotArrived { cause: :earlier_file, .. }
 }
 
-test "a later file is taken in place of the one that was asked for" {
+test "tomorrow's file doesn't pass for today's" {
   file = file_of(3, [acme])
-  expect file_for(march(2), :file(bytes_of(file))) == file
+  expect file_for(march(2), :file(bytes_of(file))) fails NotArrived { cause: :later_file, .. }
 }
 
 test "a download that was canceled or broke off says so" {
@@ -100,7 +100,8 @@ test "no fault passes for a file, whatever the rows are" (file: ReferenceFile, f
 test "a file with a date in the future doesn't block the real one" with feed {
   var directory = new_directory()
   Feed.publish_bytes(march(1), file_of(400, [acme]).to_csv())
-  expect outcome(edit directory, 1) == "the file is dated 2028-04-03, which is still to come"
+  expect outcome(edit directory, 1)
+    == "the file for 2027-03-01 hasn't arrived: the venue sent a later one"
   Feed.publish(file_of(1, [acme]))
   expect outcome(edit directory, 1) == "1 change"
 }
@@ -125,6 +126,17 @@ test "a file that comes in place of an earlier one doesn't put a trade on the wr
 
   number = directory.find("ACME", march(9)) else panic("it was listed that day")
   expect directory.listing(number)?.security_id == "US3"
+}
+
+test "a day whose file never comes holds up the later ones, until it's skipped on purpose"
+    with feed {
+  for day in [1, 3, 4] { Feed.publish(file_of(day, [acme])) }
+  var directory = new_directory()
+  _ = outcome(edit directory, 1)
+  expect outcome(edit directory, 4).contains("hasn't published") and directory.as_of == march(1)
+
+  _ = directory.apply(file_for(march(3), Feed.fetch("venue.example", march(3))), march(4))
+  expect outcome(edit directory, 4) == "0 changes" and directory.as_of == march(4)
 }
 
 // A listing, a ticker change, a quiet day, a delisting, and a freed ticker that's used again.

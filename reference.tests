@@ -90,6 +90,11 @@ test "every malformed row is reported with its line" {
   ]
 }
 
+test "a name that's only a no-break space, or any other kind of space, is blank" {
+  name = each("\u{a0}", "\u{3000}", "\u{200b}", "\u{b}", "\u{a0} \u{a0}")
+  expect reasons_for(top + "US1,ACME,XNYS,{name}\nend,1") == [:malformed(3, :bad_cell("name"))]
+}
+
 test reasons_for {
   ""                                      => [:malformed(1, :no_date)]
   "<html>Not found</html>"                => [:malformed(1, :no_date)]

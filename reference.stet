@@ -13,7 +13,7 @@ import ./listing { Details, Name, SecurityId, Ticker, Venue }
 import ./rejection { Flaw, Reason, Rejected }
 
 pub data ReferenceFile { date: Date, rows: List<Row> }
-pub data Row { security_id: SecurityId, details: Details }
+pub data Row { security_id: SecurityId, details: Details } where not details.name.is_blank()
 
 pub fn Row.new(
   take security_id: SecurityId,

@@ -29,8 +29,8 @@
 - A file dated after `today` is rejected, with no other reason. One dated on a weekend or a holiday is accepted, but is never due.
 - A file with no rows, and a count of 0, delists everything.
 - A security may have only one row in a file, even if the rows are the same. A row that repeats both a security and a ticker is reported as a duplicate security.
-- Tickers, venues and security ids are printable ASCII, and case matters. No cell may be blank.
-- A file's columns may be in any order. Other columns, blank lines and spaces around a cell are ignored.
+- Tickers, venues and security ids are printable ASCII, and case matters. None of those may be blank, and nor may a name. One that's only no-break or zero-width spaces counts as blank.
+- A file's columns may be in any order. Other columns, blank lines, and plain spaces and tabs around a cell are ignored.
 - Conflicts are looked for only in a file that's well formed.
 - Numbers start at 0, and are given out in the order of the file's rows.
 - Changes come in the order of the file's rows, and then the delistings by number. A listing's rename comes before its ticker change, and that before its move.

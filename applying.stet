@@ -7,7 +7,7 @@ pub data Change { number: Number, security_id: SecurityId, event: Event }
 
 pub type Event =
   | listed(Details)
-  | renamed(from: Name, to: Name)
+  | renamed(from: RecordedName, to: RecordedName)
   | ticker_changed(from: Ticker, to: Ticker)
   | venue_changed(from: Venue, to: Venue)
   | delisted(Details)

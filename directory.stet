@@ -6,7 +6,7 @@ import bytes { Bytes }
 import idmap { Id, IdMap }
 import time { Date }
 import ./cooling { Cooling }
-import ./listing { Details, Entry, Listing, Name, SecurityId, Ticker, Venue }
+import ./listing { Details, Entry, Listing, RecordedName, SecurityId, Ticker, Venue }
 import ./reference { ReferenceFile, Row, are_distinct, has_repeat }
 import ./rejection { Reason, Rejected }
 

@@ -11,10 +11,13 @@ pub type Code = Text
 pub type SecurityId = Code
 pub type Ticker = Code
 pub type Venue = Code
-pub type Name = Text where not it.is_empty() and it == it.trim()
+pub type Name = RecordedName where not it.is_blank()
+
+// A name in a history. An old save may have one that's only a no-break space, and has to load.
+pub type RecordedName = Text where not it.is_empty() and it == it.trim()
 
 // The parts of a listing that can change from one day to the next.
-pub data Details { ticker: Ticker, venue: Venue, name: Name }
+pub data Details { ticker: Ticker, venue: Venue, name: RecordedName }
 
 // A listing's details from `date` until the next entry. With no details, it was delisted.
 pub data Entry { date: Date, details: Details? }

@@ -47,6 +47,19 @@ test "a directory that the first version saved still loads" {
   expect load(saved) is some(loaded) and loaded.is_same_as(busy())
 }
 
+// What an early version saved on the 1st, for a listing whose name was only a no-break space.
+const blank_name = [
+  "83530ee85eff9e198e518294719ea90381628160a103501d766bc375822b08c2aa198e5183661bdf3064f544584e",
+  "595342c2a04441434d450043555331",
+].join("")
+
+test "a save that has a blank name still loads, and the next file can correct it" {
+  saved = codec.from_hex(blank_name) else panic("it's hex")
+  var loaded = load(saved) else panic("it was a good save")
+  expect loaded.apply(file_of(2, [acme]), march(2)).map(change => change.event)
+    == [:renamed("\u{a0}", "Acme")]
+}
+
 test "a directory that has had no file can be saved" {
   directory = Directory(Cooling { business_days: 3 })
   expect load(bytes.encode(directory)) is some(loaded) and loaded.is_same_as(directory)

@@ -24,6 +24,7 @@ pub type SecurityId = listing.SecurityId
 pub type Ticker = listing.Ticker
 pub type Venue = listing.Venue
 pub type Name = listing.Name
+pub type RecordedName = listing.RecordedName
 pub type Details = listing.Details
 
 pub type ReferenceFile = reference.ReferenceFile

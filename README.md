@@ -90,7 +90,7 @@ test "a bad delivery is put right on the next try" with feed {
 - If what `bytes.encode` saved loads, it has the saved directory's numbers, histories, cooling and `as_of`. That it does load is only tested. A save has no checksum, so this says nothing of one that was altered.
 
 **Applying a file**
-- A file is accepted if it has no conflict and isn't dated after today, and otherwise it's rejected.
+- A file is accepted if it has no conflict and isn't dated after today, and otherwise it's rejected. No file makes `apply` panic.
 - After a file is accepted, the directory lists exactly its rows on its date. If that date is new, it becomes `as_of`.
 - `apply` reports each new listing, rename, ticker change, move to another venue and delisting once, with the right number and details, and reports nothing else.
 - A file that's applied twice in a row is accepted again, and changes nothing. No file for a date that has already been reached changes anything.

@@ -29,6 +29,9 @@ Event is Shown {
 //
 // `today` keeps out a file with a mistyped date, after which every real one would be too old.
 pub fn Directory.apply(edit self, file: ReferenceFile, today: Date) -> List<Change> fails Rejected {
+  // Every file is accepted or rejected. The claims below would all allow a panic halfway through.
+  claim never panics
+
   // A rejected file changes nothing, and neither does a second file for a date.
   claim if fails or (old self).has_reached(file.date) { identical(self, old self) }
   claim if succeeds and (old self).has_reached(file.date) { result.is_empty() }

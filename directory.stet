@@ -33,8 +33,13 @@ pub type Directory {
     (@numbers.get(security_id) == number) == (@listing(number)?.security_id == security_id)
   }
 
+  // `holders` leaves out no holder of a ticker, and has only real listings.
   claim every ticker: Ticker, date: Date, number: Number {
     if @has_ticker(number, ticker, date) { @holders_of(ticker).has(number) }
+  }
+
+  claim every ticker: Ticker, number: Number {
+    if @holders_of(ticker).has(number) { @listing(number) is not none }
   }
 
   // No history runs ahead of the files.

@@ -6,12 +6,17 @@
 - **Does cooling apply to ticker changes?** The spec names only delistings and new listings. But a late report would land on the wrong company just the same, so here a ticker change frees the old ticker to cool, and can't take one that is cooling. Two listings can't swap tickers in a day.
 - **What if the venue really does reuse a ticker too soon?** The whole file is rejected, as the spec says, and so is each later one that does the same. If the old holder leaves in that same file, its ticker never starts to cool. Someone has to apply the file without the newcomer's row. There is no override.
 - **Should a longer period keep a listing from taking back its own ticker?** Say that A frees a ticker, B gets it once it has cooled, and then the period grows or a holiday is added. If B leaves and comes back before A's longer cooling has ended, it's refused. That's the safer reading of rule 2.
+- **What should `find` say for a day that the caller skipped?** It answers from the day before, with no warning. If a ticker changed hands and was freed again within a long gap, that's the wrong company. The alternatives are for `find` to fail for such a day, or for `apply` to refuse a file that leaves a gap.
+- **What should `find` say for a day before the first file?** It returns none, as if nobody had the ticker. It could fail instead, as it does for a day that's still to come.
+- **Can a company's security id change?** A real ISIN can, on a rename or a reverse split. Here that reads as another company taking a live ticker, so the file is rejected, and there's no way to keep the listing's number.
+- **Should a file that delists everything need confirming?** One with no rows and a count of 0 is accepted. The next file brings the listings back with their numbers, but that day's trades find nothing, for good.
+- **Should a save have a checksum?** It has none, and about a quarter of the one-bit changes to a small save still load, as a different directory. For now, the program that stores it has to guard it.
 
 ## Rules that must always hold
 1. On any date, a ticker belongs to at most one listing, and every live ticker leads to its listing.
 2. A freed ticker goes to no other company until the cooling period has passed, counted in business days against the holiday calendar.
 3. A listing keeps its number and its history for good, through renames, ticker changes, delisting and restarts.
-4. A late trade report finds the company that had the ticker on the day of the trade, whatever has been applied since.
+4. A late trade report finds the company that had the ticker on the day of the trade, whatever has been applied since, provided that day's file was applied.
 5. Applying the same day's file twice leaves the directory unchanged.
 6. A rejected file changes nothing, and the rejection gives the reasons.
 7. After a file is accepted, the directory lists just what that file lists.

@@ -79,7 +79,7 @@ test "a bad delivery is put right on the next try" with feed {
 
 ## What's proved
 **Tickers**
-- On any date, a ticker belongs to at most one listing, and `find` returns that listing. That holds for a loaded directory too.
+- On any date, a ticker belongs to at most one listing, and `find` returns that listing. That holds for a loaded directory too. For a day that you skipped, it goes by the last file before that day.
 - When a file gives a listing a ticker, a whole cooling period of business days has passed since any other listing had it. Once that period has passed, the ticker isn't refused.
 - The period and the holidays are just those that you last gave. No file changes them. Whether they're the venue's real ones is up to you.
 
@@ -113,4 +113,4 @@ The proofs about files start from a parsed `ReferenceFile`. They assume the clai
 The package is also compared with a slow model of the spec, on its changes, reasons, numbers and histories, while the cooling changes and the program restarts. It's run with 100,000 listings, where a day's file takes about a fifth of a second.
 
 ## What's checked at run time
-A ticker, venue, id or name that your own code puts in a `Row` is checked at run time, and a bad one panics. Use `Ticker.of(text)` and the like for text from outside. The same goes for a period of less than one day, and a `Rejected` that you build with no reasons.
+A ticker, venue, id or name that your own code puts in a `Row` is checked at run time, and a bad one panics. Use `Ticker.of(text)`, `Name.of(text)` and the like for text from outside. The same goes for a period of less than one day, and a `Rejected` that you build with no reasons.

@@ -128,7 +128,7 @@ fn Directory.advance(edit self, file: ReferenceFile) -> List<Change> {
   }
 
   updates = @diff(file)
-  @as_of = file.date
+  @reach(file.date)
   var changes = List<Change>()
   for at, update in updates {
     invariant @as_of == file.date and identical(@cooling, old @cooling)

@@ -17,6 +17,8 @@ pub type Directory {
   pub readonly cooling: Cooling,
   // The date of the latest file that was applied.
   pub readonly as_of: Date? = none,
+  // The date of each file that was applied. Histories don't show one that changed nothing.
+  file_dates: List<Date> = [],
   // A delisted security stays here, so that its trades still find it.
   listings: IdMap<Listing> = IdMap.new(),
   numbers: Map<SecurityId, Number> = Map(),
@@ -46,6 +48,15 @@ pub type Directory {
   claim every number: Number {
     if @listing(number) is some(listing) {
       every entry in listing.history { @has_reached(entry.date) }
+    }
+  }
+
+  // The files are oldest first, and a listing only changes on the date of one.
+  claim @as_of == @file_dates.last()
+  claim every j in 0..@file_dates.size, i in 0..j { @file_dates[i] <= @file_dates[j] }
+  claim every number: Number {
+    if @listing(number) is some(listing) {
+      every entry in listing.history { @file_dates.has(entry.date) }
     }
   }
 
@@ -139,6 +150,17 @@ fn Directory.holder_on(self, ticker: Str, date: Date) -> Number? {
   @holders_of(ticker).first_where(number => @has_ticker(number, ticker, date))
 }
 
+// Takes the directory to the date of a new file.
+fn Directory.reach(edit self, date: Date) {
+  proved require not @has_reached(date)
+
+  claim identical(self, Directory { ..old self, as_of: date, file_dates: @file_dates })
+  claim @file_dates == old @file_dates + [date]
+
+  @as_of = date
+  @file_dates.push(date)
+}
+
 // Adds an entry to a security's history, and returns its number. This is the only code that changes
 // a listing.
 fn Directory.record(edit self, security_id: SecurityId, entry: Entry) -> Number {
@@ -151,6 +173,7 @@ fn Directory.record(edit self, security_id: SecurityId, entry: Entry) -> Number 
   }
 
   claim @as_of == old @as_of and identical(@cooling, old @cooling)
+  claim @file_dates == old @file_dates
   claim @number_of(security_id) == result
   claim (old self).number_of(security_id) == result or (old self).listing(result) is none
   claim every other: SecurityId {

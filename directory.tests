@@ -1,7 +1,11 @@
 import ./helpers { march }
 
+// Changes one listing on a day. The days since the last change had files that changed nothing.
 fn Directory.set(edit self, day: Int, security_id: SecurityId, ticker: Ticker?) -> Number {
-  @as_of = march(day)
+  for date in (@as_of else march(day)).through(march(day)) {
+    if not @has_reached(date) { @reach(date) }
+  }
+
   details =
     ticker.map(each_ticker => Details { ticker: each_ticker, venue: "XNYS", name: "A name" })
   @record(security_id, Entry { date: march(day), details })
@@ -9,8 +13,8 @@ fn Directory.set(edit self, day: Int, security_id: SecurityId, ticker: Ticker?) 
 
 // An IdMap has no `==`, so neither does a Directory.
 fn Directory.is_same_as(self, other: Directory) -> Bool {
-  (@cooling, @as_of, @numbers, @holders)
-      == (other.cooling, other.as_of, other.numbers, other.holders)
+  (@cooling, @as_of, @file_dates, @numbers, @holders)
+      == (other.cooling, other.as_of, other.file_dates, other.numbers, other.holders)
     and @listings.values == other.listings.values
 }
 

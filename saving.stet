@@ -3,7 +3,13 @@
 part of directory
 
 // The indexes aren't saved. Loading records each entry again, so it can't break the type's claims.
-pub data Saved { cooling: Cooling, as_of: Date?, journal: List<SavedEntry> }
+pub data Saved {
+  cooling: Cooling,
+  as_of: Date?,
+  journal: List<SavedEntry>,
+  file_dates: List<Date>? = none,  // An old save doesn't have them.
+}
+
 pub data SavedEntry { number: u64, security_id: SecurityId, entry: Entry }
 
 pub Directory is Bytes
@@ -37,7 +43,7 @@ pub Directory is StandIn {
 
     // The sort is stable, so each day's new listings stay in the order that they were numbered.
     journal.sort_by(saved => saved.entry.date)
-    Saved { cooling: @cooling, as_of: @as_of, journal }
+    Saved { cooling: @cooling, as_of: @as_of, journal, file_dates: @file_dates }
   }
 
   rejection = "must be a directory's history, in order"
@@ -55,13 +61,23 @@ pub Directory is StandIn {
       if not directory.restore(each_entry) { return none }
     }
 
-    if directory.as_of is some(latest) and not (saved.as_of is some(as_of) and latest <= as_of) {
-      return none
-    }
+    // So far the directory only has the files that changed something.
+    file_dates = saved.dates_of_files()
+    if not file_dates.is_sorted() or file_dates.last() != saved.as_of { return none }
+    if not Set.of(file_dates).has_all(Set.of(directory.file_dates)) { return none }
 
     directory.as_of = saved.as_of
+    directory.file_dates = file_dates
     directory
   }
+}
+
+// An old save counts as having had a file on every day from its earliest entry to its `as_of`.
+fn Saved.dates_of_files(self) -> List<Date> {
+  if @file_dates is some(dates) { return dates }
+  latest = @as_of else return []
+  earliest = @journal.first()?.entry.date else latest
+  earliest.through(latest)
 }
 
 // A number that a trade stored before a restart finds the same listing, with the same history,
@@ -88,7 +104,7 @@ fn Directory.restore(edit self, saved: SavedEntry) -> Bool {
   entry = saved.entry
   if @as_of is some(latest) and entry.date < latest { return false }
   if @history_of(saved.security_id).last()?.date == entry.date { return false }
-  @as_of = entry.date
+  if not @has_reached(entry.date) { @reach(entry.date) }
 
   if entry.details is some(details) and @holder_on(details.ticker, entry.date) is some(holder) {
     if @number_of(saved.security_id) != holder { return false }

@@ -44,7 +44,23 @@ const first_version = [
 
 test "a directory that the first version saved still loads" {
   saved = codec.from_hex(first_version) else panic("it's hex")
-  expect load(saved) is some(loaded) and loaded.is_same_as(busy())
+  var expected = busy()
+  expected.file_dates = march(1).through(march(9))
+  expect load(saved) is some(loaded) and loaded.is_same_as(expected)
+}
+
+// What was saved before saves had their files' dates: with no file, and after empty ones on the 1st
+// and the 3rd.
+const old_with_no_file = "83530ee85eff9ee08294719ea9038162816060"
+const old_with_no_listing = "83530ee85eff9e1990518294719ea9038162816060"
+
+fn load_hex(hex: Str) -> Directory {
+  load(codec.from_hex(hex) else panic("it's hex")) else panic("it was a good save")
+}
+
+test "an old save with no history has had no file but its latest" {
+  expect load_hex(old_with_no_file).file_dates.is_empty()
+  expect load_hex(old_with_no_listing).file_dates == [march(3)]
 }
 
 // What an early version saved on the 1st, for a listing whose name was only a no-break space.
@@ -74,6 +90,7 @@ type Damage = shared_ticker | other_number | out_of_order | twice_in_a_day | ear
 
 test "a history that breaks a rule isn't loaded" {
   var saved = busy().stand_in()
+  if each(false, true) { saved.file_dates = none }  // An old save has none.
   expect Directory.from_stand_in(saved) is not none
   match each(Damage.all) {
     :shared_ticker => saved.journal[1].entry.details = bolt.details
@@ -85,4 +102,18 @@ test "a history that breaks a rule isn't loaded" {
   }
 
   expect Directory.from_stand_in(saved) is none
+}
+
+fn loads_with_files_on(days: [Int]) -> Bool {
+  Directory.from_stand_in(Saved { ..busy().stand_in(), file_dates: days.map(march) }) is not none
+}
+
+test loads_with_files_on {
+  [1, 2, 8, 9]     => true
+  [1, 2, 5, 8, 9]  => true
+  []               => false
+  [1, 8, 9]        => false  // A listing changed on the 2nd.
+  [2, 1, 8, 9]     => false
+  [1, 2, 8]        => false  // Its `as_of` is the 9th.
+  [1, 2, 8, 9, 10] => false
 }

@@ -42,6 +42,20 @@ fn Model.owner(self, ticker: Few, day: Int) -> Few? {
   @rows_on(day).first_where(row => row.ticker == ticker)?.company
 }
 
+// A day is unconfirmed if a business day comes after the last file on or before it, and no later
+// than the day itself. The files on either side then have to agree.
+fn Model.can_tell(self, ticker: Few, day: Int) -> Bool {
+  before = @files.last_where(file => file.day <= day) else return true
+  var is_unconfirmed = false
+  for since in before.day + 1..=day {
+    if @cooling.is_business_day(since) { is_unconfirmed = true }
+  }
+
+  if not is_unconfirmed { return true }
+  after = @files.first_where(file => file.day > day) else panic("the day has been reached")
+  @owner(ticker, before.day) == @owner(ticker, after.day)
+}
+
 // Every company that there has been. Its position here is its number.
 fn Model.companies(self) -> List<Few> {
   Set.of(@files.flat_map(file => file.rows.map(row => row.company))).keys()
@@ -241,15 +255,16 @@ fn expect_same(directory: Directory, model: Model) {
 
   for day in 1..=model.last_day() {
     for ticker in 0..=3 {
-      found = directory.find("T{ticker}", march(day))
-      row = model.rows_on(day).first_where(row => row.ticker == ticker) else {
-        expect found is none
-        continue
+      if model.can_tell(ticker, day) {
+        expect directory.find("T{ticker}", march(day))
+          == model.owner(ticker, day).map(company => model.number_of(company))
+      } else {
+        expect directory.find("T{ticker}", march(day)) fails _
       }
+    }
 
-      number = found else panic("a live ticker has a listing")
-      expect number == model.number_of(row.company)
-      listing = directory.listing(number) else panic("a number has a listing")
+    for row in model.rows_on(day) {
+      listing = directory.listing(model.number_of(row.company)) else panic("a number has a listing")
       expect listing.security_id == "US{row.company}"
       expect listing.details_on(march(day)) == real_row(row).details
     }

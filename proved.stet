@@ -56,6 +56,33 @@ pub fn report_late(
   directory.find(ticker, traded) == prompt
 }
 
+// A trade between two files goes by the earlier one. But if a business day has gone by without a
+// file, the later one has to agree, or the trade is refused.
+pub fn report_between_files(
+  edit directory: Directory,
+  ticker: Str,
+  traded: Date,
+  file: ReferenceFile,
+  today: Date,
+) -> ProofOnly<Bool> {
+  claim succeeds and result
+
+  latest = directory.as_of else return proof_only(true)
+  if not (latest <= traded < file.date) { return proof_only(true) }
+  spec is_unconfirmed = any day: Date {
+    latest < day <= traded and directory.cooling.calendar.is_business_day(day)
+  }
+
+  before = directory.find(ticker, latest)
+  _ = directory.apply(file, today) catch _ { return proof_only(true) }
+  after = directory.find(ticker, file.date)
+  found = directory.find(ticker, traded) catch _ {
+    return proof_only(is_unconfirmed and before != after)
+  }
+
+  proof_only(found == before and (found == after or not is_unconfirmed))
+}
+
 // One turn of the morning's loop. Whatever the venue answers, no business day is skipped: the
 // directory only comes to answer for one by applying that day's own file.
 pub fn take_due_file(edit directory: Directory, today: Date, answer: Feed.fetch) {

@@ -6,7 +6,6 @@
 - **Does cooling apply to ticker changes?** The spec names only delistings and new listings. But a late report would land on the wrong company just the same, so here a ticker change frees the old ticker to cool, and can't take one that is cooling. Two listings can't swap tickers in a day.
 - **What if the venue really does reuse a ticker too soon?** The whole file is rejected, as the spec says, and so is each later one that does the same. If the old holder leaves in that same file, its ticker never starts to cool. Someone has to apply the file without the newcomer's row. There is no override.
 - **Should a longer period keep a listing from taking back its own ticker?** Say that A frees a ticker, B gets it once it has cooled, and then the period grows or a holiday is added. If B leaves and comes back before A's longer cooling has ended, it's refused. That's the safer reading of rule 2.
-- **What should `find` say for a day that the caller skipped?** It answers from the day before, with no warning. If a ticker changed hands and was freed again within a long gap, that's the wrong company. The alternatives are for `find` to fail for such a day, or for `apply` to refuse a file that leaves a gap.
 - **What should `find` say for a day before the first file?** It returns none, as if nobody had the ticker. It could fail instead, as it does for a day that's still to come.
 - **Can a company's security id change?** A real ISIN can, on a rename or a reverse split. Here that reads as another company taking a live ticker, so the file is rejected, and there's no way to keep the listing's number.
 - **Should a file that delists everything need confirming?** One with no rows and a count of 0 is accepted. The next file brings the listings back with their numbers, but that day's trades find nothing, for good.
@@ -16,20 +15,22 @@
 1. On any date, a ticker belongs to at most one listing, and every live ticker leads to its listing.
 2. A freed ticker goes to no other company until the cooling period has passed, counted in business days against the holiday calendar.
 3. A listing keeps its number and its history for good, through renames, ticker changes, delisting and restarts.
-4. A late trade report finds the company that had the ticker on the day of the trade, whatever has been applied since, provided that day's file was applied.
+4. A late trade report gets the company that had the ticker that day, or a refusal. For an unconfirmed date, it gets a listing only if the files on both sides agree.
 5. Applying the same day's file twice leaves the directory unchanged.
 6. A rejected file changes nothing, and the rejection gives the reasons.
 7. After a file is accepted, the directory lists just what that file lists.
 8. Each change that a file makes is reported once.
 9. Nothing that the venue sends makes the directory skip a business day. Only the caller can choose to.
+10. Once `find` has answered or refused for a date that has been reached, no later file and no restart changes that.
 
 ## Other rules
 - The cooling period is at least one business day. Saturdays and Sundays are never business days.
 - A listing can take back its own freed ticker at once, unless another listing has it or is still cooling it. A security that comes back is reported as `listed`, with its old number.
 - A new period or calendar applies to tickers that were freed earlier, but takes no live ticker away.
 - A directory knows nothing of the tickers that were freed before its first file.
-- A file for a date that the directory has reached is accepted only if it agrees with what the directory has for that date, in any row order. So a correction has to wait for the next day's file. Its rejection gives its duplicates and `rewrites_history`, and says nothing of cooling.
-- A day can be skipped by applying a later file. The skipped day then keeps the previous day's listings for good, and its changes take the later date.
+- A file for a date that the directory has reached is accepted only if it agrees with what the directory has for that date, in any row order. It confirms nothing, and a correction has to wait for the next day's file. Its rejection gives its duplicates and `rewrites_history`, and says nothing of cooling.
+- A day can be skipped by applying a later file. Its changes then take the later date, in histories and for cooling.
+- A save from before the dates of files were kept counts as having had a file on every day from its earliest history entry to its `as_of`. With no entry, it has had one only on its `as_of`.
 - If the venue answers with another day's file, earlier or later, the one that was asked for hasn't arrived.
 - A file dated after `today` is rejected, with no other reason. One dated on a weekend or a holiday is accepted, but is never due.
 - A file with no rows, and a count of 0, delists everything.

@@ -30,7 +30,7 @@ You write the provider of `Feed` that downloads from your venue, and each fetch 
 | Call | What it does |
 |-|-|
 | `directory.apply(file, today)` | Applies a file and returns its changes, or fails with `Rejected { reasons }`. A repeat returns no changes. |
-| `directory.find(ticker, date)` | Returns the number of the listing that had the ticker on that date. It fails with `NotKnownYet` for a date after `directory.as_of`. |
+| `directory.find(ticker, date)` | Returns the number of the listing that had the ticker on that date. It fails with `NotKnownYet` for a date after `directory.as_of`, and with `Unconfirmed` if a missing file leaves it in doubt. |
 | `directory.listing(number)` | Returns a listing, live or delisted, with its `history` and `details_on(date)`. |
 | `directory.number_of(security_id)`, `all_numbers()` | Return one security's number, or all of them. |
 | `number.number()`, `Number.from_number(n)` | Turn a number into a u64 to store with a trade, and back. |
@@ -51,7 +51,18 @@ A ticker is freed on the date of the first file without it, and that day counts 
 
 To get past a rejected file, correct its `rows` and apply it again.
 
-A day whose file never comes holds up the later ones. If the venue was closed, add the day to the holidays. Otherwise you can skip it by fetching and applying the next day's file yourself, but `find` then answers for the skipped day from the day before, which may be wrong. NOTES.md has the finer rules.
+NOTES.md has the finer rules.
+
+## Days that have no file
+A day whose file never comes holds up the later ones. If the venue was closed, add the day to the holidays. Otherwise you can skip it by fetching and applying the next day's file yourself.
+
+A date is *unconfirmed* if a business day comes after the last file applied on or before it, and no later than the date itself. So a skipped Friday is unconfirmed, and so is its weekend. That goes by the calendar as it is when you call `find`.
+
+For such a date, `find` looks at the files on either side. If both give the ticker to the same listing, or both to nobody, that's the answer. Otherwise it fails with `Unconfirmed`, and waiting won't help.
+
+**A change that's made and undone within one gap can't be seen.** If a company took a ticker and gave it up between two files, `find` says that nobody had it.
+
+Only `find` refuses. `history`, `details_on` and `has_ticker` go by the last file on or before the date.
 
 ## Testing your program against a bad feed
 A test that says `with feed` gets a fake venue. Each fetch meets the next fault that you list, and then the file arrives. The faults are `late`, `slow`, `down`, `twice`, `truncated`, `lost_row`, `garbled` and `error_page`, and `Feed.publish_bytes` serves anything else.

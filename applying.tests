@@ -59,6 +59,7 @@ test "a move to another venue is reported by itself" {
 
 test "a freed ticker is refused until it has cooled, over a weekend and a holiday" {
   var directory = started()
+  expect directory.events(3, [acme, bolt]).is_empty()
   expect directory.events(4, [bolt]) == [:delisted(acme.details)]
   for day in 5..=9 {
     expect directory.refusal(day, [bolt, mining]) == [:ticker_cooling("ACME", "US3", march(10))]

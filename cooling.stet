@@ -11,6 +11,17 @@ pub fn Calendar.is_business_day(self, date: Date) -> Bool {
   date.weekday() <= 5 and not @holidays.has(date)
 }
 
+// Returns true if a business day comes after `start`, and no later than `last`.
+pub fn Calendar.has_business_day_since(self, start: Date, last: Date) -> Bool {
+  claim result == any day: Date { start < day <= last and @is_business_day(day) }
+
+  for day in start.day_number()..last.day_number() {
+    if @is_business_day(Date.from_day_number(day + 1)) { return true }
+  }
+
+  false
+}
+
 // With no days at all, a ticker could pass from one company to another overnight.
 pub type BusinessDays = Int where it >= 1
 

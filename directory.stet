@@ -79,6 +79,13 @@ NotKnownYet is Shown {
   fn text(self) -> Text { "the directory hasn't reached {@date} yet" }
 }
 
+// The failure for a question that the files which were applied can't settle. Waiting won't help.
+pub data Unconfirmed { ticker: Text, date: Date }
+
+Unconfirmed is Shown {
+  fn text(self) -> Text { "no file confirms who had {@ticker} on {@date}" }
+}
+
 pub fn Directory.new(take cooling: Cooling) -> Directory {
   claim identical(result.cooling, old cooling) and result.as_of is none
   claim every number: Number { result.listing(number) is none }
@@ -96,15 +103,25 @@ pub fn Directory.set_cooling(edit self, take cooling: Cooling) {
 }
 
 // Returns the listing that had a ticker on a date, which is the one that a trade of that date is
-// in. Once it has answered for a date, the answer never changes.
-pub fn Directory.find(self, ticker: Str, date: Date) -> Number? fails NotKnownYet {
-  claim fails == not @has_reached(date)
+// in. If a business day has gone by without a file, the files on both sides have to agree. Once the
+// date has been reached, no later file changes the answer or the refusal.
+pub fn Directory.find(self, ticker: Str, date: Date) -> Number? fails NotKnownYet | Unconfirmed {
+  claim (fails NotKnownYet) == not @has_reached(date)
+  claim (fails Unconfirmed) == @is_in_doubt(ticker, date)
   claim if succeeds {
     every number: Number { (result == number) == @has_ticker(number, ticker, date) }
   }
 
   if not @has_reached(date) { fail NotKnownYet { date } }
-  @holder_on(ticker, date)
+  holder = @holder_on(ticker, date)
+  next = @file_dates.partition_point(filed => filed <= date)
+  if next > 0
+      and @cooling.calendar.has_business_day_since(@file_dates[next - 1], date)
+      and holder != @holder_on(ticker, @file_dates[next]) {
+    fail Unconfirmed { ticker, date }
+  }
+
+  holder
 }
 
 // Returns the listing with this number, even if it has been delisted.
@@ -221,6 +238,24 @@ fn Directory.record(edit self, security_id: SecurityId, entry: Entry) -> Number 
 
 fn has_ticker_in(listings: IdMap<Listing>, number: Number, ticker: Str, date: Date) -> Bool {
   listings.get(number) is some(listing) and listing.has_ticker_on(ticker, date)
+}
+
+pub spec fn Directory.has_file_for(self, date: Date) -> Bool { @file_dates.has(date) }
+
+// The date lies between two files that disagree about the ticker, and a business day has gone by
+// since the first of them.
+pub spec fn Directory.is_in_doubt(self, ticker: Str, date: Date) -> Bool {
+  any at in 1..@file_dates.size {
+    before = @file_dates[at - 1]
+    after = @file_dates[at]
+    date < after
+      and (any day: Date {
+        before < day <= date and @cooling.calendar.is_business_day(day)
+      })
+      and any number: Number {
+        @has_ticker(number, ticker, before) != @has_ticker(number, ticker, after)
+      }
+  }
 }
 
 // Each security has the number that it had, and all of its history. No day that had been reached is

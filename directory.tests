@@ -1,3 +1,4 @@
+import ./cooling { Calendar }
 import ./helpers { acme, bolt, file_of, march }
 
 // Changes one listing on a day. The days since the last change had files that changed nothing.
@@ -62,11 +63,82 @@ fn two_weeks_apart() -> Directory { after([file_of(1, [acme, bolt]), file_of(15,
 
 test "a skipped day only has an answer if the files on both sides agree" {
   directory = two_weeks_apart()
-  expect directory.find("ACME", march(9)) fails _
+  expect directory.find("ACME", march(9)) fails Unconfirmed { .. }
   expect directory.find("BOLT", march(9)) == directory.number_of("US2")
   expect directory.find("NOPE", march(9)) is none
 
   expect directory.find("ACME", march(1)) == directory.number_of("US1")
   expect directory.find("ACME", march(15)) is none
   expect directory.find("ACME", march(16)) fails NotKnownYet { .. }
+}
+
+test "a refusal names the ticker and the date" {
+  _ = two_weeks_apart().find("ACME", march(9)) catch e {
+    expect "{e}" == "no file confirms who had ACME on 2027-03-09"
+    return
+  }
+
+  expect false
+}
+
+fn Directory.restarted(self) -> Directory {
+  bytes.try_decode<Directory>(bytes.encode(self)) else panic("it was just saved")
+}
+
+const reshuffled: List<Row> = [
+  Row("US1", "ZEN", "XNYS", "Acme"),
+  bolt,
+  Row("US4", "NEW", "XNYS", "New"),
+]
+
+fn without_friday() -> Directory { after([file_of(4, [acme, bolt]), file_of(8, reshuffled)]) }
+
+test "a skipped Friday and its weekend stay unconfirmed, after a restart or a file that's too late" {
+  var directory = without_friday()
+  if each(false, true) { directory = directory.restarted() }
+  if each(false, true) {
+    expect directory.apply(file_of(5, [acme, bolt]), march(8)).is_empty()
+  }
+
+  day = march(each(5..=7))
+  expect directory.find(each("ACME", "ZEN", "NEW"), day) fails Unconfirmed { .. }
+  expect directory.find("BOLT", day) == directory.number_of("US2")
+}
+
+test "what's unconfirmed goes by the calendar as it is now" {
+  var directory = without_friday()
+  day = march(each(5, 6))
+  calendar = Calendar { holidays: Set.of([march(5)]) }
+  directory.set_cooling(Cooling { business_days: 3, calendar })
+  expect directory.find("ACME", day) == directory.number_of("US1")
+  expect directory.find("ZEN", day) is none
+
+  directory.set_cooling(Cooling { business_days: 3 })
+  expect directory.find(each("ACME", "ZEN"), day) fails Unconfirmed { .. }
+}
+
+test "a file that changes no listing still confirms its day and the weekend after it" {
+  var directory =
+    after([file_of(4, [acme, bolt]), file_of(5, [acme, bolt]), file_of(9, reshuffled)])
+  if each(false, true) { directory = directory.restarted() }
+  expect directory.find("ACME", march(each(5..=7))) == directory.number_of("US1")
+  expect directory.find("ACME", march(8)) fails Unconfirmed { .. }
+}
+
+test "a file that's dated on a weekend confirms the rest of it, but not the Friday before" {
+  directory = after([file_of(4, [acme, bolt]), file_of(6, [bolt]), file_of(8, [acme, bolt])])
+  expect directory.find("ACME", march(5)) fails Unconfirmed { .. }
+  expect directory.find("ACME", march(each(6, 7))) is none
+}
+
+test "a gap can run from the first date that there is to the last" {
+  first = Date { year: 0, month: 1, day: 1 }
+  last = Date { year: 9999, month: 12, day: 31 }
+  directory = after([
+    ReferenceFile { date: first, rows: [acme, bolt] },
+    ReferenceFile { date: last, rows: [bolt] },
+  ])
+  expect directory.find("ACME", first) == directory.number_of("US1")
+  expect directory.find("ACME", march(1)) fails Unconfirmed { .. }
+  expect directory.find("ACME", last) is none
 }

@@ -3,7 +3,9 @@
 
 import bytes
 import ./helpers { file_of, march }
-import ./symbols { Calendar, Change, Cooling, Directory, Entry, Event, Number, Reason, Row }
+import ./symbols {
+  Calendar, Change, Cooling, Directory, Entry, Event, Number, Reason, Row, Unconfirmed,
+}
 
 type Few = Int where 0 <= it <= 3
 type Period = Int where 1 <= it <= 4
@@ -259,7 +261,7 @@ fn expect_same(directory: Directory, model: Model) {
         expect directory.find("T{ticker}", march(day))
           == model.owner(ticker, day).map(company => model.number_of(company))
       } else {
-        expect directory.find("T{ticker}", march(day)) fails _
+        expect directory.find("T{ticker}", march(day)) fails Unconfirmed { .. }
       }
     }
 

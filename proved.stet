@@ -1,7 +1,7 @@
 // Laws about several calls. This file is only here for its proofs, and users can't import it.
 
 import time { Date }
-import ./directory { Directory, Number }
+import ./directory { Directory, NotKnownYet, Number, Unconfirmed }
 import ./feed { Feed }
 import ./reference { ReferenceFile }
 
@@ -15,25 +15,50 @@ pub fn apply_twice(edit directory: Directory, file: ReferenceFile, today: Date) 
   proof_only(changes.is_empty() and identical(directory, once))
 }
 
-// Once a file is accepted, each of its tickers leads to that row's security and details.
-pub fn find_row(edit directory: Directory, file: ReferenceFile, today: Date, at: Size) -> Bool {
+// Once a file is accepted, each of its tickers leads to that row's security and details. Only a
+// file that comes after its day was skipped can leave one unconfirmed.
+pub fn find_row(
+  edit directory: Directory,
+  file: ReferenceFile,
+  today: Date,
+  at: Size,
+) -> ProofOnly<Bool> {
   require at < file.rows.size
 
   claim succeeds and result
 
-  _ = directory.apply(file, today) catch _ { return true }
+  spec was_skipped = directory.has_reached(file.date) and not directory.has_file_for(file.date)
+  _ = directory.apply(file, today) catch _ { return proof_only(true) }
   row = file.rows[at]
   prove directory.number_of(row.security_id) is some(own)
     and directory.has_ticker(own, row.details.ticker, file.date)
     and directory.listing(own)?.security_id == row.security_id
 
-  number = directory.find(row.details.ticker, file.date) else return false
+  found = directory.find(row.details.ticker, file.date) catch _ { return proof_only(was_skipped) }
+  number = found else return proof_only(false)
   prove directory.number_of(row.security_id) == number
-  listing = directory.listing(number) else return false
-  listing.security_id == row.security_id and listing.details_on(file.date) == row.details
+  listing = directory.listing(number) else return proof_only(false)
+  proof_only(
+    listing.security_id == row.security_id and listing.details_on(file.date) == row.details
+  )
 }
 
-// A late trade report finds what a prompt one would have, whatever files have come since.
+// What `find` says, with its failures as values.
+type Answer = found(Number?) | unconfirmed | not_known_yet
+
+fn ask(directory: Directory, ticker: Str, date: Date) -> Answer {
+  found = directory.find(ticker, date) catch e {
+    return match e {
+      Unconfirmed(_) => :unconfirmed
+      NotKnownYet(_) => :not_known_yet
+    }
+  }
+
+  :found(found)
+}
+
+// A late trade report gets the answer or the refusal that a prompt one would have, whatever files
+// have come since.
 pub fn report_late(
   edit directory: Directory,
   ticker: Str,
@@ -41,19 +66,23 @@ pub fn report_late(
   files: [ReferenceFile],
   today: Date,
 ) -> Bool {
-  claim if (old directory).has_reached(traded) { succeeds and result }
+  claim if (old directory).has_reached(traded) { result }
 
-  prompt = directory.find(ticker, traded)
+  prompt = ask(directory, ticker, traded)
   for file in files {
-    invariant directory.has_reached(traded)
-    invariant every number: Number {
-      (prompt == number) == directory.has_ticker(number, ticker, traded)
+    invariant if (old directory).has_reached(traded) {
+      directory.has_reached(traded)
+        and directory.is_in_doubt(ticker, traded) == (old directory).is_in_doubt(ticker, traded)
+        and every number: Number {
+          directory.has_ticker(number, ticker, traded)
+            == (old directory).has_ticker(number, ticker, traded)
+        }
     }
 
     _ = directory.apply(file, today) catch _ { continue }
   }
 
-  directory.find(ticker, traded) == prompt
+  ask(directory, ticker, traded) == prompt
 }
 
 // A trade between two files goes by the earlier one. But if a business day has gone by without a

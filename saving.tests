@@ -58,6 +58,23 @@ fn load_hex(hex: Str) -> Directory {
   load(codec.from_hex(hex) else panic("it's hex")) else panic("it was a good save")
 }
 
+// What was saved then for `two_weeks_apart()`.
+const old_with_gap = [
+  "83530ee85eff9e199c518294719ea90381628160a303501d766bc375822b08c2aa198e5183661bdf3064f544584e",
+  "59534441636d654441434d450043555331822b08c2aa198e5183661bdf3064f544584e415344426f6c7444424f4c",
+  "540143555332822b08c2aa199c51e00043555331",
+].join("")
+
+test "an old save counts as having had every day's file, and only a later gap is unconfirmed" {
+  var loaded = load_hex(old_with_gap)
+  expect loaded.find("ACME", march(9)) == loaded.number_of("US1")
+
+  _ = loaded.apply(file_of(17, [Row("US2", "BLT", "XNAS", "Bolt")]), march(17))
+  if each(false, true) { loaded = loaded.restarted() }
+  expect loaded.find("BOLT", march(16)) fails Unconfirmed { .. }
+  expect loaded.find("ACME", march(9)) == loaded.number_of("US1")
+}
+
 test "an old save with no history has had no file but its latest" {
   expect load_hex(old_with_no_file).file_dates.is_empty()
   expect load_hex(old_with_no_listing).file_dates == [march(3)]

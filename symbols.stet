@@ -13,6 +13,7 @@ pub type Number = directory.Number
 pub type Change = directory.Change
 pub type Event = directory.Event
 pub type NotKnownYet = directory.NotKnownYet
+pub type Unconfirmed = directory.Unconfirmed
 
 pub type BusinessDays = cooling.BusinessDays
 pub type Calendar = cooling.Calendar

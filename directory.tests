@@ -72,6 +72,12 @@ test "a skipped day only has an answer if the files on both sides agree" {
   expect directory.find("ACME", march(16)) fails NotKnownYet { .. }
 }
 
+test "it doesn't guess about a day before its first file" {
+  var directory = after([file_of(3, [acme])])
+  if each(false, true) { directory = directory.restarted() }
+  expect directory.find(each("ACME", "NOPE"), march(2)) fails Unconfirmed { .. }
+}
+
 test "a refusal names the ticker and the date" {
   _ = two_weeks_apart().find("ACME", march(9)) catch e {
     expect "{e}" == "no file confirms who had ACME on 2027-03-09"

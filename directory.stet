@@ -112,6 +112,11 @@ pub fn Directory.find(self, ticker: Str, date: Date) -> Number? fails NotKnownYe
     every number: Number { (result == number) == @has_ticker(number, ticker, date) }
   }
 
+  // Every answer rests on a file, even an answer of nobody.
+  claim if succeeds {
+    any filed: Date { @has_file_for(filed) and filed <= date }
+  }
+
   if not @has_reached(date) { fail NotKnownYet { date } }
   holder = @holder_on(ticker, date)
   next = @file_dates.partition_point(filed => filed <= date)

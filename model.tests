@@ -45,9 +45,10 @@ fn Model.owner(self, ticker: Few, day: Int) -> Few? {
 }
 
 // A day is unconfirmed if a business day comes after the last file on or before it, and no later
-// than the day itself. The files on either side then have to agree.
+// than the day itself. The files on either side then have to agree. Nothing is known of the days
+// before the first file.
 fn Model.can_tell(self, ticker: Few, day: Int) -> Bool {
-  before = @files.last_where(file => file.day <= day) else return true
+  before = @files.last_where(file => file.day <= day) else return false
   var is_unconfirmed = false
   for since in before.day + 1..=day {
     if @cooling.is_business_day(since) { is_unconfirmed = true }
@@ -255,7 +256,9 @@ fn expect_same(directory: Directory, model: Model) {
     expect directory.listing(model.number_of(company))?.history == model.history(company)
   }
 
-  for day in 1..=model.last_day() {
+  // The days -1 and 0 are the weekend before the earliest file.
+  if model.files.is_empty() { return }
+  for day in -1..=model.last_day() {
     for ticker in 0..=3 {
       if model.can_tell(ticker, day) {
         expect directory.find("T{ticker}", march(day))

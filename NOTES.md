@@ -6,7 +6,6 @@
 - **Does cooling apply to ticker changes?** The spec names only delistings and new listings. But a late report would land on the wrong company just the same, so here a ticker change frees the old ticker to cool, and can't take one that is cooling. Two listings can't swap tickers in a day.
 - **What if the venue really does reuse a ticker too soon?** The whole file is rejected, as the spec says, and so is each later one that does the same. If the old holder leaves in that same file, its ticker never starts to cool. Someone has to apply the file without the newcomer's row. There is no override.
 - **Should a longer period keep a listing from taking back its own ticker?** Say that A frees a ticker, B gets it once it has cooled, and then the period grows or a holiday is added. If B leaves and comes back before A's longer cooling has ended, it's refused. That's the safer reading of rule 2.
-- **What should `find` say for a day before the first file?** It returns none, as if nobody had the ticker. It could fail instead, as it does for a day that's still to come.
 - **Can a company's security id change?** A real ISIN can, on a rename or a reverse split. Here that reads as another company taking a live ticker, so the file is rejected, and there's no way to keep the listing's number.
 - **Should a file that delists everything need confirming?** One with no rows and a count of 0 is accepted. The next file brings the listings back with their numbers, but that day's trades find nothing, for good.
 - **Should a save have a checksum?** It has none, and about a quarter of the one-bit changes to a small save still load, as a different directory. For now, the program that stores it has to guard it.

@@ -58,7 +58,7 @@ A day whose file never comes holds up the later ones. If the venue was closed, a
 
 A date is *unconfirmed* if a business day comes after the last file applied on or before it, and no later than the date itself. So a skipped Friday is unconfirmed, and so is its weekend. That goes by the calendar as it is when you call `find`.
 
-For such a date, `find` looks at the files on either side. If both give the ticker to the same listing, or both to nobody, that's the answer. Otherwise it fails with `Unconfirmed`, and waiting won't help.
+For such a date, `find` looks at the files on either side. If both give the ticker to the same listing, or both to nobody, that's the answer. Otherwise it fails with `Unconfirmed`, and waiting won't help. It always fails that way for a date before the first file.
 
 **A change that's made and undone within one gap can't be seen.** If a company took a ticker and gave it up between two files, `find` says that nobody had it.
 

@@ -118,10 +118,11 @@ pub fn Directory.find(self, ticker: Str, date: Date) -> Number? fails NotKnownYe
   }
 
   if not @has_reached(date) { fail NotKnownYet { date } }
-  holder = @holder_on(ticker, date)
   next = @file_dates.partition_point(filed => filed <= date)
-  if next > 0
-      and @cooling.calendar.has_business_day_since(@file_dates[next - 1], date)
+  if next == 0 { fail Unconfirmed { ticker, date } }
+
+  holder = @holder_on(ticker, date)
+  if @cooling.calendar.has_business_day_since(@file_dates[next - 1], date)
       and holder != @holder_on(ticker, @file_dates[next]) {
     fail Unconfirmed { ticker, date }
   }
@@ -247,9 +248,10 @@ fn has_ticker_in(listings: IdMap<Listing>, number: Number, ticker: Str, date: Da
 
 pub spec fn Directory.has_file_for(self, date: Date) -> Bool { @file_dates.has(date) }
 
-// The date lies between two files that disagree about the ticker, and a business day has gone by
-// since the first of them.
+// The date comes before the first file. Or it lies between two files that disagree about the
+// ticker, and a business day has gone by since the earlier one.
 pub spec fn Directory.is_in_doubt(self, ticker: Str, date: Date) -> Bool {
+  if @file_dates.first() is some(first) and date < first { return true }
   any at in 1..@file_dates.size {
     before = @file_dates[at - 1]
     after = @file_dates[at]

@@ -25,7 +25,7 @@ test "a ticker leads to whoever had it on the day" {
   expect directory.set(4, "US1", none) == first
   newcomer = directory.set(10, "US2", "ACME")
 
-  expect directory.find("ACME", march(1)) is none
+  expect directory.find("ACME", march(1)) fails Unconfirmed { .. }
   expect directory.find("ACME", march(3)) == first
   expect directory.find("ACME", march(4)) is none
   expect directory.find("ACME", march(10)) == newcomer
@@ -76,6 +76,13 @@ test "it doesn't guess about a day before its first file" {
   var directory = after([file_of(3, [acme])])
   if each(false, true) { directory = directory.restarted() }
   expect directory.find(each("ACME", "NOPE"), march(2)) fails Unconfirmed { .. }
+}
+
+test "a first file that lists nothing is still the first file" {
+  var directory = after([file_of(1, []), file_of(2, [acme])])
+  if each(false, true) { directory = directory.restarted() }
+  expect directory.find("ACME", march(1)) is none
+  expect directory.find("ACME", march(0)) fails Unconfirmed { .. }
 }
 
 test "a refusal names the ticker and the date" {

@@ -68,6 +68,7 @@ const old_with_gap = [
 test "an old save counts as having had every day's file, and only a later gap is unconfirmed" {
   var loaded = load_hex(old_with_gap)
   expect loaded.find("ACME", march(9)) == loaded.number_of("US1")
+  expect loaded.find("ACME", Date { year: 2027, month: 2, day: 26 }) fails Unconfirmed { .. }
 
   _ = loaded.apply(file_of(17, [Row("US2", "BLT", "XNAS", "Bolt")]), march(17))
   if each(false, true) { loaded = loaded.restarted() }

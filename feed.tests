@@ -139,6 +139,29 @@ test "a day whose file never comes holds up the later ones, until it's skipped o
   expect outcome(edit directory, 4) == "0 changes" and directory.as_of == march(4)
 }
 
+test "an empty export is rejected, and doesn't shut out the real file" with feed {
+  var directory = new_directory(), changes = List<Change>()
+  _ = directory.apply(file_of(1, [acme]), march(1))
+  Feed.publish(file_of(2, []))
+  expect catch_up(edit directory, march(2), edit changes) fails Rejected { .. }
+  expect due_dates(directory, march(2)) == [march(2)]
+
+  Feed.publish(file_of(2, [acme]))
+  expect outcome(edit directory, 2) == "0 changes"
+  expect directory.find("ACME", march(2)) == directory.number_of("US1")
+}
+
+test "an empty file for another date hasn't arrived" {
+  expect file_for(march(2), :file(bytes_of(file_of(each(1, 3), [])))) fails NotArrived { .. }
+}
+
+test "a caller who means it can parse an empty file and apply it" {
+  var directory = new_directory()
+  _ = directory.apply(file_of(1, [acme]), march(1))
+  changes = directory.apply(ReferenceFile.parse(bytes_of(file_of(2, []))), march(2))
+  expect changes.map(change => change.event) == [:delisted(acme.details)]
+}
+
 // A listing, a ticker change, a quiet day, a delisting, and a freed ticker that's used again.
 fn first_week() -> List<ReferenceFile> {
   zenith = Row("US1", "ZEN", "XNYS", "Acme")

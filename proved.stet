@@ -128,3 +128,13 @@ pub fn take_due_file(edit directory: Directory, today: Date, answer: Feed.fetch)
   date = feed.due_dates(directory, today).first() else return
   _ = directory.apply(feed.file_for(date, answer), today)
 }
+
+// Whatever the venue answers, and whichever date was asked for, the directory is either as it was
+// or has a live listing.
+pub fn take_any_file(edit directory: Directory, date: Date, today: Date, answer: Feed.fetch) {
+  claim identical(directory, old directory)
+    or (directory.as_of is some(latest)
+      and any number: Number { directory.listing(number)?.details_on(latest) is not none })
+
+  _ = directory.apply(feed.file_for(date, answer), today)
+}

@@ -7,7 +7,6 @@
 - **What if the venue really does reuse a ticker too soon?** The whole file is rejected, as the spec says, and so is each later one that does the same. If the old holder leaves in that same file, its ticker never starts to cool. Someone has to apply the file without the newcomer's row. There is no override.
 - **Should a longer period keep a listing from taking back its own ticker?** Say that A frees a ticker, B gets it once it has cooled, and then the period grows or a holiday is added. If B leaves and comes back before A's longer cooling has ended, it's refused. That's the safer reading of rule 2.
 - **Can a company's security id change?** A real ISIN can, on a rename or a reverse split. Here that reads as another company taking a live ticker, so the file is rejected, and there's no way to keep the listing's number.
-- **Should a file that delists everything need confirming?** One with no rows and a count of 0 is accepted. The next file brings the listings back with their numbers, but that day's trades find nothing, for good.
 - **Should a save have a checksum?** It has none, and about a quarter of the one-bit changes to a small save still load, as a different directory. For now, the program that stores it has to guard it.
 
 ## Rules that must always hold
@@ -21,6 +20,7 @@
 8. Each change that a file makes is reported once.
 9. Nothing that the venue sends makes the directory skip a business day. Only the caller can choose to.
 10. Once `find` has answered or refused for a date that has been reached, no later file and no restart changes that.
+11. No answer from the venue empties the directory. Only the caller can choose to.
 
 ## Other rules
 - The cooling period is at least one business day. Saturdays and Sundays are never business days.
@@ -30,9 +30,8 @@
 - A file for a date that the directory has reached is accepted only if it agrees with what the directory has for that date, in any row order. It confirms nothing, and a correction has to wait for the next day's file. Its rejection gives its duplicates and `rewrites_history`, and says nothing of cooling.
 - A day can be skipped by applying a later file. Its changes then take the later date, in histories and for cooling.
 - A save from before the dates of files were kept counts as having had a file on every day from its earliest history entry to its `as_of`. With no entry, it has had one only on its `as_of`.
-- If the venue answers with another day's file, earlier or later, the one that was asked for hasn't arrived.
+- If the venue answers with another day's file, earlier or later, empty or not, the one that was asked for hasn't arrived.
 - A file dated after `today` is rejected, with no other reason. One dated on a weekend or a holiday is accepted, but is never due.
-- A file with no rows, and a count of 0, delists everything.
 - A security may have only one row in a file, even if the rows are the same. A row that repeats both a security and a ticker is reported as a duplicate security.
 - Tickers, venues and security ids are printable ASCII, and case matters. None of those may be blank, and nor may a name. One that's only no-break or zero-width spaces counts as blank.
 - A file's columns may be in any order. Other columns, blank lines, and plain spaces and tabs around a cell are ignored.

@@ -51,6 +51,8 @@ A ticker is freed on the date of the first file without it, and that day counts 
 
 To get past a rejected file, correct its `rows` and apply it again.
 
+`file_for` takes a file with no rows for a failed export, and rejects it with the reason `lists_nothing`. If you do mean to delist everything, parse that file yourself and apply it.
+
 NOTES.md has the finer rules.
 
 ## Days that have no file

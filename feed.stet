@@ -65,20 +65,29 @@ pub fn due_dates(directory: Directory, today: Date) -> List<Date> {
 }
 
 // Reads what the feed answered when it was asked for a date. Only that date's file will do, since
-// an old one says nothing new, and applying a later one would skip the date for good.
+// an old one says nothing new, and applying a later one would skip the date for good. An empty
+// one is taken for a failed export, since applying it would shut out the real one.
 pub fn file_for(date: Date, answer: Feed.fetch) -> ReferenceFile fails NotArrived | Rejected {
   claim if succeeds { answer is :file(_) and result.date == date }
   claim if succeeds and answer is :file(bytes) { result == ReferenceFile.parse(bytes) }
   claim if answer is :file(bytes)
       and ReferenceFile.parse(bytes) returns file
       and file.date == date {
-    succeeds
+    if file.rows.is_empty() {
+      fails Rejected(rejected) and rejected.reasons == [:lists_nothing]
+    } else {
+      succeeds
+    }
   }
 
   cause: Cause = match answer {
     :file(bytes) => {
       file = ReferenceFile.parse(bytes)
-      if file.date == date { return file }
+      if file.date == date {
+        if file.rows.is_empty() { fail Rejected { reasons: [:lists_nothing] } }
+        return file
+      }
+
       if file.date < date { :earlier_file } else { :later_file }
     }
     :not_published => :not_published

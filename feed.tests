@@ -94,7 +94,12 @@ test "no fault passes for a file, whatever the rows are" (file: ReferenceFile, f
     with feed {
   Feed.publish(file, faults: [fault])
   expect file_for(file.date, Feed.fetch("venue.example", file.date)) fails _
-  expect file_for(file.date, Feed.fetch("venue.example", file.date)) == file
+  answer = Feed.fetch("venue.example", file.date)
+  if file.rows.is_empty() {
+    expect file_for(file.date, answer) fails Rejected { reasons: [:lists_nothing] }
+  } else {
+    expect file_for(file.date, answer) == file
+  }
 }
 
 test "a file with a date in the future doesn't block the real one" with feed {
@@ -110,18 +115,18 @@ test "a file that comes in place of an earlier one doesn't put a trade on the wr
     with feed {
   // Acme is delisted on the 2nd. Once its ticker has cooled, Acme Mining has it for two days.
   mining = Row("US3", "ACME", "XNYS", "Acme Mining")
-  Feed.publish(file_of(1, [acme]))
+  Feed.publish(file_of(1, [acme, bolt]))
   for day in 3..=11 {
-    Feed.publish(file_of(day, if day is 9..=10 { [mining] } else { [] }))
+    Feed.publish(file_of(day, if day is 9..=10 { [bolt, mining] } else { [bolt] }))
   }
 
   var directory = new_directory()
   _ = outcome(edit directory, 1)
 
   // The file for the 2nd is late, and until it comes the venue sends its newest one.
-  Feed.publish_bytes(march(2), file_of(11, []).to_csv())
+  Feed.publish_bytes(march(2), file_of(11, [bolt]).to_csv())
   _ = outcome(edit directory, 11)
-  Feed.publish(file_of(2, []))
+  Feed.publish(file_of(2, [bolt]))
   _ = outcome(edit directory, 11)
 
   number = directory.find("ACME", march(9)) else panic("it was listed that day")
@@ -143,7 +148,10 @@ test "an empty export is rejected, and doesn't shut out the real file" with feed
   var directory = new_directory(), changes = List<Change>()
   _ = directory.apply(file_of(1, [acme]), march(1))
   Feed.publish(file_of(2, []))
-  expect catch_up(edit directory, march(2), edit changes) fails Rejected { .. }
+  expect catch_up(edit directory, march(2), edit changes) fails Rejected {
+    reasons: [:lists_nothing],
+  }
+
   expect due_dates(directory, march(2)) == [march(2)]
 
   Feed.publish(file_of(2, [acme]))

@@ -18,6 +18,8 @@ pub type Reason =
   // The directory has already reached this date, and the file disagrees with what it has for it.
   | rewrites_history(Date)
   | future_date(Date)
+  // The venue sent a file with no rows, which would delist everything.
+  | lists_nothing
 
 pub type Flaw =
   | bad_csv(csv.ErrorKind)
@@ -47,6 +49,7 @@ Reason is Shown {
         "{wanted_by} can't have {ticker}, which is cooling"
       :rewrites_history(date) => "the file disagrees with what the directory already has for {date}"
       :future_date(date) => "the file is dated {date}, which is still to come"
+      :lists_nothing => "the file lists nothing"
     }
   }
 }

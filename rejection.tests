@@ -12,6 +12,7 @@ test words_for {
   :ticker_cooling("ACME", "US2", none)     => "US2 can't have ACME, which is cooling"
   :rewrites_history(march(1))              => "the file disagrees with what the directory already has for 2027-03-01"
   :future_date(march(2))                   => "the file is dated 2027-03-02, which is still to come"
+  :lists_nothing                           => "the file lists nothing"
 }
 
 fn words_for_flaw(flaw: Flaw) -> Text { words_for(:malformed(3, flaw)) }

@@ -22,8 +22,9 @@ test "the demo follows the week" {
 // This is how a program that imports the package tests itself against a bad feed.
 test "a file that's late, repeated or malformed is applied on the next try" with feed {
   acme = Row("US1", "ACME", "XNYS", "Acme")
-  Feed.publish(ReferenceFile { date: march(1), rows: [acme] })
-  Feed.publish(ReferenceFile { date: march(2), rows: [] }, faults: [each(feed.Fault.all)])
+  bolt = Row("US2", "BOLT", "XNAS", "Bolt")
+  Feed.publish(ReferenceFile { date: march(1), rows: [acme, bolt] })
+  Feed.publish(ReferenceFile { date: march(2), rows: [bolt] }, faults: [each(feed.Fault.all)])
 
   var directory = Directory(Cooling { business_days: 5 })
   catch_up(edit directory, march(1))

@@ -34,6 +34,21 @@ test "column order, other columns, spaces, blank lines, CR LF and a byte-order m
   expect ReferenceFile.parse(text).rows == [Row("US1", "ACME", "XNYS", "Acme")]
 }
 
+fn from_spreadsheet(first: Str = "date,2027-03-01,,", last: Str = "end,1,,") -> Text {
+  "{first}\nsecurity_id,ticker,venue,name\nUS1,ACME,XNYS,Acme\n,,,\n{last}\n"
+}
+
+test "the empty cells that a spreadsheet adds don't matter" {
+  expect ReferenceFile.parse(from_spreadsheet())
+    == ReferenceFile { date: march(1), rows: [Row("US1", "ACME", "XNYS", "Acme")] }
+}
+
+test "any other extra cell on the first or the last line is malformed" {
+  extra = each(",x,", ",,x", ",x", ",\u{a0},")
+  expect reasons_for(from_spreadsheet(first: "date,2027-03-01{extra}")) == [:malformed(1, :no_date)]
+  expect reasons_for(from_spreadsheet(last: "end,1{extra}")) == [:malformed(5, :no_end)]
+}
+
 table Padding | spaces: Str {
   nothing     | ""
   space       | " "

@@ -55,19 +55,25 @@ table Padding | spaces: Str {
   tab         | "\t "
 }
 
-// How a venue might write a file. Each line is followed by a blank one that holds the padding.
-data Layout { padding: Padding, quotes_all: Bool, first_column: u8, has_cr: Bool }
+type Width = Int where 1 <= it <= 8
+
+// How a venue or a spreadsheet might write a file. Each line is filled out to the width with empty
+// cells, and is followed by a blank one.
+data Layout { padding: Padding, quotes_all: Bool, first_column: u8, has_cr: Bool, width: Width }
 
 fn Layout.line(self, cells: [Text]) -> Text {
   ending = if @has_cr { "\r\n" } else { "\n" }
-  padded = cells.map(cell => {
+  filled = cells + List<Text>.filled(max(@width - cells.size, 0), "")
+  padded = filled.map(cell => {
     is_plain = not @quotes_all and cell.bytes.all(b => b is not '"' | ',' | '\r' | '\n')
     written = if is_plain { copy cell } else { "\"" + cell.replace("\"", "\"\"") + "\"" }
     "{@padding.spaces}{written}{@padding.spaces}"
   })
 
-  padded.join(",") + ending + @padding.spaces + ending
+  padded.join(",") + ending + @blank_line() + ending
 }
+
+fn Layout.blank_line(self) -> Text { "{@padding.spaces},".repeat(@width - 1) + @padding.spaces }
 
 fn Layout.row(self, cells: [Text]) -> Text {
   first = Int(@first_column) % cells.size
@@ -75,7 +81,7 @@ fn Layout.row(self, cells: [Text]) -> Text {
 }
 
 test "a file reads the same however it's laid out" (file: ReferenceFile, layout: Layout) {
-  var text = layout.line(["date", "{file.date}"])
+  var text = layout.line([]).repeat(each(0, 1)) + layout.line(["date", "{file.date}"])
   text += layout.row(["security_id", "ticker", "venue", "name", "lot"])
   for row in file.rows {
     Details { ticker, venue, name } = row.details

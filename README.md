@@ -45,7 +45,7 @@ You write the provider of `Feed` that downloads from your venue, and each fetch 
     US2,BOLT,XNAS,Bolt
     end,2
 
-It's CSV in UTF-8, and lists every security that's live on its date, so one that's left out is delisted. The `security_id`, such as an ISIN, says which listing a row is. The last line counts the rows, so that a broken download can't pass for a mass delisting. If your venue has another format, build a `ReferenceFile` from it.
+It's CSV in UTF-8, and lists every security that's live on its date, so one that's left out is delisted. The `security_id`, such as an ISIN, says which listing a row is. The last line counts the rows, so that a broken download can't pass for a mass delisting. A file can be corrected in a spreadsheet: empty cells at the end of the first and last lines are ignored, and a line of only empty cells is blank, and isn't counted. If your venue has another format, build a `ReferenceFile` from it.
 
 A ticker is freed on the date of the first file without it, and that day counts toward its cooling. With a period of three days and no holidays, one that's freed on Thursday can be used again on Tuesday.
 

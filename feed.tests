@@ -159,6 +159,11 @@ test "an empty export is rejected, and doesn't shut out the real file" with feed
   expect directory.find("ACME", march(2)) == directory.number_of("US1")
 }
 
+test "an export of only empty cells lists nothing too" {
+  text = "date,2027-03-02,,\nsecurity_id,ticker,venue,name\n,,,\nend,0,,\n"
+  expect file_for(march(2), :file(copy text.bytes)) fails Rejected { reasons: [:lists_nothing] }
+}
+
 test "an empty file for another date hasn't arrived" {
   expect file_for(march(2), :file(bytes_of(file_of(each(1, 3), [])))) fails NotArrived { .. }
 }

@@ -149,20 +149,24 @@ fn read_lines(text: Str) -> List<Line> fails Rejected {
   while reader.next() catch e { fail malformed(e.line, :bad_csv(e.kind)) } {
     // The reader only skips a line that's quite empty, and not one that has spaces.
     if reader.row is [only] and only.is_blank() { continue }
-    lines.push(Line { number: reader.line, cells: reader.row.map(cell => copy cell.trim()) })
+    cells = reader.row.map(cell => copy cell.trim())
+    if not are_empty(cells) { lines.push(Line { number: reader.line, cells }) }
   }
 
   lines
 }
 
+// A spreadsheet fills each line out with empty cells, to the width of the longest.
+fn are_empty(cells: [Text]) -> Bool { cells.all(cell => cell.is_empty()) }
+
 fn date_of(line: Line) -> Date? {
-  ["date", date] = line.cells else return none
-  Date.parse(date)
+  ["date", date, ..] = line.cells else return none
+  if are_empty(line.cells[2..]) { Date.parse(date) } else { none }
 }
 
 fn row_count_of(line: Line) -> Int? {
-  ["end", count] = line.cells else return none
-  count.to_int()
+  ["end", count, ..] = line.cells else return none
+  if are_empty(line.cells[2..]) { count.to_int() } else { none }
 }
 
 fn find_columns(header: Line) -> Columns fails Rejected {

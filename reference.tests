@@ -129,7 +129,10 @@ test reasons_for {
   top + "end,0\n \n"                      => []
   top + "US1, \"ACME\" ,XNYS,Acme\n  \nend,1" => []
   top + " \nUS1,AC\"ME,XNYS,Acme\nend,1"  => [:malformed(4, :bad_csv(:bare_quote))]
-  top + ",,,\nend,1"                      => [:malformed(3, :bad_cell("security_id"))]
+  top + ",,,\nend,1"                      => [:malformed(4, :wrong_row_count(1, 0))]
+  top + ",,,Acme\nend,1"                  => [:malformed(3, :bad_cell("security_id"))]
+  top + "US1,ACME,XNYS,Acme,\nend,1"      => [:malformed(3, :wrong_cell_count)]
+  top + "end,,0"                          => [:malformed(3, :no_end)]
   top + "end,0"                           => []
   [0xff]                                  => [:not_utf8]
 }

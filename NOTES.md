@@ -1,13 +1,7 @@
 # Notes
 
 ## Open questions about the spec
-- **Is there one file a day, or one for each venue?** The spec speaks of one file and one calendar, but gives each listing a venue. Here one file covers the whole directory, each row names its venue, and a ticker is unique across all venues. Venues that publish separately, or that share tickers, need a directory each, and their numbers would overlap.
-- **What tells a ticker change from a delisting and a new listing?** The spec gives no file format. Here each row has a security id, such as an ISIN, which the venue must never give to another company. A delisted id that comes back is the same listing, with the same number.
-- **Does cooling apply to ticker changes?** The spec names only delistings and new listings. But a late report would land on the wrong company just the same, so here a ticker change frees the old ticker to cool, and can't take one that is cooling. Two listings can't swap tickers in a day.
-- **What if the venue really does reuse a ticker too soon?** The whole file is rejected, as the spec says, and so is each later one that does the same. If the old holder leaves in that same file, its ticker never starts to cool. Someone has to apply the file without the newcomer's row. There is no override.
-- **Should a longer period keep a listing from taking back its own ticker?** Say that A frees a ticker, B gets it once it has cooled, and then the period grows or a holiday is added. If B leaves and comes back before A's longer cooling has ended, it's refused. That's the safer reading of rule 2.
-- **Can a company's security id change?** A real ISIN can, on a rename or a reverse split. Here that reads as another company taking a live ticker, so the file is rejected, and there's no way to keep the listing's number.
-- **Should a save have a checksum?** It has none, and about a quarter of the one-bit changes to a small save still load, as a different directory. For now, the program that stores it has to guard it.
+None.
 
 ## Rules that must always hold
 1. On any date, a ticker belongs to at most one listing, and every live ticker leads to its listing.
@@ -23,9 +17,11 @@
 11. No answer from the venue empties the directory. Only the caller can choose to.
 
 ## Other rules
+- One file covers all venues, and a ticker is unique across them. A delisted security id that comes back is the same listing, so the venue must never give one to another company.
+- Cooling applies to ticker changes too. One frees the old ticker to cool, and can't take one that is cooling, so two listings can't swap tickers in a day.
 - The cooling period is at least one business day. Saturdays and Sundays are never business days.
 - A listing can take back its own freed ticker at once, unless another listing has it or is still cooling it. A security that comes back is reported as `listed`, with its old number.
-- A new period or calendar applies to tickers that were freed earlier, but takes no live ticker away.
+- A new period or calendar applies to tickers that were freed earlier, but takes no live ticker away. So after the period grows, a listing that has freed a ticker is refused it while an earlier holder's cooling runs.
 - A directory knows nothing of the tickers that were freed before its first file.
 - A file for a date that the directory has reached is accepted only if it agrees with what the directory has for that date, in any row order. It confirms nothing, and a correction has to wait for the next day's file. Its rejection gives its duplicates and `rewrites_history`, and says nothing of cooling.
 - A day can be skipped by applying a later file. Its changes then take the later date, in histories and for cooling.

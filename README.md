@@ -66,6 +66,12 @@ For such a date, `find` looks at the files on either side. If both give the tick
 
 Only `find` refuses. `history`, `details_on` and `has_ticker` go by the last file on or before the date.
 
+## Limits
+- Venues that publish separately, or that share tickers, need a directory each, and their numbers overlap.
+- A company's security id can't change. If it keeps its ticker, that reads as another company taking a live one, so the file is rejected. There's no way to keep the listing's number.
+- If the venue reuses a ticker too soon, the whole file is rejected, and so is each later one that does the same. There is no override. If the old holder leaves in that same file, its ticker doesn't start to cool until you apply the file without the newcomer's row.
+- A save has no checksum, so a damaged one may load as a different directory. The program that stores it has to guard it.
+
 ## Testing your program against a bad feed
 A test that says `with feed` gets a fake venue. Each fetch meets the next fault that you list, and then the file arrives. The faults are `late`, `slow`, `down`, `twice`, `truncated`, `lost_row`, `garbled` and `error_page`, and `Feed.publish_bytes` serves anything else.
 

@@ -39,7 +39,9 @@ pub fn Directory.apply(edit self, file: ReferenceFile, today: Date) -> List<Chan
   // No file changes the cooling. A new one takes the directory to its date and no further, so that
   // the next day's file isn't shut out.
   claim identical(@cooling, old @cooling)
-  claim if succeeds and not (old self).has_reached(file.date) { @as_of == file.date }
+  claim if succeeds and not (old self).has_reached(file.date) {
+    @as_of == file.date and @file_dates == old @file_dates + [file.date]
+  }
 
   claim succeeds == (file.date <= today and (old self).has_no_conflict_with(file))
   claim if succeeds {
@@ -112,6 +114,7 @@ fn Directory.advance(edit self, file: ReferenceFile) -> List<Change> {
   proved require every row in file.rows { @is_safe_to_give(row, file.date) }
 
   claim @as_of == file.date and @agrees_with(file)
+  claim @file_dates == old @file_dates + [file.date]
   claim identical(@cooling, old @cooling)
   claim every id: SecurityId {
     (old self).number_of(id) is none or @number_of(id) == (old self).number_of(id)
@@ -132,6 +135,7 @@ fn Directory.advance(edit self, file: ReferenceFile) -> List<Change> {
   var changes = List<Change>()
   for at, update in updates {
     invariant @as_of == file.date and identical(@cooling, old @cooling)
+    invariant @file_dates == old @file_dates + [file.date]
     invariant every id: SecurityId {
       (old self).number_of(id) is none or @number_of(id) == (old self).number_of(id)
     }

@@ -1,6 +1,6 @@
 // Every listing that there has ever been, and the ways to look one up.
 
-part applying, saving, proofs/applying, proofs/saving
+part applying, saving, proofs/applying, proofs/finding, proofs/saving
 
 import bytes { Bytes }
 import idmap { Id, IdMap }
@@ -56,7 +56,9 @@ pub type Directory {
   claim every j in 0..@file_dates.size, i in 0..j { @file_dates[i] <= @file_dates[j] }
   claim every number: Number {
     if @listing(number) is some(listing) {
-      every entry in listing.history { @file_dates.has(entry.date) }
+      every entry in listing.history {
+        any filed in @file_dates { filed == entry.date }  // With `has`, loading isn't proved.
+      }
     }
   }
 
@@ -106,6 +108,7 @@ pub fn Directory.set_cooling(edit self, take cooling: Cooling) {
 // in. If a business day has gone by without a file, the files on both sides have to agree. Once the
 // date has been reached, no later file changes the answer or the refusal.
 pub fn Directory.find(self, ticker: Str, date: Date) -> Number? fails NotKnownYet | Unconfirmed {
+  claim never panics
   claim (fails NotKnownYet) == not @has_reached(date)
   claim (fails Unconfirmed) == @is_in_doubt(ticker, date)
   claim if succeeds {
@@ -121,7 +124,18 @@ pub fn Directory.find(self, ticker: Str, date: Date) -> Number? fails NotKnownYe
   next = @file_dates.partition_point(filed => filed <= date)
   if next == 0 { fail Unconfirmed { ticker, date } }
 
+  prove every at in 1..@file_dates.size {
+    if @file_dates[at - 1] <= date < @file_dates[at] { at == next }
+  }
+
   holder = @holder_on(ticker, date)
+  prove next < @file_dates.size or date == @file_dates[next - 1]
+  prove every number: Number {
+    @has_ticker(number, ticker, @file_dates[next - 1]) == @has_ticker(number, ticker, date)
+  } by {
+    nothing_changes_between(self, @file_dates[next - 1], date, number)
+  }
+
   if @cooling.calendar.has_business_day_since(@file_dates[next - 1], date)
       and holder != @holder_on(ticker, @file_dates[next]) {
     fail Unconfirmed { ticker, date }
@@ -265,13 +279,14 @@ pub spec fn Directory.is_in_doubt(self, ticker: Str, date: Date) -> Bool {
   }
 }
 
-// Each security has the number that it had, and all of its history. No day that had been reached is
-// changed or forgotten.
+// Each security has the number that it had, and all of its history. No file, and no day that had
+// been reached, is changed or forgotten.
 pub spec fn Directory.carries_on_from(self, earlier: Directory) -> Bool {
-  (every id: SecurityId {
-    (earlier.number_of(id) is none or @number_of(id) == earlier.number_of(id))
-      and earlier.history_of(id).is_prefix_of(@history_of(id))
-  })
+  earlier.file_dates.is_prefix_of(@file_dates)
+    and (every id: SecurityId {
+      (earlier.number_of(id) is none or @number_of(id) == earlier.number_of(id))
+        and earlier.history_of(id).is_prefix_of(@history_of(id))
+    })
     and every date: Date {
       if earlier.has_reached(date) {
         @has_reached(date)

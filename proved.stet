@@ -79,7 +79,9 @@ pub fn report_late(
         }
     }
 
+    spec earlier = directory
     _ = directory.apply(file, today) catch _ { continue }
+    proof if earlier.has_reached(traded) { directory.keeps_answer(earlier, ticker, traded) }
   }
 
   ask(directory, ticker, traded) == prompt
@@ -104,7 +106,13 @@ pub fn report_between_files(
 
   before = directory.find(ticker, latest)
   _ = directory.apply(file, today) catch _ { return proof_only(true) }
+  proof directory.keeps_answer(old directory, ticker, latest)
+  proof directory.doubts_last_gap(latest, file.date, ticker, traded)
   after = directory.find(ticker, file.date)
+  prove (before != after) == any number: Number {
+    directory.has_ticker(number, ticker, latest) != directory.has_ticker(number, ticker, file.date)
+  }
+
   found = directory.find(ticker, traded) catch _ {
     return proof_only(is_unconfirmed and before != after)
   }

@@ -16,7 +16,7 @@ pub Directory is Bytes
 
 pub Directory is StandIn {
   fn stand_in(self) -> Saved {
-    claim @is_saved_as(result)
+    claim @is_saved_as(result) and result.file_dates is not none
 
     var journal = List<SavedEntry>()
     numbers = @all_numbers()
@@ -66,6 +66,14 @@ pub Directory is StandIn {
     if not file_dates.is_sorted() or file_dates.last() != saved.as_of { return none }
     if not Set.of(file_dates).has_all(Set.of(directory.file_dates)) { return none }
 
+    prove every date in directory.file_dates { file_dates.has(date) }
+    prove every date in file_dates { saved.as_of is some(latest) and date <= latest }
+    prove every number: Number {
+      if directory.listing(number) is some(listing) {
+        every entry in listing.history { file_dates.has(entry.date) }
+      }
+    }
+
     directory.as_of = saved.as_of
     directory.file_dates = file_dates
     directory
@@ -84,10 +92,25 @@ fn Saved.dates_of_files(self) -> List<Date> {
 // after it. This doesn't say that the save loads at all, which is left to tests.
 pub proof fn Directory.loads_as_saved(self) {
   claim if bytes.try_decode<Directory>(bytes.encode(self)) is some(loaded) {
-    loaded.has_same_listings(self) and loaded.cooling == @cooling and loaded.as_of == @as_of
+    loaded.has_same_listings(self)
+      and loaded.cooling == @cooling
+      and loaded.as_of == @as_of
+      and loaded.file_dates == @file_dates
   }
 
   if Directory.from_stand_in(@stand_in()) is some(loaded) { same_entries(loaded, self) }
+}
+
+// So after a restart, `find` refuses just what it did before.
+pub proof fn Directory.loads_with_same_doubts(self, ticker: Str, date: Date) {
+  claim if bytes.try_decode<Directory>(bytes.encode(self)) is some(loaded) {
+    loaded.is_in_doubt(ticker, date) == @is_in_doubt(ticker, date)
+  }
+
+  @loads_as_saved()
+  if bytes.try_decode<Directory>(bytes.encode(self)) is some(loaded) {
+    same_doubts(loaded, self, ticker, date)
+  }
 }
 
 // Returns false if the entry is out of order, is its listing's second of the day, shares a live
@@ -117,6 +140,7 @@ fn Directory.restore(edit self, saved: SavedEntry) -> Bool {
 spec fn Directory.is_saved_as(self, saved: Saved) -> Bool {
   identical(saved.cooling, @cooling)
     and saved.as_of == @as_of
+    and (saved.file_dates is none or saved.file_dates == @file_dates)
     and every entry: SavedEntry { saved.journal.has(entry) == @has_entry(entry) }
 }
 

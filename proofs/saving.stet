@@ -36,3 +36,17 @@ proof fn has_entries_of(a: Directory, b: Directory, id: SecurityId) {
     b.has_entry(SavedEntry { number: number.number(), security_id: id, entry })
   }
 }
+
+proof fn same_doubts(a: Directory, b: Directory, ticker: Str, date: Date) {
+  require a.has_same_listings(b), a.file_dates == b.file_dates, a.cooling == b.cooling
+
+  claim a.is_in_doubt(ticker, date) == b.is_in_doubt(ticker, date)
+
+  prove every day: Date {
+    a.cooling.calendar.is_business_day(day) == b.cooling.calendar.is_business_day(day)
+  }
+
+  prove every number: Number, day: Date {
+    a.has_ticker(number, ticker, day) == b.has_ticker(number, ticker, day)
+  }
+}

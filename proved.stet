@@ -109,9 +109,6 @@ pub fn report_between_files(
   proof directory.keeps_answer(old directory, ticker, latest)
   proof directory.doubts_last_gap(latest, file.date, ticker, traded)
   after = directory.find(ticker, file.date)
-  prove (before != after) == any number: Number {
-    directory.has_ticker(number, ticker, latest) != directory.has_ticker(number, ticker, file.date)
-  }
 
   found = directory.find(ticker, traded) catch _ {
     return proof_only(is_unconfirmed and before != after)

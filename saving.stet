@@ -70,7 +70,9 @@ pub Directory is StandIn {
     prove every date in file_dates { saved.as_of is some(latest) and date <= latest }
     prove every number: Number {
       if directory.listing(number) is some(listing) {
-        every entry in listing.history { file_dates.has(entry.date) }
+        every entry in listing.history {
+          any filed in file_dates { filed == entry.date }
+        }
       }
     }
 

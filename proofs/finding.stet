@@ -25,10 +25,6 @@ pub proof fn Directory.keeps_answer(self, earlier: Directory, ticker: Str, date:
     keeps_holder(self, earlier, number, ticker, day)
   }
 
-  prove every at in 0..earlier.file_dates.size {
-    @file_dates[at] == earlier.file_dates[at] and earlier.has_reached(@file_dates[at])
-  }
-
   prove every at in earlier.file_dates.size..@file_dates.size { date <= @file_dates[at - 1] }
 }
 
@@ -51,7 +47,7 @@ proof fn keeps_holder(now: Directory, earlier: Directory, number: Number, ticker
   }
 }
 
-// What's known of a date that comes after all of an earlier directory's files, and before the next.
+// What's known of a date that lies between the last two files.
 pub proof fn Directory.doubts_last_gap(self, before: Date, after: Date, ticker: Str, date: Date) {
   require @has_file_for(before), @as_of == after, before <= date < after
   require every filed: Date {
@@ -74,9 +70,5 @@ pub proof fn Directory.doubts_last_gap(self, before: Date, after: Date, ticker: 
 
   next = @file_dates.partition_point(filed => filed <= date)
   prove 0 < next < @file_dates.size
-  prove @has_file_for(@file_dates[next - 1]) and @has_file_for(@file_dates[next])
   prove @file_dates[next - 1] == before and @file_dates[next] == after
-  prove every at in 1..@file_dates.size {
-    if @file_dates[at - 1] <= date < @file_dates[at] { at == next }
-  }
 }

@@ -1,5 +1,5 @@
 // Takes 100,000 listings through 20 business days, and then saves and loads them. Each day, one in
-// a hundred moves to a new ticker, and as many are renamed.
+// a hundred moves to a new ticker, and as many are renamed. Then a year is skipped.
 
 import bytes
 import time { Date }
@@ -39,5 +39,20 @@ fn main() {
     if loaded.find("T{n}", first) != number or loaded.find(ticker, last) != number {
       panic("US{n} has lost its number")
     }
+  }
+
+  // Only the tickers that changed during the gap are refused.
+  later = Date { ..first, year: 2028 }
+  skipped = Date { ..first, month: 12 }
+  _ = directory.apply(ReferenceFile.parse(file_text(later, 20)), later)
+  for n in 0..listings {
+    is_refused = {
+      _ = directory.find("T{n}", skipped)
+      false
+    } catch _ {
+      true
+    }
+
+    if is_refused != (n % 100 == 19) { panic("the wrong answer for T{n} on {skipped}") }
   }
 }

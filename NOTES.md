@@ -7,7 +7,7 @@ None.
 1. On any date, a ticker belongs to at most one listing, and every live ticker leads to its listing.
 2. A freed ticker goes to no other company until the cooling period has passed, counted in business days against the holiday calendar.
 3. A listing keeps its number and its history for good, through renames, ticker changes, delisting and restarts.
-4. A late trade report gets the company that had the ticker that day, or a refusal. For an unconfirmed date, it gets a listing only if the files on both sides agree.
+4. A late trade report gets the company that had the ticker that day, or a refusal. For an unconfirmed date, it gets a listing only if the files on both sides agree. README.md gives the limit of that.
 5. Applying the same day's file twice leaves the directory unchanged.
 6. A rejected file changes nothing, and the rejection gives the reasons.
 7. After a file is accepted, the directory lists just what that file lists.

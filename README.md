@@ -36,7 +36,7 @@ You write the provider of `Feed` that downloads from your venue, and each fetch 
 | `number.number()`, `Number.from_number(n)` | Turn a number into a u64 to store with a trade, and back. |
 | `directory.set_cooling(cooling)` | Changes the period or the holidays. Keep the holidays up to date, since one that's missing shortens the cooling. |
 | `ReferenceFile.parse(bytes)`, `file.to_csv()` | Read and write a file that doesn't come through the feed. |
-| `bytes.encode(directory)`, `bytes.try_decode<Directory>(saved)` | Save and load. Save before you hand out a new number. |
+| `bytes.encode(directory)`, `bytes.try_decode<Directory>(saved)` | Save and load. Save before you hand out a new number. Older versions' saves load, but those versions can't load a new one. |
 
 ## The reference file
     date,2027-03-01
@@ -62,7 +62,7 @@ A date is *unconfirmed* if a business day comes after the last file applied on o
 
 For such a date, `find` looks at the files on either side. If both give the ticker to the same listing, or both to nobody, that's the answer. Otherwise it fails with `Unconfirmed`, and waiting won't help. It always fails that way for a date before the first file.
 
-**A change that's made and undone within one gap can't be seen.** If a company took a ticker and gave it up between two files, `find` says that nobody had it.
+**A change that's made and undone within one gap can't be seen.** If a company took a ticker and gave it up between two files, `find` says that nobody had it. If the first holder then took it back, `find` gives that one for the whole gap.
 
 Only `find` refuses. `history`, `details_on` and `has_ticker` go by the last file on or before the date.
 
@@ -98,15 +98,16 @@ test "a bad delivery is put right on the next try" with feed {
 
 ## What's proved
 **Tickers**
-- On any date, a ticker belongs to at most one listing, and `find` returns that listing. That holds for a loaded directory too. For a day that you skipped, it goes by the last file before that day.
+- On any date, a ticker belongs to at most one listing, and `find` returns that listing unless it fails. That holds for a loaded directory too.
+- `find` fails with `Unconfirmed` just for a date before the first file, and for an unconfirmed date whose files on either side disagree about the ticker. It fails with `NotKnownYet` just for a date that hasn't been reached, and it never panics.
 - When a file gives a listing a ticker, a whole cooling period of business days has passed since any other listing had it. Once that period has passed, the ticker isn't refused.
 - The period and the holidays are just those that you last gave. No file changes them. Whether they're the venue's real ones is up to you.
 
 **Numbers and histories**
 - No call changes a security's number, and no two securities share one.
 - A history is only ever added to. It's oldest first, with at most one entry for a day.
-- Once `find` has answered for a date, no later file changes the answer.
-- If what `bytes.encode` saved loads, it has the saved directory's numbers, histories, cooling and `as_of`. That it does load is only tested. A save has no checksum, so this says nothing of one that was altered.
+- Once `find` has answered or refused for a date that has been reached, no later file changes that. Changing the holidays can.
+- If what `bytes.encode` saved loads, it has the saved directory's numbers, histories, cooling and `as_of`, and `find` answers and refuses as it did. That it does load is only tested. A save has no checksum, so this says nothing of one that was altered.
 
 **Applying a file**
 - A file is accepted if it has no conflict and isn't dated after today, and otherwise it's rejected. No file makes `apply` panic.
@@ -117,7 +118,8 @@ test "a bad delivery is put right on the next try" with feed {
 
 **The feed**
 - The dates that are due are just the business days after `as_of` and up to today, oldest first. For a new directory, only today can be due.
-- `file_for` returns a well-formed file as it was parsed, if it's for the date that was asked for. It returns no other.
+- `file_for` returns a well-formed file as it was parsed, if it's for the date that was asked for and has a row. It returns no other, and rejects an empty one for that date with `lists_nothing`.
+- Whatever the venue sends, `file_for` and `apply` leave the directory either as it was or with a live listing.
 - Once a directory has had a file, `catch_up`'s three steps (`due_dates`, `file_for` and `apply`) never skip a business day, whatever the venue sends.
 - No bytes make `ReferenceFile.parse` panic.
 
@@ -126,10 +128,11 @@ The proofs about files start from a parsed `ReferenceFile`. They assume the clai
 ## What's only tested
 - That a file is read and written correctly, and that a malformed one is rejected with the right reasons.
 - The order of the changes and of the reasons, their wording, and that numbers are given out in order from 0.
-- That every save loads, including one that the first version wrote.
+- That every save loads, including those that earlier versions wrote, and which days an old one counts as having had a file.
+- That a file for another date, or a download that failed, gives `NotArrived` with the right cause.
 - The fake feed.
 
-The package is also compared with a slow model of the spec, on its changes, reasons, numbers and histories, while the cooling changes and the program restarts. It's run with 100,000 listings, where a day's file takes about a fifth of a second.
+The package is also compared with a slow model of the spec, on its changes, reasons, numbers, histories and refusals, while days are skipped, the cooling changes and the program restarts. It's run with 100,000 listings, where a day's file takes about a fifth of a second.
 
 ## What's checked at run time
 A ticker, venue, id or name that your own code puts in a `Row` is checked at run time, and a bad one panics. Use `Ticker.of(text)`, `Name.of(text)` and the like for text from outside. The same goes for a period of less than one day, and a `Rejected` that you build with no reasons.

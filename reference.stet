@@ -13,19 +13,23 @@ import ./listing { Details, Name, SecurityId, Ticker, Venue }
 import ./rejection { Flaw, Reason, Rejected }
 
 pub data ReferenceFile { date: Date, rows: List<Row> }
-pub data Row { security_id: SecurityId, details: Details } where not details.name.is_blank()
+
+// A previous id says that this is the same company as the one that had that id.
+pub data Row { security_id: SecurityId, details: Details, previous_id: SecurityId? = none }
+  where not details.name.is_blank()
 
 pub fn Row.new(
   take security_id: SecurityId,
   take ticker: Ticker,
   take venue: Venue,
   take name: Name,
+  take previous_id: SecurityId? = none,
 ) -> Row {
-  Row { security_id, details: Details { ticker, venue, name } }
+  Row { security_id, details: Details { ticker, venue, name }, previous_id }
 }
 
-// Reads a file, and reports every row that's malformed. Its columns may be in any order. Other
-// columns are ignored, and so are spaces around a cell.
+// Reads a file, and reports every row that's malformed. Its columns may be in any order, and
+// `previous_id` may be left out. Other columns are ignored, and so are spaces around a cell.
 pub fn ReferenceFile.parse(bytes: [u8]) -> ReferenceFile fails Rejected {
   // Whatever the bytes are, they're read, or rejected with a reason.
   claim never panics
@@ -63,13 +67,18 @@ pub fn ReferenceFile.parse(bytes: [u8]) -> ReferenceFile fails Rejected {
   ReferenceFile { date, rows }
 }
 
-// Writes the file in the form that `parse` reads.
+// Writes the file in the form that `parse` reads. It only has a `previous_id` column if it needs
+// one.
 pub fn ReferenceFile.to_csv(self) -> Text {
   var out = csv.Writer.for_programs(',', line_ending: :lf)
   out.write_row(["date", "{@date}"])
-  out.write_row(["security_id", "ticker", "venue", "name"])
+  width = if @rows.any(row => row.previous_id is not none) { 5 } else { 4 }
+  header: [Text; 5] = ["security_id", "ticker", "venue", "name", "previous_id"]
+  out.write_row(header[..width])
   for row in @rows {
-    out.write_row([row.security_id, row.details.ticker, row.details.venue, row.details.name])
+    Details { ticker, venue, name } = row.details
+    cells: [Text; 5] = [row.security_id, ticker, venue, name, row.previous_id else ""]
+    out.write_row(cells[..width])
   }
 
   out.write_row(["end", "{@rows.size}"])
@@ -141,8 +150,19 @@ spec fn is_repeat(rows: [Row], at: Int, reason: Reason) -> Bool {
 data Line { number: Int, cells: List<Text> }
 
 // Where each column is, and how many there are in all.
-data Columns { security_id: Size, ticker: Size, venue: Size, name: Size, count: Size }
-  where security_id < count and ticker < count and venue < count and name < count
+data Columns {
+  security_id: Size,
+  ticker: Size,
+  venue: Size,
+  name: Size,
+  previous_id: Size?,
+  count: Size,
+}
+  where security_id < count
+    and ticker < count
+    and venue < count
+    and name < count
+    and if previous_id is some(at) { at < count } else { true }
 
 fn read_lines(text: Str) -> List<Line> fails Rejected {
   var reader = csv.reader(text, ','), lines = List<Line>()
@@ -175,6 +195,7 @@ fn find_columns(header: Line) -> Columns fails Rejected {
     ticker: find_column(header, "ticker"),
     venue: find_column(header, "venue"),
     name: find_column(header, "name"),
+    previous_id: find_optional_column(header, "previous_id"),
     count: header.cells.size,
   }
 }
@@ -184,6 +205,10 @@ fn find_column(header: Line, name: Str) -> Size fails Rejected {
   fail malformed(header.number, :needs_column(name))
 }
 
+fn find_optional_column(header: Line, name: Str) -> Size? fails Rejected {
+  if header.cells.has(name) { find_column(header, name) } else { none }
+}
+
 fn Columns.row_of(self, line: Line) -> Row fails Flaw {
   cells = line.cells
   if cells.size != @count { fail :wrong_cell_count }
@@ -191,6 +216,11 @@ fn Columns.row_of(self, line: Line) -> Row fails Flaw {
   ticker = Ticker.of(cells[@ticker]) else fail :bad_cell("ticker")
   venue = Venue.of(cells[@venue]) else fail :bad_cell("venue")
   name = Name.of(cells[@name]) else fail :bad_cell("name")
+  if @previous_id is some(at) and not cells[at].is_empty() {
+    previous_id = SecurityId.of(cells[at]) else fail :bad_cell("previous_id")
+    return Row(security_id, ticker, venue, name, previous_id)
+  }
+
   Row(security_id, ticker, venue, name)
 }
 

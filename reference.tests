@@ -1,4 +1,4 @@
-import ./helpers { march }
+import ./helpers { acme, bolt, file_of, march }
 
 const top = "date,2027-03-01\nsecurity_id,ticker,venue,name\n"
 const sample = top + "US1,ACME,XNYS,\"Acme, Inc.\"\nUS2,BRK B,XNAS,Société Brick\nend,2\n"
@@ -32,6 +32,34 @@ test "a row may look like the first or the last line" {
 test "column order, other columns, spaces, blank lines, CR LF and a byte-order mark don't matter" {
   text = "\u{feff}date, 2027-03-01\r\nname,lot,ticker, venue,security_id\r\n\r\nAcme ,100, ACME,XNYS,US1\r\nend,1"
   expect ReferenceFile.parse(text).rows == [Row("US1", "ACME", "XNYS", "Acme")]
+}
+
+fn with_previous_id(cell: Str) -> Text {
+  "date,2027-03-02\nprevious_id,security_id,ticker,venue,name\n"
+    + "{cell},US9,ACME,XNYS,Acme\n,US2,BOLT,XNAS,Bolt\nend,2\n"
+}
+
+test "a previous id is read and written, and an empty cell says nothing" {
+  file = ReferenceFile.parse(with_previous_id("US1"))
+  expect file.rows == [Row("US9", "ACME", "XNYS", "Acme", previous_id: "US1"), bolt]
+  expect ReferenceFile.parse(file.to_csv()) == file
+  expect ReferenceFile.parse(with_previous_id(each("", " ", "\"\""))).rows[0].previous_id is none
+}
+
+test "a file with no previous id is written with four columns" {
+  expect file_of(1, [acme, bolt]).to_csv()
+    == top + "US1,ACME,XNYS,Acme\nUS2,BOLT,XNAS,Bolt\nend,2\n"
+}
+
+test "a previous id has to be a valid security id" {
+  expect reasons_for(with_previous_id(each("É1", "\u{a0}")))
+    == [:malformed(3, :bad_cell("previous_id"))]
+}
+
+test "a second column of previous ids is malformed" {
+  text = "date,2027-03-02\nprevious_id,security_id,ticker,venue,name,previous_id\n"
+    + "US1,US9,ACME,XNYS,Acme,US1\n,US2,BOLT,XNAS,Bolt,\nend,2\n"
+  expect reasons_for(text) == [:malformed(2, :needs_column("previous_id"))]
 }
 
 fn from_spreadsheet(first: Str = "date,2027-03-01,,", last: Str = "end,1,,") -> Text {
@@ -82,10 +110,10 @@ fn Layout.row(self, cells: [Text]) -> Text {
 
 test "a file reads the same however it's laid out" (file: ReferenceFile, layout: Layout) {
   var text = layout.line([]).repeat(each(0, 1)) + layout.line(["date", "{file.date}"])
-  text += layout.row(["security_id", "ticker", "venue", "name", "lot"])
+  text += layout.row(["security_id", "ticker", "venue", "name", "lot", "previous_id"])
   for row in file.rows {
     Details { ticker, venue, name } = row.details
-    text += layout.row([row.security_id, ticker, venue, name, ""])
+    text += layout.row([row.security_id, ticker, venue, name, "", row.previous_id else ""])
   }
 
   expect ReferenceFile.parse(text + layout.line(["end", "{file.rows.size}"])) == file

@@ -171,7 +171,8 @@ fn Directory.advance(edit self, file: ReferenceFile) -> List<Change> {
     proof ticker_is_free(old self, self, file, update)
     spec before = self
     events = events_between(@details_of(update.security_id, file.date), update.details)
-    number = @record(update.security_id, Entry { date: file.date, details: update.details })
+    number =
+      @record(Entry { date: file.date, security_id: update.security_id, details: update.details })
     news = changes_of(number, update.security_id, events)
     prove every id: SecurityId {
       id == update.security_id

@@ -46,8 +46,8 @@ test "a new name, ticker and venue keep the number and the history" {
   expect directory.find("ZEN", march(2)) == number and directory.find("ACME", march(1)) == number
   expect directory.find("ACME", march(2)) is none
   expect directory.listing(number)?.history == [
-    Entry { date: march(1), details: acme.details },
-    Entry { date: march(2), details: zenith.details },
+    Entry { date: march(1), security_id: "US1", details: acme.details },
+    Entry { date: march(2), security_id: "US1", details: zenith.details },
   ]
 }
 

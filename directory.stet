@@ -200,21 +200,21 @@ fn Directory.reach(edit self, date: Date) {
 
 // Adds an entry to a security's history, and returns its number. This is the only code that changes
 // a listing.
-fn Directory.record(edit self, security_id: SecurityId, entry: Entry) -> Number {
+fn Directory.record(edit self, entry: Entry) -> Number {
   proved require @as_of == entry.date
-  proved require every earlier in @history_of(security_id) { earlier.date < entry.date }
+  proved require every earlier in @history_of(entry.security_id) { earlier.date < entry.date }
   proved require if entry.details is some(details) {
     every other: Number {
-      if @has_ticker(other, details.ticker, entry.date) { @number_of(security_id) == other }
+      if @has_ticker(other, details.ticker, entry.date) { @number_of(entry.security_id) == other }
     }
   }
 
   claim @as_of == old @as_of and identical(@cooling, old @cooling)
   claim @file_dates == old @file_dates
-  claim @number_of(security_id) == result
-  claim (old self).number_of(security_id) == result or (old self).listing(result) is none
+  claim @number_of(entry.security_id) == result
+  claim (old self).number_of(entry.security_id) == result or (old self).listing(result) is none
   claim every other: SecurityId {
-    other == security_id or @number_of(other) == (old self).number_of(other)
+    other == entry.security_id or @number_of(other) == (old self).number_of(other)
   }
 
   claim every other: Number {
@@ -222,16 +222,24 @@ fn Directory.record(edit self, security_id: SecurityId, entry: Entry) -> Number 
   }
 
   claim every id: SecurityId {
-    @history_of(id) == (old self).history_of(id) + if id == security_id { [entry] } else { [] }
+    @history_of(id)
+      == (old self).history_of(id) + if id == entry.security_id { [entry] } else { [] }
   }
 
   claim every date: Date {
-    @details_of(security_id, date)
-      == if date >= entry.date { entry.details } else { (old self).details_of(security_id, date) }
+    @details_of(entry.security_id, date)
+      == if date >= entry.date {
+        entry.details
+      } else {
+        (old self).details_of(entry.security_id, date)
+      }
   }
 
-  number = @numbers.get(security_id) else { @listings.add(Listing { security_id }) }
-  @numbers[security_id] = number
+  number = @numbers.get(entry.security_id) else {
+    @listings.add(Listing { security_id: entry.security_id })
+  }
+
+  @numbers[entry.security_id] = number
   @listings.at(number).record(entry)
   if entry.details is some(details) {
     @holders.get_or_insert(details.ticker, []).push_unique(number)

@@ -7,7 +7,7 @@ import time { Date }
 pub type Code = Text
   where not it.is_empty() and it == it.trim() and it.bytes.all(b => b is ' '..='~')
 
-// The venue's permanent name for a security, such as its ISIN.
+// The venue's name for a security, such as its ISIN.
 pub type SecurityId = Code
 pub type Ticker = Code
 pub type Venue = Code
@@ -19,10 +19,10 @@ pub type RecordedName = Text where not it.is_empty() and it == it.trim()
 // The parts of a listing that can change from one day to the next.
 pub data Details { ticker: Ticker, venue: Venue, name: RecordedName }
 
-// A listing's details from `date` until the next entry. With no details, it was delisted.
-pub data Entry { date: Date, details: Details? }
+// A listing's id and details from `date` until the next entry. With no details, it was delisted.
+pub data Entry { date: Date, security_id: SecurityId, details: Details? }
 
-// The history is oldest first, and is only ever added to.
+// `security_id` is its latest. The history is oldest first, and is only ever added to.
 pub data Listing { security_id: SecurityId, history: List<Entry> = [] }
 
 // Returns none if the security wasn't listed on that date.
@@ -37,6 +37,20 @@ pub fn Listing.details_on(self, date: Date) -> read Details? {
 
   entry = try @history.last_where(entry => entry.date <= date)
   try entry.details
+}
+
+// Returns the id that a trade of that date settles under, or none if the security wasn't listed.
+pub fn Listing.security_id_on(self, date: Date) -> read SecurityId? {
+  claim (result is none) == (@details_on(date) is none)
+  claim every at, entry in @history {
+    if entry.date <= date and every later in @history[at + 1..] { date < later.date } {
+      entry.details is none or result == entry.security_id
+    }
+  }
+
+  entry = try @history.last_where(entry => entry.date <= date)
+  if entry.details is none { return none }
+  entry.security_id
 }
 
 pub fn Listing.has_ticker_on(self, ticker: Str, date: Date) -> Bool {
@@ -70,13 +84,24 @@ pub fn Entry.has(self, ticker: Str) -> Bool {
 }
 
 pub fn Listing.record(edit self, take entry: Entry) {
-  claim @security_id == old @security_id and @history == old @history + [old entry]
+  claim @security_id == old entry.security_id and @history == old @history + [old entry]
   claim every date: Date {
     @details_on(date)
       == if date >= old entry.date { old entry.details } else { (old self).details_on(date) }
   }
 
+  claim every date: Date {
+    @security_id_on(date)
+      == if date >= old entry.date { old entry.live_id() } else { (old self).security_id_on(date) }
+  }
+
+  @security_id = entry.security_id
   @history.push(entry)
+}
+
+// The id that an entry lists its security under.
+pub spec fn Entry.live_id(self) -> SecurityId? {
+  if @details is none { none } else { @security_id }
 }
 
 pub spec fn Listing.is_in_order(self) -> Bool {

@@ -189,7 +189,8 @@ fn Model.history(self, company: Few) -> List<Entry> {
   for file in @files {
     now = file.rows.first_where(row => row.company == company)
     if now != @rows_on(file.day - 1).first_where(row => row.company == company) {
-      history.push(Entry { date: march(file.day), details: now.map(row => real_row(row).details) })
+      details = now.map(row => real_row(row).details)
+      history.push(Entry { date: march(file.day), security_id: "US{company}", details })
     }
   }
 

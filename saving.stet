@@ -10,7 +10,18 @@ pub data Saved {
   file_dates: List<Date>? = none,  // An old save doesn't have them.
 }
 
-pub data SavedEntry { number: u64, security_id: SecurityId, entry: Entry }
+// An Entry and its listing's number. The id is kept apart, where saves have always had it.
+pub data SavedEntry { number: u64, security_id: SecurityId, entry: SavedDetails }
+pub data SavedDetails { date: Date, details: Details? }
+
+fn SavedEntry.new(number: Number, entry: Entry) -> SavedEntry {
+  Entry { date, security_id, details } = entry
+  SavedEntry { number: number.number(), security_id, entry: SavedDetails { date, details } }
+}
+
+fn SavedEntry.to_entry(self) -> Entry {
+  Entry { date: @entry.date, security_id: @security_id, details: @entry.details }
+}
 
 pub Directory is Bytes
 
@@ -32,12 +43,10 @@ pub Directory is StandIn {
         invariant every saved: SavedEntry {
           journal.has(saved)
             == (before.has(saved)
-              or (saved.number == id.number()
-                and saved.security_id == listing.security_id
-                and listing.history[..done].has(saved.entry)))
+              or (saved.number == id.number() and listing.history[..done].has(saved.to_entry())))
         }
 
-        journal.push(SavedEntry { number: id.number(), security_id: listing.security_id, entry })
+        journal.push(SavedEntry(id, entry))
       }
     }
 
@@ -126,7 +135,7 @@ fn Directory.restore(edit self, saved: SavedEntry) -> Bool {
     }
   }
 
-  entry = saved.entry
+  entry = saved.to_entry()
   if @as_of is some(latest) and entry.date < latest { return false }
   if @history_of(saved.security_id).last()?.date == entry.date { return false }
   if not @has_reached(entry.date) { @reach(entry.date) }
@@ -135,7 +144,7 @@ fn Directory.restore(edit self, saved: SavedEntry) -> Bool {
     if @number_of(saved.security_id) != holder { return false }
   }
 
-  @record(saved.security_id, entry).number() == saved.number
+  @record(entry).number() == saved.number
 }
 
 // The journal has every entry of every history, under its listing's number, and no others.
@@ -148,7 +157,7 @@ spec fn Directory.is_saved_as(self, saved: Saved) -> Bool {
 
 spec fn Directory.has_entry(self, saved: SavedEntry) -> Bool {
   @number_of(saved.security_id)?.number() == saved.number
-    and @history_of(saved.security_id).has(saved.entry)
+    and @history_of(saved.security_id).has(saved.to_entry())
 }
 
 spec fn Directory.has_same_listings(self, other: Directory) -> Bool {

@@ -26,15 +26,8 @@ proof fn has_entries_of(a: Directory, b: Directory, id: SecurityId) {
   claim every entry in b.history_of(id) { a.history_of(id).has(entry) }
 
   number = b.number_of(id) else return
-  prove b.has_entry(SavedEntry {
-    number: number.number(),
-    security_id: id,
-    entry: b.history_of(id)[0],
-  })
-
-  prove every entry in b.history_of(id) {
-    b.has_entry(SavedEntry { number: number.number(), security_id: id, entry })
-  }
+  prove b.has_entry(SavedEntry(number, b.history_of(id)[0]))
+  prove every entry in b.history_of(id) { b.has_entry(SavedEntry(number, entry)) }
 }
 
 proof fn same_doubts(a: Directory, b: Directory, ticker: Str, date: Date) {

@@ -68,17 +68,14 @@ pub fn Directory.apply(edit self, file: ReferenceFile, today: Date) -> List<Chan
     every row in file.rows { (old self).is_safe_to_give(row, file.date) }
   }
 
-  // No security's number changes.
+  // No id moves to another listing.
   claim every id: SecurityId {
     (old self).number_of(id) is none or @number_of(id) == (old self).number_of(id)
   }
 
   // The past doesn't change, so a late report still finds the same company.
   claim every date: Date {
-    if (old self).has_reached(date) {
-      @has_reached(date)
-        and every id: SecurityId { @details_of(id, date) == (old self).details_of(id, date) }
-    }
+    if (old self).has_reached(date) { @has_reached(date) and @is_same_on(date, old self) }
   }
 
   if file.date > today { fail Rejected { reasons: [:future_date(file.date)] } }
@@ -120,11 +117,14 @@ fn Directory.advance(edit self, file: ReferenceFile) -> List<Change> {
     (old self).number_of(id) is none or @number_of(id) == (old self).number_of(id)
   }
 
-  claim every id: SecurityId, date: Date {
-    if date < file.date { @details_of(id, date) == (old self).details_of(id, date) }
+  claim every date: Date {
+    if date < file.date { @is_same_on(date, old self) }
   }
 
-  claim every id: SecurityId { (old self).history_of(id).is_prefix_of(@history_of(id)) }
+  claim every number: Number {
+    (old self).history_of(number).is_prefix_of(@history_of(number))
+  }
+
   claim has_each_once(result)
   claim every change: Change {
     result.has(change) == @has_changed_from(old self, file.date, change)
@@ -133,133 +133,36 @@ fn Directory.advance(edit self, file: ReferenceFile) -> List<Change> {
   updates = @diff(file)
   @reach(file.date)
   var changes = List<Change>()
-  for at, update in updates {
-    invariant @as_of == file.date and identical(@cooling, old @cooling)
-    invariant @file_dates == old @file_dates + [file.date]
-    invariant every id: SecurityId {
-      (old self).number_of(id) is none or @number_of(id) == (old self).number_of(id)
-    }
-
-    invariant every id: SecurityId, date: Date {
-      if date < file.date { @details_of(id, date) == (old self).details_of(id, date) }
-    }
-
-    invariant every id: SecurityId {
-      @details_of(id, file.date) == (old self).details_of(id, file.date)
-        or says(file.rows, id, @details_of(id, file.date))
-    }
-
-    invariant every later in updates[at..] {
-      every entry in @history_of(later.security_id) { entry.date < file.date }
-    }
-
-    invariant every done in updates[..at] {
-      says(file.rows, done.security_id, @details_of(done.security_id, file.date))
-    }
-
-    invariant every later in updates[at..] {
-      @details_of(later.security_id, file.date)
-        == (old self).details_of(later.security_id, file.date)
-    }
-
-    invariant every id: SecurityId { (old self).history_of(id).is_prefix_of(@history_of(id)) }
-    invariant has_each_once(changes)
-    invariant every change: Change {
-      changes.has(change) == @has_changed_from(old self, file.date, change)
-    }
-
-    proof ticker_is_free(old self, self, file, update)
-    spec before = self
-    events = events_between(@details_of(update.security_id, file.date), update.details)
-    number =
-      @record(Entry { date: file.date, security_id: update.security_id, details: update.details })
-    news = changes_of(number, update.security_id, events)
-    prove every id: SecurityId {
-      id == update.security_id
-        or (@number_of(id) == before.number_of(id)
-          and @details_of(id, file.date) == before.details_of(id, file.date))
-    }
-
-    prove every change in changes { change.security_id != update.security_id }
-    prove every change: Change {
-      if change.security_id == update.security_id {
-        news.has(change) == @has_changed_from(old self, file.date, change)
-      }
-    }
-
-    prove every change: Change {
-      if change.security_id != update.security_id {
-        changes.has(change) == @has_changed_from(old self, file.date, change)
-      }
-    }
-
-    changes += news
+  for update in updates {
+    events = events_between(@details_of(update.number, file.date), update.entry.details)
+    number = @record(update.number, update.entry)
+    changes += changes_of(number, update.entry.security_id, events)
   }
 
   changes
 }
 
-// A security's new details, which are none if it's been delisted.
-data Update { security_id: SecurityId, details: Details? }
+// A listing's next entry. A new listing has no number yet.
+data Update { number: Number?, entry: Entry }
 
 // Returns the rows that differ from the directory on the file's date, and then the delistings.
 fn Directory.diff(self, file: ReferenceFile) -> List<Update> {
-  claim every update in result { says(file.rows, update.security_id, update.details) }
-  claim if are_distinct(file.rows) { has_each_security_once(result) }
   claim result.is_empty() == @agrees_with(file)
-  claim every id: SecurityId {
-    says(file.rows, id, @details_of(id, file.date))
-      or any update in result { update.security_id == id }
-  }
 
-  var updates = List<Update>(), in_file = Set<SecurityId>()
-  for at, row in file.rows {
-    invariant every update in updates { in_file.has(update.security_id) }
-    invariant if are_distinct(file.rows) { has_each_security_once(updates) }
-    invariant every id: SecurityId {
-      in_file.has(id) == any i in 0..at { file.rows[i].security_id == id }
-    }
-
-    invariant every update in updates {
-      @details_of(update.security_id, file.date) != update.details
-    }
-
-    invariant every done in file.rows[..at] {
-      @details_of(done.security_id, file.date) == done.details
-        or updates.has(Update { security_id: done.security_id, details: done.details })
-    }
-
-    in_file.add(row.security_id)
-    if @details_of(row.security_id, file.date) != row.details {
-      updates.push(Update { security_id: row.security_id, details: row.details })
+  date = file.date
+  var updates = List<Update>(), in_file = Set<Number>()
+  for row in file.rows {
+    number = @number_of(row.security_id)
+    if number is some(known) { in_file.add(known) }
+    if @details_of(number, date) != row.details {
+      entry = Entry { date, security_id: row.security_id, details: row.details }
+      updates.push(Update { number, entry })
     }
   }
 
-  for security_id, _ in @numbers {
-    invariant every update in updates {
-      in_file.has(update.security_id) or not _rest.has(update.security_id)
-    }
-
-    invariant if are_distinct(file.rows) { has_each_security_once(updates) }
-    invariant every update in updates { says(file.rows, update.security_id, update.details) }
-    invariant every update in updates {
-      @details_of(update.security_id, file.date) != update.details
-    }
-
-    invariant every row in file.rows {
-      @details_of(row.security_id, file.date) == row.details
-        or updates.has(Update { security_id: row.security_id, details: row.details })
-    }
-
-    invariant every id: SecurityId {
-      _rest.has(id)
-        or in_file.has(id)
-        or @details_of(id, file.date) is none
-        or any update in updates { update.security_id == id }
-    }
-
-    if not in_file.has(security_id) and @details_of(security_id, file.date) is not none {
-      updates.push(Update { security_id, details: none })
+  for number in @all_numbers() {
+    if not in_file.has(number) and @id_of(number, date) is some(security_id) {
+      updates.push(Update { number, entry: Entry { date, security_id, details: none } })
     }
   }
 
@@ -276,9 +179,10 @@ fn Directory.ticker_conflicts(self, row: Row, date: Date) -> List<Reason> {
   }
 
   ticker = row.details.ticker
+  own = @number_of(row.security_id)
 
   // A listing keeps its ticker even if the cooling period has grown since it was given it.
-  if @details_of(row.security_id, date)?.ticker == ticker { return [] }
+  if @details_of(own, date)?.ticker == ticker { return [] }
 
   var reasons = List<Reason>()
   for at, number in @holders_of(ticker) {
@@ -286,7 +190,7 @@ fn Directory.ticker_conflicts(self, row: Row, date: Date) -> List<Reason> {
     invariant if reasons.is_empty() {
       every other in @holders_of(ticker)[..at] {
         every day: Date {
-          if @has_ticker(other, ticker, day) and @number_of(row.security_id) != other {
+          if @has_ticker(other, ticker, day) and own != other {
             @cooling.has_passed_since(day, date)
           }
         }
@@ -301,13 +205,13 @@ fn Directory.ticker_conflicts(self, row: Row, date: Date) -> List<Reason> {
     holder = @listing(number) else panic("a listing is never removed")
 
     // A listing can take its own ticker back at once, since late reports would still find it.
-    if holder.security_id == row.security_id { continue }
+    if own == number { continue }
     if holder.has_ticker_on(ticker, date) {
       reasons.push(:ticker_taken(ticker, row.security_id, holder.security_id))
     } else if holder.freed(ticker) is some(freed) {
       free_on = @cooling.end(freed)
       proof @cooling.covers_earlier_days(freed, date)
-      prove holder.is_in_order() and @number_of(row.security_id) != number
+      prove holder.is_in_order()
       prove freed.plus_days(-1) is some(eve)
         and @has_ticker(number, ticker, eve)
         and @cooling.has_passed_since(eve, date) == @cooling.has_passed(freed, date)
@@ -379,14 +283,14 @@ pub spec fn Directory.is_reason_to_reject(
 }
 
 pub spec fn Directory.is_reason_to_refuse(self, row: Row, date: Date, reason: Reason) -> Bool {
-  @details_of(row.security_id, date)?.ticker != row.details.ticker
+  @details_of(@number_of(row.security_id), date)?.ticker != row.details.ticker
     and any other: Number { @stands_in_way(other, row, date, reason) }
 }
 
 // Whether a reason says truly that another listing has the row's ticker, or freed it too recently.
 spec fn Directory.stands_in_way(self, other: Number, row: Row, date: Date, reason: Reason) -> Bool {
   holder = @listing(other) else return false
-  if holder.security_id == row.security_id { return false }
+  if @number_of(row.security_id) == other { return false }
   match reason {
     :ticker_taken(ticker, wanted_by, held_by) => ticker == row.details.ticker
       and wanted_by == row.security_id
@@ -401,18 +305,23 @@ spec fn Directory.stands_in_way(self, other: Number, row: Row, date: Date, reaso
   }
 }
 
-// On the file's date, the directory lists each of its rows, and nothing else.
+// On the file's date, the directory lists each of its rows under that row's id, and nothing else.
 pub spec fn Directory.agrees_with(self, file: ReferenceFile) -> Bool {
-  (every row in file.rows { @details_of(row.security_id, file.date) == row.details })
-    and every id: SecurityId {
-      @details_of(id, file.date) is none or any row in file.rows { row.security_id == id }
-    }
+  (every row in file.rows { @lists(row, file.date) }) and every number: Number {
+    @details_of(number, file.date) is none
+      or any row in file.rows { @number_of(row.security_id) == number }
+  }
 }
 
-// The security has the row's ticker already, or else a whole cooling period lies between `date` and
+spec fn Directory.lists(self, row: Row, date: Date) -> Bool {
+  number = @number_of(row.security_id)
+  @id_of(number, date) == row.security_id and @details_of(number, date) == row.details
+}
+
+// The row's listing has its ticker already, or else a whole cooling period lies between `date` and
 // every day on which another listing had it.
 pub spec fn Directory.is_safe_to_give(self, row: Row, date: Date) -> Bool {
-  @details_of(row.security_id, date)?.ticker == row.details.ticker
+  @details_of(@number_of(row.security_id), date)?.ticker == row.details.ticker
     or every other: Number, day: Date {
       if @has_ticker(other, row.details.ticker, day) and @number_of(row.security_id) != other {
         @cooling.has_passed_since(day, date)
@@ -427,9 +336,9 @@ pub spec fn Directory.has_changed_from(
   date: Date,
   change: Change,
 ) -> Bool {
-  id = change.security_id
-  @number_of(id) == change.number
-    and is_event_between(earlier.details_of(id, date), @details_of(id, date), change.event)
+  number = change.number
+  @listing(number)?.security_id == change.security_id
+    and is_event_between(earlier.details_of(number, date), @details_of(number, date), change.event)
 }
 
 spec fn is_event_between(before: Details?, after: Details?, event: Event) -> Bool {
@@ -448,17 +357,4 @@ spec fn is_event_between(before: Details?, after: Details?, event: Event) -> Boo
 
 spec fn has_each_once<T: Exact>(items: [T]) -> Bool {
   every j in 0..items.size, i in 0..j { not identical(items[i], items[j]) }
-}
-
-// Whether the rows give a security these details, or leave it out if there are none.
-spec fn says(rows: [Row], id: SecurityId, details: Details?) -> Bool {
-  if details is none {
-    every row in rows { row.security_id != id }
-  } else {
-    any row in rows { row.security_id == id and details == row.details }
-  }
-}
-
-spec fn has_each_security_once(updates: [Update]) -> Bool {
-  every j in 0..updates.size, i in 0..j { updates[i].security_id != updates[j].security_id }
 }

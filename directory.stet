@@ -1,6 +1,6 @@
 // Every listing that there has ever been, and the ways to look one up.
 
-part applying, saving, proofs/applying, proofs/finding, proofs/saving
+part applying, saving, proofs/finding, proofs/saving
 
 import bytes { Bytes }
 import idmap { Id, IdMap }
@@ -21,6 +21,7 @@ pub type Directory {
   file_dates: List<Date> = [],
   // A delisted security stays here, so that its trades still find it.
   listings: IdMap<Listing> = IdMap.new(),
+  // Every id that each listing has had.
   numbers: Map<SecurityId, Number> = Map(),
   // The listings that have ever had each ticker.
   holders: Map<Ticker, List<Number>> = Map(),
@@ -30,9 +31,16 @@ pub type Directory {
     if @has_ticker(a, ticker, date) and @has_ticker(b, ticker, date) { a == b }
   }
 
-  // Each security has one listing, and each listing is of one security.
+  // An id leads to the one listing that has had it, and a listing shows its latest.
   claim every security_id: SecurityId, number: Number {
-    (@numbers.get(security_id) == number) == (@listing(number)?.security_id == security_id)
+    (@numbers.get(security_id) == number)
+      == (@listing(number) is some(listing) and listing.has_had(security_id))
+  }
+
+  claim every number: Number {
+    if @listing(number) is some(listing) {
+      listing.history.last()?.security_id == listing.security_id
+    }
   }
 
   // `holders` leaves out no holder of a ticker, and has only real listings.
@@ -147,6 +155,7 @@ pub fn Directory.find(self, ticker: Str, date: Date) -> Number? fails NotKnownYe
 // Returns the listing with this number, even if it has been delisted.
 pub fn Directory.listing(self, number: Number) -> read Listing? { @listings.get(number) }
 
+// Returns the number of the listing that has this id, or has ever had it.
 pub fn Directory.number_of(self, security_id: Str) -> Number? { @numbers.get(security_id) }
 
 // Returns the number of every listing, live or delisted, oldest first.
@@ -167,15 +176,20 @@ pub fn Directory.has_ticker(self, number: Number, ticker: Str, date: Date) -> Bo
   has_ticker_in(@listings, number, ticker, date)
 }
 
-// Returns none if the security wasn't listed on that date.
-fn Directory.details_of(self, security_id: Str, date: Date) -> read Details? {
-  listing = try @listing(try @number_of(security_id))
+// These take none for a listing that has no number yet, and so no past.
+fn Directory.details_of(self, number: Number?, date: Date) -> read Details? {
+  listing = try @listing(try number)
   listing.details_on(date)
 }
 
-fn Directory.history_of(self, security_id: Str) -> [Entry] {
-  number = @number_of(security_id) else return []
-  listing = @listing(number) else return []
+fn Directory.id_of(self, number: Number?, date: Date) -> read SecurityId? {
+  listing = try @listing(try number)
+  listing.security_id_on(date)
+}
+
+fn Directory.history_of(self, number: Number?) -> [Entry] {
+  known = number else return []
+  listing = @listing(known) else return []
   listing.history
 }
 
@@ -198,21 +212,23 @@ fn Directory.reach(edit self, date: Date) {
   @file_dates.push(date)
 }
 
-// Adds an entry to a security's history, and returns its number. This is the only code that changes
-// a listing.
-fn Directory.record(edit self, entry: Entry) -> Number {
+// Adds an entry to the history of a known listing, or else of a new one, and returns its number.
+// This is the only code that changes a listing.
+fn Directory.record(edit self, known: Number?, entry: Entry) -> Number {
+  proved require if known is some(number) { @listing(number) is not none }
+  proved require @number_of(entry.security_id) is none or @number_of(entry.security_id) == known
   proved require @as_of == entry.date
-  proved require every earlier in @history_of(entry.security_id) { earlier.date < entry.date }
+  proved require every earlier in @history_of(known) { earlier.date < entry.date }
   proved require if entry.details is some(details) {
     every other: Number {
-      if @has_ticker(other, details.ticker, entry.date) { @number_of(entry.security_id) == other }
+      if @has_ticker(other, details.ticker, entry.date) { known == other }
     }
   }
 
   claim @as_of == old @as_of and identical(@cooling, old @cooling)
   claim @file_dates == old @file_dates
+  claim if known is none { (old self).listing(result) is none } else { known == result }
   claim @number_of(entry.security_id) == result
-  claim (old self).number_of(entry.security_id) == result or (old self).listing(result) is none
   claim every other: SecurityId {
     other == entry.security_id or @number_of(other) == (old self).number_of(other)
   }
@@ -221,24 +237,17 @@ fn Directory.record(edit self, entry: Entry) -> Number {
     other == result or @listing(other) == (old self).listing(other)
   }
 
-  claim every id: SecurityId {
-    @history_of(id)
-      == (old self).history_of(id) + if id == entry.security_id { [entry] } else { [] }
-  }
-
+  claim @history_of(result) == (old self).history_of(result) + [entry]
   claim every date: Date {
-    @details_of(entry.security_id, date)
-      == if date >= entry.date {
-        entry.details
-      } else {
-        (old self).details_of(entry.security_id, date)
-      }
+    if date >= entry.date {
+      @details_of(result, date) == entry.details and @id_of(result, date) == entry.live_id()
+    } else {
+      @details_of(result, date) == (old self).details_of(result, date)
+        and @id_of(result, date) == (old self).id_of(result, date)
+    }
   }
 
-  number = @numbers.get(entry.security_id) else {
-    @listings.add(Listing { security_id: entry.security_id })
-  }
-
+  number = known else { @listings.add(Listing { security_id: entry.security_id }) }
   @numbers[entry.security_id] = number
   @listings.at(number).record(entry)
   if entry.details is some(details) {
@@ -287,18 +296,23 @@ pub spec fn Directory.is_in_doubt(self, ticker: Str, date: Date) -> Bool {
   }
 }
 
-// Each security has the number that it had, and all of its history. No file, and no day that had
+// Each id leads where it did, and each listing has all of its history. No file, and no day that had
 // been reached, is changed or forgotten.
 pub spec fn Directory.carries_on_from(self, earlier: Directory) -> Bool {
   earlier.file_dates.is_prefix_of(@file_dates)
     and (every id: SecurityId {
-      (earlier.number_of(id) is none or @number_of(id) == earlier.number_of(id))
-        and earlier.history_of(id).is_prefix_of(@history_of(id))
+      earlier.number_of(id) is none or @number_of(id) == earlier.number_of(id)
     })
+    and (every number: Number { earlier.history_of(number).is_prefix_of(@history_of(number)) })
     and every date: Date {
-      if earlier.has_reached(date) {
-        @has_reached(date)
-          and every id: SecurityId { @details_of(id, date) == earlier.details_of(id, date) }
-      }
+      if earlier.has_reached(date) { @has_reached(date) and @is_same_on(date, earlier) }
     }
+}
+
+// Each listing has the same id and details on a date in both directories.
+pub spec fn Directory.is_same_on(self, date: Date, other: Directory) -> Bool {
+  every number: Number {
+    @details_of(number, date) == other.details_of(number, date)
+      and @id_of(number, date) == other.id_of(number, date)
+  }
 }

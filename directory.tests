@@ -9,7 +9,7 @@ fn Directory.set(edit self, day: Int, security_id: SecurityId, ticker: Ticker?) 
 
   details =
     ticker.map(each_ticker => Details { ticker: each_ticker, venue: "XNYS", name: "A name" })
-  @record(Entry { date: march(day), security_id, details })
+  @record(@number_of(security_id), Entry { date: march(day), security_id, details })
 }
 
 // An IdMap has no `==`, so neither does a Directory.

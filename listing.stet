@@ -104,6 +104,10 @@ pub spec fn Entry.live_id(self) -> SecurityId? {
   if @details is none { none } else { @security_id }
 }
 
+pub spec fn Listing.has_had(self, id: SecurityId) -> Bool {
+  any entry in @history { entry.security_id == id }
+}
+
 pub spec fn Listing.is_in_order(self) -> Bool {
   every j in 0..@history.size, i in 0..j { @history[i].date < @history[j].date }
 }

@@ -124,9 +124,9 @@ pub proof fn Directory.loads_with_same_doubts(self, ticker: Str, date: Date) {
   }
 }
 
-// Returns false if the entry is out of order, is its listing's second of the day, shares a live
-// ticker or would get another number. Cooling isn't checked again, since the period may have been
-// shorter at the time.
+// Returns false if the entry is out of order, is its listing's second of the day, has another
+// listing's id or live ticker, or would get another number. Cooling isn't checked again, since the
+// period may have been shorter at the time.
 fn Directory.restore(edit self, saved: SavedEntry) -> Bool {
   claim identical(@cooling, old @cooling)
   claim if result {
@@ -136,15 +136,16 @@ fn Directory.restore(edit self, saved: SavedEntry) -> Bool {
   }
 
   entry = saved.to_entry()
+  known = @number_of(entry.security_id)
   if @as_of is some(latest) and entry.date < latest { return false }
-  if @history_of(saved.security_id).last()?.date == entry.date { return false }
+  if @history_of(known).last()?.date == entry.date { return false }
   if not @has_reached(entry.date) { @reach(entry.date) }
 
   if entry.details is some(details) and @holder_on(details.ticker, entry.date) is some(holder) {
-    if @number_of(saved.security_id) != holder { return false }
+    if known != holder { return false }
   }
 
-  @record(entry).number() == saved.number
+  @record(known, entry).number() == saved.number
 }
 
 // The journal has every entry of every history, under its listing's number, and no others.
@@ -156,8 +157,7 @@ spec fn Directory.is_saved_as(self, saved: Saved) -> Bool {
 }
 
 spec fn Directory.has_entry(self, saved: SavedEntry) -> Bool {
-  @number_of(saved.security_id)?.number() == saved.number
-    and @history_of(saved.security_id).has(saved.to_entry())
+  @history_of(Number.from_number(saved.number)).has(saved.to_entry())
 }
 
 spec fn Directory.has_same_listings(self, other: Directory) -> Bool {

@@ -21,30 +21,9 @@ pub proof fn Directory.keeps_answer(self, earlier: Directory, ticker: Str, date:
     if earlier.has_reached(day) {
       @has_ticker(number, ticker, day) == earlier.has_ticker(number, ticker, day)
     }
-  } by {
-    keeps_holder(self, earlier, number, ticker, day)
   }
 
   prove every at in earlier.file_dates.size..@file_dates.size { date <= @file_dates[at - 1] }
-}
-
-proof fn keeps_holder(now: Directory, earlier: Directory, number: Number, ticker: Str, day: Date) {
-  require now.carries_on_from(earlier)
-
-  claim if earlier.has_reached(day) {
-    now.has_ticker(number, ticker, day) == earlier.has_ticker(number, ticker, day)
-  }
-
-  if not earlier.has_reached(day) { return }
-  if now.listing(number) is some(listing) {
-    prove now.number_of(listing.security_id) == number
-    prove now.details_of(listing.security_id, day) == earlier.details_of(listing.security_id, day)
-  }
-
-  if earlier.listing(number) is some(listing) {
-    prove earlier.number_of(listing.security_id) == number
-    prove now.number_of(listing.security_id) == number
-  }
 }
 
 // What's known of a date that lies between the last two files.

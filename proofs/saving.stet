@@ -8,26 +8,21 @@ proof fn same_entries(a: Directory, b: Directory) {
 
   claim a.has_same_listings(b)
 
-  prove every id: SecurityId {
-    a.number_of(id) == b.number_of(id) and a.history_of(id) == b.history_of(id)
-  } by {
-    has_entries_of(a, b, id)
-    has_entries_of(b, a, id)
-    same_members_sorted(a.history_of(id), b.history_of(id), (x, y) => x.date < y.date)
+  prove every number: Number { a.history_of(number) == b.history_of(number) } by {
+    has_entries_of(a, b, number)
+    has_entries_of(b, a, number)
+    same_members_sorted(a.history_of(number), b.history_of(number), (x, y) => x.date < y.date)
   }
 }
 
-proof fn has_entries_of(a: Directory, b: Directory, id: SecurityId) {
+proof fn has_entries_of(a: Directory, b: Directory, number: Number) {
   require every entry: SavedEntry {
     if b.has_entry(entry) { a.has_entry(entry) }
   }
 
-  claim b.number_of(id) is none or a.number_of(id) == b.number_of(id)
-  claim every entry in b.history_of(id) { a.history_of(id).has(entry) }
+  claim every entry in b.history_of(number) { a.history_of(number).has(entry) }
 
-  number = b.number_of(id) else return
-  prove b.has_entry(SavedEntry(number, b.history_of(id)[0]))
-  prove every entry in b.history_of(id) { b.has_entry(SavedEntry(number, entry)) }
+  prove every entry in b.history_of(number) { b.has_entry(SavedEntry(number, entry)) }
 }
 
 proof fn same_doubts(a: Directory, b: Directory, ticker: Str, date: Date) {

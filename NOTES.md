@@ -22,7 +22,7 @@ None.
 - A row is the listing, live or delisted, that has ever had its security id. Failing that, it's the one that has ever had its previous id, and failing that, a new one. A previous id that no listing has had is ignored, and isn't remembered.
 - If a row's security id isn't its listing's latest, the listing takes it from the file's date, even if it has had it before. It keeps its ticker with no cooling. For another ticker, or on coming back, it meets the usual cooling rules as the same listing.
 - A file is rejected if a row's two ids belong to different listings. The row still counts as its security id's listing for the other reasons.
-- A file is rejected if two rows with different security ids are the same listing, or one's previous id is the other's security id. That counts as a duplicate. Each pair of ids is named once, in the order of the rows, and where several rows are one listing, each is paired with the first.
+- A file is rejected if two rows with different security ids are the same listing, or one's previous id is the other's security id. That counts as a duplicate. Each pair of ids is named once, the lower first, and where several rows are one listing, each is paired with the first.
 - A reason about a ticker names its holder by the latest id that the directory has for it. A change carries the id that its listing has after the file.
 - For an unconfirmed date, two files that give a ticker to the same listing agree, whatever its ids.
 - Cooling applies to ticker changes too. One frees the old ticker to cool, and can't take one that is cooling, so two listings can't swap tickers in a day.

@@ -79,25 +79,14 @@ pub fn Directory.apply(edit self, file: ReferenceFile, today: Date) -> List<Chan
   }
 
   if file.date > today { fail Rejected { reasons: [:future_date(file.date)] } }
-  var reasons = file.duplicates()
+  var reasons = file.duplicates() + @duplicate_listings(file)
   if @has_reached(file.date) {
     if reasons.is_empty() and @diff(file).is_empty() { return [] }
     fail Rejected { reasons: reasons + [:rewrites_history(file.date)] }
   }
 
-  for at, row in file.rows {
-    invariant if reasons.is_empty() {
-      are_distinct(file.rows)
-        and every done in file.rows[..at] { @is_safe_to_give(done, file.date) }
-    }
-
-    invariant every reason: Reason {
-      reasons.has(reason)
-        == (has_repeat(file.rows, reason)
-          or any done in file.rows[..at] { @is_reason_to_refuse(done, file.date, reason) })
-    }
-
-    reasons += @ticker_conflicts(row, file.date)
+  for row in file.rows {
+    reasons += @id_conflicts(row) + @ticker_conflicts(row, file.date)
   }
 
   if not reasons.is_empty() { fail Rejected { reasons } }
@@ -107,8 +96,7 @@ pub fn Directory.apply(edit self, file: ReferenceFile, today: Date) -> List<Chan
 
 // Makes the directory agree with a file that has no conflicts.
 fn Directory.advance(edit self, file: ReferenceFile) -> List<Change> {
-  proved require not @has_reached(file.date) and are_distinct(file.rows)
-  proved require every row in file.rows { @is_safe_to_give(row, file.date) }
+  proved require not @has_reached(file.date) and @has_no_conflict_with(file)
 
   claim @as_of == file.date and @agrees_with(file)
   claim @file_dates == old @file_dates + [file.date]
@@ -258,10 +246,13 @@ fn events_between(before: Details?, after: Details?) -> List<Event> {
 
 pub spec fn Directory.has_no_conflict_with(self, file: ReferenceFile) -> Bool {
   are_distinct(file.rows)
+    and not @splits_a_listing(file)
     and if @has_reached(file.date) {
       @agrees_with(file)
     } else {
-      every row in file.rows { @is_safe_to_give(row, file.date) }
+      every row in file.rows {
+        not @joins_listings(row) and @is_safe_to_give(row, file.date)
+      }
     }
 }
 
@@ -275,10 +266,13 @@ pub spec fn Directory.is_reason_to_reject(
 ) -> Bool {
   if file.date > today { return reason == :future_date(file.date) }
   has_repeat(file.rows, reason)
+    or (any row in file.rows { @is_second_row(file, row, reason) })
     or if @has_reached(file.date) {
       reason == :rewrites_history(file.date)
     } else {
-      any row in file.rows { @is_reason_to_refuse(row, file.date, reason) }
+      any row in file.rows {
+        @is_reason_not_to_join(row, reason) or @is_reason_to_refuse(row, file.date, reason)
+      }
     }
 }
 

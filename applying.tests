@@ -12,21 +12,6 @@ fn started() -> Directory {
   directory
 }
 
-fn Directory.events(edit self, day: Int, rows: [Row]) -> List<Event> {
-  @apply(file_of(day, rows), today: march(day)).map(change => change.event)
-}
-
-// Returns why a file is rejected, and checks that it changed nothing.
-fn Directory.refusal(edit self, day: Int, rows: [Row]) -> List<Reason> {
-  before = copy self
-  _ = @apply(file_of(day, rows), today: march(31)) catch e {
-    expect @is_same_as(before)
-    return e.reasons
-  }
-
-  []
-}
-
 test "a new listing gets a number of its own" {
   var directory = started()
   cog = Row("US9", "COG", "XNYS", "Cog")

@@ -1,6 +1,6 @@
 // Every listing that there has ever been, and the ways to look one up.
 
-part applying, saving, proofs/finding, proofs/saving
+part applying, matching, saving, proofs/finding, proofs/saving
 
 import bytes { Bytes }
 import idmap { Id, IdMap }

@@ -19,6 +19,21 @@ fn Directory.is_same_as(self, other: Directory) -> Bool {
     and @listings.values == other.listings.values
 }
 
+fn Directory.events(edit self, day: Int, rows: [Row]) -> List<Event> {
+  @apply(file_of(day, rows), today: march(day)).map(change => change.event)
+}
+
+// Returns why a file is rejected, and checks that it changed nothing.
+fn Directory.refusal(edit self, day: Int, rows: [Row]) -> List<Reason> {
+  before = copy self
+  _ = @apply(file_of(day, rows), today: march(31)) catch e {
+    expect @is_same_as(before)
+    return e.reasons
+  }
+
+  []
+}
+
 test "a ticker leads to whoever had it on the day" {
   var directory = Directory(Cooling { business_days: 3 })
   first = directory.set(2, "US1", "ACME")

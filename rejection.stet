@@ -20,6 +20,10 @@ pub type Reason =
   | future_date(Date)
   // The venue sent a file with no rows, which would delist everything.
   | lists_nothing
+  // The rows with these ids are the same listing, or one's previous id is the other's security id.
+  | duplicate_listing(first: SecurityId, second: SecurityId)
+  // A row's security id and its previous id belong to different listings.
+  | joins_listings(security_id: SecurityId, previous_id: SecurityId)
 
 pub type Flaw =
   | bad_csv(csv.ErrorKind)
@@ -50,6 +54,10 @@ Reason is Shown {
       :rewrites_history(date) => "the file disagrees with what the directory already has for {date}"
       :future_date(date) => "the file is dated {date}, which is still to come"
       :lists_nothing => "the file lists nothing"
+      :duplicate_listing(first, second) =>
+        "{first} and {second} are one listing, but have a row each"
+      :joins_listings(security_id, previous_id) =>
+        "{security_id} and its previous id {previous_id} belong to different listings"
     }
   }
 }

@@ -13,6 +13,8 @@ test words_for {
   :rewrites_history(march(1))              => "the file disagrees with what the directory already has for 2027-03-01"
   :future_date(march(2))                   => "the file is dated 2027-03-02, which is still to come"
   :lists_nothing                           => "the file lists nothing"
+  :duplicate_listing("US1", "US9")         => "US1 and US9 are one listing, but have a row each"
+  :joins_listings("US2", "US1")            => "US2 and its previous id US1 belong to different listings"
 }
 
 fn words_for_flaw(flaw: Flaw) -> Text { words_for(:malformed(3, flaw)) }

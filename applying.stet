@@ -2,7 +2,8 @@
 
 part of directory
 
-// Something that a file did to a listing. One listing may have several on the same day.
+// Something that a file did to a listing. One listing may have several on the same day, and each
+// has the id that the listing has after the file.
 pub data Change { number: Number, security_id: SecurityId, event: Event }
 
 pub type Event =
@@ -11,6 +12,7 @@ pub type Event =
   | ticker_changed(from: Ticker, to: Ticker)
   | venue_changed(from: Venue, to: Venue)
   | delisted(Details)
+  | id_changed(from: SecurityId, to: SecurityId)
 
 Event is Shown {
   fn text(self) -> Text {
@@ -20,6 +22,7 @@ Event is Shown {
       :ticker_changed(from, to) => "changed its ticker from {from} to {to}"
       :venue_changed(from, to) => "moved from {from} to {to}"
       :delisted(details) => "delisted, which frees {details.ticker}"
+      :id_changed(from, to) => "changed its security id from {from} to {to}"
     }
   }
 }
@@ -73,6 +76,16 @@ pub fn Directory.apply(edit self, file: ReferenceFile, today: Date) -> List<Chan
     (old self).number_of(id) is none or @number_of(id) == (old self).number_of(id)
   }
 
+  // Each row is the listing that had its security id, or else its previous id, or else a new one.
+  claim if succeeds {
+    every row in file.rows { @has_placed(row, old self) }
+  }
+
+  // The only ids that are remembered are the rows' own.
+  claim every id: SecurityId {
+    @number_of(id) == (old self).number_of(id) or any row in file.rows { row.security_id == id }
+  }
+
   // The past doesn't change, so a late report still finds the same company.
   claim every date: Date {
     if (old self).has_reached(date) { @has_reached(date) and @is_same_on(date, old self) }
@@ -122,7 +135,7 @@ fn Directory.advance(edit self, file: ReferenceFile) -> List<Change> {
   @reach(file.date)
   var changes = List<Change>()
   for update in updates {
-    events = events_between(@details_of(update.number, file.date), update.entry.details)
+    events = @events_of(update)
     number = @record(update.number, update.entry)
     changes += changes_of(number, update.entry.security_id, events)
   }
@@ -140,9 +153,9 @@ fn Directory.diff(self, file: ReferenceFile) -> List<Update> {
   date = file.date
   var updates = List<Update>(), in_file = Set<Number>()
   for row in file.rows {
-    number = @number_of(row.security_id)
+    number = @number_for(row, date)
     if number is some(known) { in_file.add(known) }
-    if @details_of(number, date) != row.details {
+    if @id_of(number, date) != row.security_id or @details_of(number, date) != row.details {
       entry = Entry { date, security_id: row.security_id, details: row.details }
       updates.push(Update { number, entry })
     }
@@ -167,7 +180,7 @@ fn Directory.ticker_conflicts(self, row: Row, date: Date) -> List<Reason> {
   }
 
   ticker = row.details.ticker
-  own = @number_of(row.security_id)
+  own = @number_for(row, date)
 
   // A listing keeps its ticker even if the cooling period has grown since it was given it.
   if @details_of(own, date)?.ticker == ticker { return [] }
@@ -224,6 +237,17 @@ fn changes_of(number: Number, security_id: SecurityId, events: [Event]) -> List<
   events.map(event => Change { number, security_id, event })
 }
 
+// Returns what an update will do to its listing, with a change of id first.
+fn Directory.events_of(self, update: Update) -> List<Event> {
+  entry = update.entry
+  events = events_between(@details_of(update.number, entry.date), entry.details)
+  if @history_of(update.number).last() is some(last) and last.security_id != entry.security_id {
+    return [:id_changed(last.security_id, entry.security_id)] + events
+  }
+
+  events
+}
+
 fn events_between(before: Details?, after: Details?) -> List<Event> {
   claim has_each_once(result)
   claim every event: Event { result.has(event) == is_event_between(before, after, event) }
@@ -277,14 +301,14 @@ pub spec fn Directory.is_reason_to_reject(
 }
 
 pub spec fn Directory.is_reason_to_refuse(self, row: Row, date: Date, reason: Reason) -> Bool {
-  @details_of(@number_of(row.security_id), date)?.ticker != row.details.ticker
+  @details_of(@number_for(row, date), date)?.ticker != row.details.ticker
     and any other: Number { @stands_in_way(other, row, date, reason) }
 }
 
 // Whether a reason says truly that another listing has the row's ticker, or freed it too recently.
 spec fn Directory.stands_in_way(self, other: Number, row: Row, date: Date, reason: Reason) -> Bool {
   holder = @listing(other) else return false
-  if @number_of(row.security_id) == other { return false }
+  if @number_for(row, date) == other { return false }
   match reason {
     :ticker_taken(ticker, wanted_by, held_by) => ticker == row.details.ticker
       and wanted_by == row.security_id
@@ -315,9 +339,9 @@ spec fn Directory.lists(self, row: Row, date: Date) -> Bool {
 // The row's listing has its ticker already, or else a whole cooling period lies between `date` and
 // every day on which another listing had it.
 pub spec fn Directory.is_safe_to_give(self, row: Row, date: Date) -> Bool {
-  @details_of(@number_of(row.security_id), date)?.ticker == row.details.ticker
+  @details_of(@number_for(row, date), date)?.ticker == row.details.ticker
     or every other: Number, day: Date {
-      if @has_ticker(other, row.details.ticker, day) and @number_of(row.security_id) != other {
+      if @has_ticker(other, row.details.ticker, day) and @number_for(row, date) != other {
         @cooling.has_passed_since(day, date)
       }
     }
@@ -331,8 +355,12 @@ pub spec fn Directory.has_changed_from(
   change: Change,
 ) -> Bool {
   number = change.number
-  @listing(number)?.security_id == change.security_id
-    and is_event_between(earlier.details_of(number, date), @details_of(number, date), change.event)
+  if @listing(number)?.security_id != change.security_id { return false }
+  if change.event is :id_changed(from, to) {
+    return from != to and earlier.listing(number)?.security_id == from and to == change.security_id
+  }
+
+  is_event_between(earlier.details_of(number, date), @details_of(number, date), change.event)
 }
 
 spec fn is_event_between(before: Details?, after: Details?, event: Event) -> Bool {
@@ -346,6 +374,7 @@ spec fn is_event_between(before: Details?, after: Details?, event: Event) -> Boo
     :ticker_changed(from, to) => from != to and before?.ticker == from and after?.ticker == to
     :venue_changed(from, to) => from != to and before?.venue == from and after?.venue == to
     :delisted(details) => before == details and after is none
+    :id_changed(_, _) => false
   }
 }
 

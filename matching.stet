@@ -56,6 +56,17 @@ fn duplicate_listing(a: SecurityId, b: SecurityId) -> Reason {
 
 // The claims above are written in terms of these definitions, which are never compiled.
 
+// The row's id leads to the listing that an earlier directory had for it, or else to a new one.
+pub spec fn Directory.has_placed(self, row: Row, earlier: Directory) -> Bool {
+  number = @number_of(row.security_id) else return false
+  if earlier.number_of(row.security_id) is some(own) { return number == own }
+  if row.previous_id is some(previous) and earlier.number_of(previous) is some(former) {
+    return number == former
+  }
+
+  earlier.listing(number) is none
+}
+
 pub spec fn Directory.joins_listings(self, row: Row) -> Bool {
   row.previous_id is some(previous)
     and @number_of(previous) is some(other)

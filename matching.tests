@@ -6,6 +6,105 @@ const newcomer = Row("US7", "NEW", "XNYS", "New")
 // It has Acme as number 0 and Bolt as number 1, as of Monday the 1st.
 fn monday() -> Directory { after([file_of(1, [acme, bolt])]) }
 
+// Acme after a reverse split.
+const split = with_new_id(acme, "US9")
+const split_unlinked = Row("US9", "ACME", "XNYS", "Acme")
+const acme_number = Number.from_number(0)
+
+fn Directory.changes(edit self, day: Int, rows: [Row]) -> List<Change> {
+  @apply(file_of(day, rows), today: march(31))
+}
+
+fn acme_changes(security_id: SecurityId, events: [Event]) -> List<Change> {
+  events.map(event => Change { number: acme_number, security_id, event })
+}
+
+fn Directory.acme_listing(self) -> Listing { @listing(acme_number) else panic("it was listed") }
+
+test "a listing keeps its number, its history and its ticker when its id changes" {
+  var directory = monday()
+  expect directory.changes(2, [split, bolt]) == acme_changes("US9", [:id_changed("US1", "US9")])
+  if each(false, true) { directory = directory.restarted() }
+
+  expect directory.find("ACME", march(each(1, 2))) == acme_number
+  expect directory.number_of(each("US1", "US9")) == acme_number
+  listing = directory.acme_listing()
+  expect listing.security_id == "US9"
+  expect listing.security_id_on(march(1)) == "US1" and listing.security_id_on(march(2)) == "US9"
+  expect listing.history == [
+    Entry { date: march(1), security_id: "US1", details: acme.details },
+    Entry { date: march(2), security_id: "US9", details: acme.details },
+  ]
+
+  expect directory.changes(3, [split, bolt]).is_empty()
+  expect directory.changes(4, [split_unlinked, bolt]).is_empty()
+}
+
+test "a file that lacks the previous id is rejected, and can be corrected" {
+  var directory = monday(), rows = [split_unlinked, bolt]
+  expect directory.refusal(2, rows) == [:ticker_taken("ACME", "US9", "US1")]
+  rows[0].previous_id = "US1"
+  expect directory.events(2, rows).map(event => "{event}")
+    == ["changed its security id from US1 to US9"]
+}
+
+test "a file for a date that has been reached needs the ids of that date" {
+  var directory = after([file_of(1, [acme, bolt]), file_of(2, [split, bolt])])
+  before = copy directory
+  expect directory.changes(2, [each(split, split_unlinked), bolt]).is_empty()
+  expect directory.changes(1, [acme, bolt]).is_empty()
+  expect directory.is_same_as(before)
+
+  expect directory.refusal(1, [split, bolt]) == [:rewrites_history(march(1))]
+  expect directory.refusal(2, [acme, bolt]) == [:rewrites_history(march(2))]
+}
+
+test "a new id is reported before the other changes, and the old ticker cools" {
+  var directory = monday()
+  zenith = Row("US9", "ZEN", "XNAS", "Zenith", previous_id: "US1")
+  expect directory.changes(2, [zenith, bolt]) == acme_changes("US9", [
+    :id_changed("US1", "US9"),
+    :renamed("Acme", "Zenith"),
+    :ticker_changed("ACME", "ZEN"),
+    :venue_changed("XNYS", "XNAS"),
+  ])
+
+  rows = [zenith, bolt, Row("US3", "ACME", "XNYS", "Acme Mining")]
+  expect directory.refusal(4, rows) == [:ticker_cooling("ACME", "US3", march(5))]
+  _ = directory.changes(5, rows)
+  expect directory.find("ACME", march(5)) == Number.from_number(2)
+}
+
+test "a new id doesn't give a listing another's ticker" {
+  var directory = monday()
+  expect directory.refusal(2, [Row("US9", "BOLT", "XNYS", "Acme", previous_id: "US1")])
+    == [:ticker_taken("BOLT", "US9", "US2")]
+}
+
+test "a reason names a ticker's holder by its latest id" {
+  var directory = after([file_of(1, [acme, bolt]), file_of(2, [split, bolt])])
+  expect directory.refusal(3, [Row("US2", "ACME", "XNAS", "Bolt")])
+    == [:ticker_taken("ACME", "US2", "US9")]
+}
+
+test "a listing can come back under a new id, return to an old one, and go on from any" {
+  var directory = monday()
+  _ = directory.changes(2, [bolt])
+  expect directory.changes(3, [split, bolt])
+    == acme_changes("US9", [:id_changed("US1", "US9"), :listed(acme.details)])
+  expect directory.acme_listing().security_id_on(march(2)) is none
+
+  expect directory.changes(4, [acme, bolt]) == acme_changes("US1", [:id_changed("US9", "US1")])
+  expect directory.changes(5, [with_new_id(split, "US8"), bolt])
+    == acme_changes("US8", [:id_changed("US1", "US8")])
+  expect directory.changes(8, [bolt]) == acme_changes("US8", [:delisted(acme.details)])
+
+  loaded = directory.restarted()
+  expect loaded.is_same_as(directory)
+  expect loaded.number_of(each("US1", "US8", "US9")) == acme_number
+  expect loaded.all_numbers().size == 2
+}
+
 test "a row can't join two listings" {
   var directory = monday()
   expect directory.refusal(2, [Row { ..bolt, previous_id: "US1" }])
@@ -18,6 +117,21 @@ test "a listing can't have a row under each of two ids, in either order" {
   if each(false, true) { rows.reverse() }
   expect directory.refusal(2, rows) == [:duplicate_listing("US1", "US9")]
   expect directory.number_of("US9") is none
+}
+
+test "a listing can't become two" {
+  var directory = monday()
+  expect directory.refusal(2, [with_new_id(acme, "US8"), with_new_id(zen, "US9"), bolt])
+    == [:duplicate_listing("US8", "US9")]
+  expect directory.number_of(each("US8", "US9")) is none
+}
+
+test "a listing's old id can't have a row beside its new one, on any date" {
+  var directory = after([file_of(1, [acme, bolt]), file_of(2, [split, bolt])])
+  rows = [split_unlinked, zen, bolt]
+  expect directory.refusal(3, rows) == [:duplicate_listing("US1", "US9")]
+  expect directory.refusal(2, rows)
+    == [:duplicate_listing("US1", "US9"), :rewrites_history(march(2))]
 }
 
 test "a previous id can't be another row's security id, even if both are new" {

@@ -136,7 +136,9 @@ fn Directory.restore(edit self, saved: SavedEntry) -> Bool {
   }
 
   entry = saved.to_entry()
-  known = @number_of(entry.security_id)
+  number = Number.from_number(saved.number)
+  known: Number? = if @listing(number) is none { none } else { number }
+  if @number_of(entry.security_id) is some(owner) and owner != number { return false }
   if @as_of is some(latest) and entry.date < latest { return false }
   if @history_of(known).last()?.date == entry.date { return false }
   if not @has_reached(entry.date) { @reach(entry.date) }
@@ -145,7 +147,7 @@ fn Directory.restore(edit self, saved: SavedEntry) -> Bool {
     if known != holder { return false }
   }
 
-  @record(known, entry).number() == saved.number
+  @record(known, entry) == number
 }
 
 // The journal has every entry of every history, under its listing's number, and no others.

@@ -1,6 +1,6 @@
 import codec
 import ./cooling { Calendar }
-import ./helpers { acme, bolt, file_of, march }
+import ./helpers { acme, bolt, file_of, march, with_new_id }
 
 // ACME has changed hands, BOLT is cooling, and the last file brought no changes.
 fn busy() -> Directory {
@@ -81,6 +81,21 @@ test "an old save with no history has had no file but its latest" {
   expect load_hex(old_with_no_listing).file_dates == [march(3)]
 }
 
+// What was saved after a file for the 1st, before a listing's id could change.
+const old_with_fixed_ids = [
+  "84530ee85e127fff9e198e518294719ea9038162816061198e51a203501d766bc375822b08c2aa198e5183661bdf",
+  "3064f544584e59534441636d654441434d450043555331822b08c2aa198e5183661bdf3064f544584e415344426f",
+  "6c7444424f4c540143555332",
+].join("")
+
+test "an id can change after an old save, and the files around a gap still agree" {
+  var loaded = load_hex(old_with_fixed_ids)
+  _ = loaded.apply(file_of(8, [with_new_id(acme, "US9"), bolt]), march(8))
+  number = Number.from_number(0)
+  expect loaded.find("ACME", march(3)) == number
+  expect loaded.listing(number)?.security_id_on(march(3)) == "US1"
+}
+
 // What an early version saved on the 1st, for a listing whose name was only a no-break space.
 const blank_name = [
   "83530ee85eff9e198e518294719ea90381628160a103501d766bc375822b08c2aa198e5183661bdf3064f544584e",
@@ -104,7 +119,14 @@ test "a save that's cut short isn't loaded" {
   for size in 0..saved.size { expect load(saved[..size]) is none }
 }
 
-type Damage = shared_ticker | other_number | out_of_order | twice_in_a_day | early_date | no_date
+type Damage =
+  | shared_ticker
+  | shared_id
+  | other_number
+  | out_of_order
+  | twice_in_a_day
+  | early_date
+  | no_date
 
 test "a history that breaks a rule isn't loaded" {
   var saved = busy().stand_in()
@@ -112,6 +134,7 @@ test "a history that breaks a rule isn't loaded" {
   expect Directory.from_stand_in(saved) is not none
   match each(Damage.all) {
     :shared_ticker => saved.journal[1].entry.details = bolt.details
+    :shared_id => saved.journal[2].security_id = bolt.security_id
     :other_number => saved.journal[0].number += 1
     :out_of_order => saved.journal[2].entry.date = march(9)
     :twice_in_a_day => saved.journal[2].entry.date = march(1)

@@ -1,5 +1,5 @@
 // Compares the package with a slow model that's written from the spec, and that keeps nothing but
-// the files that were accepted. Its days are numbers, and day 1 is a Monday.
+// the files that were accepted and each company's ids. Its days are numbers, and day 1 is a Monday.
 
 import bytes
 import ./helpers { file_of, march }
@@ -8,15 +8,18 @@ import ./symbols {
 }
 
 type Few = Int where 0 <= it <= 3
+type ModelId = Int where 0 <= it <= 5
 type Period = Int where 1 <= it <= 4
 type Holiday = Int where 1 <= it <= 30
 type Gap = Int where -1 <= it <= 4
 
-// With only four of each, companies often want the same ticker.
-data ModelRow { company: Few, ticker: Few, name: Few = 0, venue: Few = 0 }
+// With so few of each, companies often want the same ticker or id.
+data ModelRow { id: ModelId, ticker: Few, name: Few = 0, venue: Few = 0, was: ModelId? = none }
 data ModelFile { day: Int, rows: List<ModelRow> }
 data ModelCooling { period: Period, holidays: List<Holiday> }
-data Model { cooling: ModelCooling, files: List<ModelFile> = [] }
+
+// A company is a position in `ids`, which has each id that it has taken, with the latest last.
+data Model { cooling: ModelCooling, files: List<ModelFile> = [], ids: List<List<ModelId>> = [] }
 
 type Outcome = applied(List<Change>) | rejected(List<Reason>)
 
@@ -40,8 +43,22 @@ fn Model.rows_on(self, day: Int) -> List<ModelRow> {
   @files.last_where(file => file.day <= day)?.rows else []
 }
 
-fn Model.owner(self, ticker: Few, day: Int) -> Few? {
-  @rows_on(day).first_where(row => row.ticker == ticker)?.company
+fn Model.company_with(self, id: ModelId) -> Int? { @ids.find_where(ids => ids.has(id)) }
+
+fn Model.company_of(self, row: ModelRow) -> Int? {
+  @company_with(row.id) else @company_with(try row.was)
+}
+
+fn Model.latest_id(self, company: Int) -> ModelId {
+  @ids[company].last() else panic("a company begins with an id")
+}
+
+fn Model.row_of(self, company: Int, day: Int) -> ModelRow? {
+  @rows_on(day).first_where(row => @company_with(row.id) == company)
+}
+
+fn Model.owner(self, ticker: Few, day: Int) -> Int? {
+  @company_with(try @rows_on(day).first_where(row => row.ticker == ticker)?.id)
 }
 
 // A day is unconfirmed if a business day comes after the last file on or before it, and no later
@@ -59,21 +76,15 @@ fn Model.can_tell(self, ticker: Few, day: Int) -> Bool {
   @owner(ticker, before.day) == @owner(ticker, after.day)
 }
 
-// Every company that there has been. Its position here is its number.
-fn Model.companies(self) -> List<Few> {
-  Set.of(@files.flat_map(file => file.rows.map(row => row.company))).keys()
-}
-
-fn Model.number_of(self, company: Few) -> Number {
-  Number.from_number(u64(@companies().find(company) else panic("it has been in a file")))
-}
+fn real_number(company: Int) -> Number { Number.from_number(u64(company)) }
 
 // Looks back over a whole cooling period for another company with the ticker.
 fn Model.may_have(self, row: ModelRow, day: Int) -> Bool {
-  if @owner(row.ticker, day) == row.company { return true }
+  company = @company_of(row)
+  if company is not none and @owner(row.ticker, day) == company { return true }
   var business_days = 0
   for earlier in reverse 1..day {
-    if @owner(row.ticker, earlier) is some(owner) and owner != row.company { return false }
+    if @owner(row.ticker, earlier) is some(owner) and owner != company { return false }
     if @cooling.is_business_day(earlier) { business_days += 1 }
     if business_days == @cooling.period { break }
   }
@@ -81,24 +92,62 @@ fn Model.may_have(self, row: ModelRow, day: Int) -> Bool {
   true
 }
 
+fn Model.has_two_companies(self, row: ModelRow) -> Bool {
+  row.was is some(was)
+    and @company_with(was) is some(former)
+    and @company_with(row.id) is some(company)
+    and former != company
+}
+
+fn Model.are_one_company(self, a: ModelRow, b: ModelRow) -> Bool {
+  @company_of(a) is not none and @company_of(a) == @company_of(b)
+}
+
+fn without_previous_ids(rows: [ModelRow]) -> List<ModelRow> {
+  rows.map(row => ModelRow { ..row, was: none })
+}
+
 fn Model.accepts(self, file: ModelFile) -> Bool {
   for row in file.rows {
-    if file.rows.count(other => other.company == row.company or other.ticker == row.ticker) > 1 {
+    if file.rows.count(other => other.id == row.id or other.ticker == row.ticker) > 1 {
       return false
     }
   }
 
-  if file.day <= @last_day() { return Set.of(file.rows) == Set.of(@rows_on(file.day)) }
-  file.rows.all(row => @may_have(row, file.day))
+  if file.day <= @last_day() {
+    return Set.of(without_previous_ids(file.rows))
+      == Set.of(without_previous_ids(@rows_on(file.day)))
+  }
+
+  for row in file.rows {
+    for other in file.rows {
+      if row.id != other.id and (@are_one_company(row, other) or row.was == other.id) {
+        return false
+      }
+    }
+  }
+
+  file.rows.all(row => not @has_two_companies(row) and @may_have(row, file.day))
 }
 
-fn repeats_in(rows: [ModelRow]) -> List<Reason> {
+fn Model.repeats_in(self, rows: [ModelRow]) -> List<Reason> {
   var reasons = List<Reason>()
   for at, row in rows {
-    if rows[..at].any(other => other.company == row.company) {
-      reasons.push(:duplicate_security("US{row.company}"))
+    if rows[..at].any(other => other.id == row.id) {
+      reasons.push(:duplicate_security("US{row.id}"))
     } else if rows[..at].first_where(other => other.ticker == row.ticker) is some(first) {
-      reasons.push(:duplicate_ticker("T{row.ticker}", "US{first.company}", "US{row.company}"))
+      reasons.push(:duplicate_ticker("T{row.ticker}", "US{first.id}", "US{row.id}"))
+    }
+  }
+
+  for row in rows {
+    for partner in [
+      rows.first_where(other => @are_one_company(row, other))?.id,
+      rows.first_where(other => row.was == other.id)?.id,
+    ] {
+      if partner is some(id) and id != row.id {
+        reasons.push_unique(:duplicate_listing("US{min(id, row.id)}", "US{max(id, row.id)}"))
+      }
     }
   }
 
@@ -107,20 +156,19 @@ fn repeats_in(rows: [ModelRow]) -> List<Reason> {
 
 // Gives a reason for each other company that has the row's ticker, or had it too recently.
 fn Model.claims_against(self, row: ModelRow, day: Int) -> List<Reason> {
-  if @owner(row.ticker, day) == row.company { return [] }
-  var last_had = Map<Few, Int>(), reasons = List<Reason>()
+  company = @company_of(row)
+  if company is not none and @owner(row.ticker, day) == company { return [] }
+  var last_had = Map<Int, Int>(), reasons = List<Reason>()
   for earlier in 1..=day {
-    if @owner(row.ticker, earlier) is some(owner) and owner != row.company {
-      last_had[owner] = earlier
-    }
+    if @owner(row.ticker, earlier) is some(owner) and owner != company { last_had[owner] = earlier }
   }
 
   for owner, last in last_had {
     free_on = @cooling.free_on(freed: last + 1)
     if last == day {
-      reasons.push(:ticker_taken("T{row.ticker}", "US{row.company}", "US{owner}"))
+      reasons.push(:ticker_taken("T{row.ticker}", "US{row.id}", "US{@latest_id(owner)}"))
     } else if day < free_on {
-      reasons.push(:ticker_cooling("T{row.ticker}", "US{row.company}", march(free_on)))
+      reasons.push(:ticker_cooling("T{row.ticker}", "US{row.id}", march(free_on)))
     }
   }
 
@@ -129,45 +177,54 @@ fn Model.claims_against(self, row: ModelRow, day: Int) -> List<Reason> {
 
 fn Model.reasons(self, file: ModelFile) -> List<Reason> {
   if file.day <= @last_day() {
-    return repeats_in(file.rows) + [:rewrites_history(march(file.day))]
+    return @repeats_in(without_previous_ids(file.rows)) + [:rewrites_history(march(file.day))]
   }
 
-  repeats_in(file.rows) + file.rows.flat_map(row => @claims_against(row, file.day))
+  var reasons = @repeats_in(file.rows)
+  for row in file.rows {
+    if @has_two_companies(row) and row.was is some(was) {
+      reasons.push(:joins_listings("US{row.id}", "US{was}"))
+    }
+
+    reasons += @claims_against(row, file.day)
+  }
+
+  reasons
 }
 
-fn Model.change(self, company: Few, take event: Event) -> Change {
-  Change { number: @number_of(company), security_id: "US{company}", event }
+fn Model.change(self, company: Int, take event: Event) -> Change {
+  Change { number: real_number(company), security_id: "US{@latest_id(company)}", event }
 }
 
-// Compares the latest file with the day before.
-fn Model.latest_changes(self) -> List<Change> {
-  before = @rows_on(@last_day() - 1)
-  after = @rows_on(@last_day())
+// Compares the latest file with the day before, and with the ids that there were before it.
+fn Model.changes_since(self, before: Model) -> List<Change> {
   var changes = List<Change>()
-  for row in after {
+  for row in @rows_on(@last_day()) {
+    company = @company_with(row.id) else panic("its file was accepted")
+    if company < before.ids.size and before.latest_id(company) != row.id {
+      changes.push(@change(company, :id_changed("US{before.latest_id(company)}", "US{row.id}")))
+    }
+
     now = real_row(row).details
-    earlier = before.first_where(other => other.company == row.company) else {
-      changes.push(@change(row.company, :listed(now)))
+    earlier = @row_of(company, @last_day() - 1) else {
+      changes.push(@change(company, :listed(now)))
       continue
     }
 
     was = real_row(earlier).details
-    if earlier.name != row.name {
-      changes.push(@change(row.company, :renamed(was.name, now.name)))
-    }
-
+    if earlier.name != row.name { changes.push(@change(company, :renamed(was.name, now.name))) }
     if earlier.ticker != row.ticker {
-      changes.push(@change(row.company, :ticker_changed(was.ticker, now.ticker)))
+      changes.push(@change(company, :ticker_changed(was.ticker, now.ticker)))
     }
 
     if earlier.venue != row.venue {
-      changes.push(@change(row.company, :venue_changed(was.venue, now.venue)))
+      changes.push(@change(company, :venue_changed(was.venue, now.venue)))
     }
   }
 
-  for company in @companies() {
-    earlier = before.first_where(row => row.company == company) else continue
-    if not after.any(row => row.company == company) {
+  for company in 0..@ids.size {
+    earlier = @row_of(company, @last_day() - 1) else continue
+    if @row_of(company, @last_day()) is none {
       changes.push(@change(company, :delisted(real_row(earlier).details)))
     }
   }
@@ -179,18 +236,28 @@ fn Model.apply(edit self, file: ModelFile, today: Int) -> Outcome {
   if file.day > today { return :rejected([:future_date(march(file.day))]) }
   if not @accepts(file) { return :rejected(@reasons(file)) }
   if file.day <= @last_day() { return :applied([]) }
+  before = copy self
   @files.push(file)
-  :applied(@latest_changes())
+  for row in file.rows {
+    match before.company_of(row) {
+      none => @ids.push([row.id])
+      some(company) => if @latest_id(company) != row.id { @ids[company].push(row.id) }
+    }
+  }
+
+  :applied(@changes_since(before))
 }
 
-// A company has an entry for each file in which its row differs from the day before.
-fn Model.history(self, company: Few) -> List<Entry> {
+// A company has an entry for each file in which its id or its details differ from the day before.
+fn Model.history(self, company: Int) -> List<Entry> {
   var history = List<Entry>()
   for file in @files {
-    now = file.rows.first_where(row => row.company == company)
-    if now != @rows_on(file.day - 1).first_where(row => row.company == company) {
+    now = @row_of(company, file.day).map(row => ModelRow { ..row, was: none })
+    earlier = @row_of(company, file.day - 1).map(row => ModelRow { ..row, was: none })
+    if now != earlier {
+      id = now?.id else earlier?.id else panic("they differ")
       details = now.map(row => real_row(row).details)
-      history.push(Entry { date: march(file.day), security_id: "US{company}", details })
+      history.push(Entry { date: march(file.day), security_id: "US{id}", details })
     }
   }
 
@@ -198,7 +265,14 @@ fn Model.history(self, company: Few) -> List<Entry> {
 }
 
 // Each file is an edit of the last good one, since a random file would seldom be accepted.
-type Edit = put(ModelRow) | add(ModelRow) | remove(Few) | move(company: Few, venue: Few)
+type Edit =
+  | put(ModelRow)
+  | add(ModelRow)
+  | remove(ModelId)
+  | move(id: ModelId, venue: Few)
+  | reissue(position: Few, id: ModelId, says_so: Bool)
+  | clear
+
 type Edits = List<Edit> where it.size <= 3
 
 // With -1, the file is dated tomorrow.
@@ -220,11 +294,17 @@ fn Model.next_file(self, step: Step) -> ModelFile {
   var rows = @rows_on(day)
   for change in step.edits {
     match change {
-      :put(row) => rows = rows.filter(other => other.company != row.company) + [row]
+      :put(row) => rows = rows.filter(other => other.id != row.id) + [row]
       :add(row) => rows.push(row)
-      :remove(company) => rows.retain(row => row.company != company)
-      :move(company, venue) =>
-        rows = rows.map(row => if row.company == company { ModelRow { ..row, venue } } else { row })
+      :remove(id) => rows.retain(row => row.id != id)
+      :move(id, venue) =>
+        rows = rows.map(row => if row.id == id { ModelRow { ..row, venue } } else { row })
+      :reissue(position, id, says_so) => if not rows.is_empty() {
+        edit row = rows[position % rows.size]
+        row.was = if says_so { row.id } else { none }
+        row.id = id
+      }
+      :clear => rows.clear()
     }
   }
 
@@ -232,7 +312,9 @@ fn Model.next_file(self, step: Step) -> ModelFile {
 }
 
 fn real_row(row: ModelRow) -> Row {
-  Row("US{row.company}", "T{row.ticker}", "X{row.venue}", "Name {row.name}")
+  var real = Row("US{row.id}", "T{row.ticker}", "X{row.venue}", "Name {row.name}")
+  if row.was is some(was) { real.previous_id = "US{was}" }
+  real
 }
 
 fn real_cooling(cooling: ModelCooling) -> Cooling {
@@ -251,10 +333,14 @@ fn real_outcome(edit directory: Directory, file: ModelFile, today: Int) -> Outco
 fn expect_same(directory: Directory, model: Model) {
   expect directory.cooling == real_cooling(model.cooling)
   expect directory.as_of == model.files.last().map(file => march(file.day))
-  expect directory.all_numbers() == model.companies().map(company => model.number_of(company))
-  for company in model.companies() {
-    expect directory.number_of("US{company}") == model.number_of(company)
-    expect directory.listing(model.number_of(company))?.history == model.history(company)
+  expect directory.all_numbers() == List.filled_by(model.ids.size, company => real_number(company))
+  for id in 0..=5 {
+    expect directory.number_of("US{id}") == model.company_with(id).map(real_number)
+  }
+
+  for company in 0..model.ids.size {
+    expect directory.listing(real_number(company))?.security_id == "US{model.latest_id(company)}"
+    expect directory.listing(real_number(company))?.history == model.history(company)
   }
 
   // The days -1 and 0 are the weekend before the earliest file.
@@ -262,17 +348,17 @@ fn expect_same(directory: Directory, model: Model) {
   for day in -1..=model.last_day() {
     for ticker in 0..=3 {
       if model.can_tell(ticker, day) {
-        expect directory.find("T{ticker}", march(day))
-          == model.owner(ticker, day).map(company => model.number_of(company))
+        expect directory.find("T{ticker}", march(day)) == model.owner(ticker, day).map(real_number)
       } else {
         expect directory.find("T{ticker}", march(day)) fails Unconfirmed { .. }
       }
     }
 
-    for row in model.rows_on(day) {
-      listing = directory.listing(model.number_of(row.company)) else panic("a number has a listing")
-      expect listing.security_id == "US{row.company}"
-      expect listing.details_on(march(day)) == real_row(row).details
+    for company in 0..model.ids.size {
+      listing = directory.listing(real_number(company)) else panic("a number has a listing")
+      row = model.row_of(company, day).map(real_row)
+      expect listing.security_id_on(march(day)) == row?.security_id
+      expect listing.details_on(march(day)) == row?.details
     }
   }
 }
@@ -302,21 +388,46 @@ test "the directory agrees with the model" (cooling: ModelCooling, steps: Steps)
 }
 
 test "they agree on every mix of a new name, ticker and venue" {
-  changed = ModelRow { company: 0, ticker: each(0, 1), name: each(0, 1), venue: each(0, 1) }
+  changed = ModelRow { id: 0, ticker: each(0, 1), name: each(0, 1), venue: each(0, 1) }
   compare(ModelCooling { period: 1, holidays: [] }, [
-    Step { gap: 1, edits: [:put(ModelRow { company: 0, ticker: 0 })] },
+    Step { gap: 1, edits: [:put(ModelRow { id: 0, ticker: 0 })] },
     Step { gap: 1, edits: [:put(changed)] },
   ])
+}
+
+// The first company has had the ids 0 and 1, and may be delisted. The second has 2, and nobody has
+// had 3 or 4. The file with the mix is for a new day, or for one that has been reached.
+test "they agree on every mix of ids and previous ids in two rows" {
+  gap = each(0, 1)
+  is_delisted = each(false, true)
+  previous_ids: List<ModelId?> = [none, 0, 1, 2, 3, 4]
+  start = [
+    Step {
+      gap: 1,
+      edits: [:put(ModelRow { id: 0, ticker: 0 }), :put(ModelRow { id: 2, ticker: 1 })],
+    },
+    Step { gap: 1, edits: [:reissue(0, 1, true)] },
+    Step { gap: 1, edits: List.filled(Int(is_delisted), :remove(1)) },
+  ]
+
+  first = ModelRow { id: each(0..=3), ticker: 0, was: previous_ids[each(0..6)] }
+  for id in 0..=4 {
+    for was in previous_ids {
+      mixed = Step { gap, edits: [:clear, :add(first), :add(ModelRow { id, ticker: 1, was })] }
+      restart = Step { gap: 1, edits: [], restarts: true }
+      compare(ModelCooling { period: 2, holidays: [] }, start + [mixed, restart])
+    }
+  }
 }
 
 // The ticker has had two holders, so a longer period can bring back the first one's cooling.
 test "they agree on who may have a ticker after the cooling changes" {
   cooling = ModelCooling { period: each(1..=4), holidays: List.filled(each(0, 1), 4) }
-  wanted = Step { gap: each(1..=3), edits: [:put(ModelRow { company: each(0..=2), ticker: 0 })] }
+  wanted = Step { gap: each(1..=3), edits: [:put(ModelRow { id: each(0..=2), ticker: 0 })] }
   compare(ModelCooling { period: 1, holidays: [] }, [
-    Step { gap: 1, edits: [:put(ModelRow { company: 0, ticker: 0 })] },
+    Step { gap: 1, edits: [:put(ModelRow { id: 0, ticker: 0 })] },
     Step { gap: 1, edits: [:remove(0)] },
-    Step { gap: 1, edits: [:put(ModelRow { company: 1, ticker: 0 })] },
+    Step { gap: 1, edits: [:put(ModelRow { id: 1, ticker: 0 })] },
     Step { gap: 1, edits: List.filled(each(0, 1), :remove(1)), cooling },
     wanted,
   ])
@@ -327,12 +438,12 @@ test "they agree on every day around the end of a cooling period" {
   for period in 1..=4 {
     for holiday in 1..=10 {
       for quiet_days in 0..7 {
-        first = Step { gap: 1, edits: [:put(ModelRow { company: 0, ticker: 0 })] }
+        first = Step { gap: 1, edits: [:put(ModelRow { id: 0, ticker: 0 })] }
         quiet = List.filled(quiet_days, Step { gap: 1, edits: [] })
         freed = Step { gap: 1, edits: [:remove(0)] }
         var steps = [first] + quiet + [freed]
         for _ in 0..8 {
-          steps.push(Step { gap: 1, edits: [:put(ModelRow { company: 1, ticker: 0 })] })
+          steps.push(Step { gap: 1, edits: [:put(ModelRow { id: 1, ticker: 0 })] })
           steps.push(Step { gap: 1, edits: [] })  // This moves the day on if that was rejected.
         }
 

@@ -32,16 +32,21 @@ fn Directory.duplicate_listings(self, file: ReferenceFile) -> List<Reason> {
     result.has(reason) == any row in file.rows { @is_second_row(file, row, reason) }
   }
 
-  ids = Set.of(file.rows.map(row => row.security_id))
-  var reasons = Set<Reason>(), first_ids = Map<Number, SecurityId>()
-  for row in file.rows {
+  // Few rows have a previous id, so this is much smaller than a set of every row's id.
+  previous_ids = Set.of(file.rows.filter_map(row => row.previous_id))
+  in_use =
+    Set.of(file.rows.filter(row => previous_ids.has(row.security_id)).map(row => row.security_id))
+  var reasons = Set<Reason>(), first_rows = Map<Number, Size>()
+  for at, row in file.rows {
     id = row.security_id
     if @number_for(row, file.date) is some(number) {
-      first = first_ids.get_or_insert(number, id)
+      first = file.rows[first_rows.get_or_insert(number, at)].security_id
       if first != id { reasons.add(duplicate_listing(first, id)) }
     }
 
-    if @previous_id_of(row, file.date) is some(previous) and previous != id and ids.has(previous) {
+    if @previous_id_of(row, file.date) is some(previous)
+        and previous != id
+        and in_use.has(previous) {
       reasons.add(duplicate_listing(previous, id))
     }
   }

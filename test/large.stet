@@ -1,5 +1,6 @@
 // Takes 100,000 listings through 20 business days, and then saves and loads them. Each day, one in
-// a hundred moves to a new ticker, and as many are renamed. Then a year is skipped.
+// a hundred moves to a new ticker, and as many are renamed. Then a year is skipped, and
+// every id changes at once.
 
 import bytes
 import time { Date }
@@ -54,5 +55,35 @@ fn main() {
     }
 
     if is_refused != (n % 100 == 19) { panic("the wrong answer for T{n} on {skipped}") }
+  }
+
+  change_every_id(edit directory, ReferenceFile.parse(file_text(later, 20)))
+}
+
+fn change_every_id(edit directory: Directory, latest: ReferenceFile) {
+  var file = ReferenceFile { ..latest, date: Date { ..latest.date, day: 2 } }
+  for n, edit row in file.rows {
+    row.security_id = "XS{n}"
+    row.previous_id = "US0"
+  }
+
+  // Each row but the first is a second row for US0, and wants another listing's ticker.
+  reasons = {
+    _ = directory.apply(file, file.date)
+    0
+  } catch e {
+    e.reasons.size
+  }
+
+  if reasons != 2 * (listings - 1) { panic("{reasons} reasons for rows that are all one listing") }
+
+  for n, edit row in file.rows { row.previous_id = "US{n}" }
+  changes = directory.apply(ReferenceFile.parse(file.to_csv()), file.date)
+  if changes.size != listings { panic("each listing has a new id, and no other change") }
+
+  loaded = bytes.try_decode<Directory>(bytes.encode(directory)) else panic("it was just saved")
+  for n in 0..listings {
+    number = loaded.number_of("US{n}") else panic("US{n} has lost its number")
+    if loaded.number_of("XS{n}") != number { panic("XS{n} isn't the listing that US{n} was") }
   }
 }

@@ -98,7 +98,23 @@ pub fn Directory.apply(edit self, file: ReferenceFile, today: Date) -> List<Chan
     fail Rejected { reasons: reasons + [:rewrites_history(file.date)] }
   }
 
-  for row in file.rows {
+  for at, row in file.rows {
+    invariant reasons.is_empty()
+      == (are_distinct(file.rows)
+        and not @splits_a_listing(file)
+        and every done in file.rows[..at] {
+          not @joins_listings(done) and @is_safe_to_give(done, file.date)
+        })
+
+    invariant every reason: Reason {
+      reasons.has(reason)
+        == (has_repeat(file.rows, reason)
+          or (any other in file.rows { @is_second_row(file, other, reason) })
+          or any done in file.rows[..at] {
+            @is_reason_not_to_join(done, reason) or @is_reason_to_refuse(done, file.date, reason)
+          })
+    }
+
     reasons += @id_conflicts(row) + @ticker_conflicts(row, file.date)
   }
 
@@ -115,9 +131,11 @@ fn Directory.advance(edit self, file: ReferenceFile) -> List<Change> {
   claim @file_dates == old @file_dates + [file.date]
   claim identical(@cooling, old @cooling)
   claim every id: SecurityId {
-    (old self).number_of(id) is none or @number_of(id) == (old self).number_of(id)
+    @number_of(id) == (old self).number_of(id)
+      or ((old self).number_of(id) is none and any row in file.rows { row.security_id == id })
   }
 
+  claim every row in file.rows { @has_placed(row, old self) }
   claim every date: Date {
     if date < file.date { @is_same_on(date, old self) }
   }
@@ -132,14 +150,51 @@ fn Directory.advance(edit self, file: ReferenceFile) -> List<Change> {
   }
 
   updates = @diff(file)
+  proof updates_fit(self, file, updates)
   @reach(file.date)
   var changes = List<Change>()
-  for update in updates {
+  for at, update in updates {
+    invariant @as_of == file.date and identical(@cooling, old @cooling)
+    invariant @file_dates == old @file_dates + [file.date]
+    invariant every date: Date {
+      if date < file.date { @is_same_on(date, old self) }
+    }
+
+    invariant every number: Number {
+      (old self).history_of(number).is_prefix_of(@history_of(number))
+    }
+
+    invariant @has_recorded(old self, updates, at)
+    invariant has_each_once(changes)
+    invariant every change: Change {
+      changes.has(change) == @has_changed_from(old self, file.date, change)
+    }
+
+    proof is_ready(old self, self, file.date, updates, at)
+    spec before = self
     events = @events_of(update)
     number = @record(update.number, update.entry)
-    changes += changes_of(number, update.entry.security_id, events)
+    proof records_one_more(old self, before, self, file.date, updates, at)
+    news = changes_of(number, update.entry.security_id, events)
+    prove before.listing(number) == (old self).listing(number)
+    prove @listing(number)?.security_id == update.entry.security_id
+    prove every change in changes { change.number != number }
+    prove every change: Change {
+      if change.number == number {
+        news.has(change) == @has_changed_from(old self, file.date, change)
+      }
+    }
+
+    prove every change: Change {
+      if change.number != number {
+        changes.has(change) == @has_changed_from(old self, file.date, change)
+      }
+    }
+
+    changes += news
   }
 
+  proof follows_file(old self, self, file, updates)
   changes
 }
 
@@ -149,20 +204,53 @@ data Update { number: Number?, entry: Entry }
 // Returns the rows that differ from the directory on the file's date, and then the delistings.
 fn Directory.diff(self, file: ReferenceFile) -> List<Update> {
   claim result.is_empty() == @agrees_with(file)
+  claim @is_diff(file, result)
 
   date = file.date
   var updates = List<Update>(), in_file = Set<Number>()
-  for row in file.rows {
+  for at, row in file.rows {
+    invariant every update in updates {
+      any done in file.rows[..at] { update == @update_for(done, date) and not @lists(done, date) }
+    }
+
+    invariant if are_distinct(file.rows) { has_each_id_once(updates) }
+    invariant every known: Number {
+      in_file.has(known) == any done in file.rows[..at] { @number_for(done, date) == known }
+    }
+
+    invariant every done in file.rows[..at] {
+      @lists(done, date) or updates.has(@update_for(done, date))
+    }
+
     number = @number_for(row, date)
     if number is some(known) { in_file.add(known) }
+    prove if @id_of(number, date) == row.security_id { @number_of(row.security_id) == number }
     if @id_of(number, date) != row.security_id or @details_of(number, date) != row.details {
       entry = Entry { date, security_id: row.security_id, details: row.details }
       updates.push(Update { number, entry })
     }
   }
 
-  for number in @all_numbers() {
+  numbers = @all_numbers()
+  for at, number in numbers {
+    invariant every update in updates { @calls_for(file, update) }
+    invariant every update in updates {
+      update.entry.details is not none or any done in numbers[..at] { update.number == done }
+    }
+
+    invariant if are_distinct(file.rows) { has_each_id_once(updates) }
+    invariant if @agrees_with(file) { updates.is_empty() }
+    invariant every row in file.rows { @lists(row, date) or updates.has(@update_for(row, date)) }
+    invariant every done in numbers[..at] {
+      in_file.has(done)
+        or @details_of(done, date) is none
+        or any update in updates { update.number == done }
+    }
+
     if not in_file.has(number) and @id_of(number, date) is some(security_id) {
+      prove @number_of(security_id) == number
+      prove every row in file.rows { row.security_id != security_id }
+      prove every update in updates { update.entry.security_id != security_id }
       updates.push(Update { number, entry: Entry { date, security_id, details: none } })
     }
   }
@@ -239,6 +327,18 @@ fn changes_of(number: Number, security_id: SecurityId, events: [Event]) -> List<
 
 // Returns what an update will do to its listing, with a change of id first.
 fn Directory.events_of(self, update: Update) -> List<Event> {
+  claim has_each_once(result)
+  claim every event: Event {
+    result.has(event)
+      == if event is :id_changed(from, to) {
+        from != to
+          and @history_of(update.number).last()?.security_id == from
+          and to == update.entry.security_id
+      } else {
+        is_event_between(@details_of(update.number, update.entry.date), update.entry.details, event)
+      }
+  }
+
   entry = update.entry
   events = events_between(@details_of(update.number, entry.date), entry.details)
   if @history_of(update.number).last() is some(last) and last.security_id != entry.security_id {

@@ -1,6 +1,6 @@
 // Every listing that there has ever been, and the ways to look one up.
 
-part applying, matching, saving, proofs/finding, proofs/saving
+part applying, matching, saving, proofs/applying, proofs/finding, proofs/matching, proofs/saving
 
 import bytes { Bytes }
 import idmap { Id, IdMap }
@@ -31,10 +31,12 @@ pub type Directory {
     if @has_ticker(a, ticker, date) and @has_ticker(b, ticker, date) { a == b }
   }
 
-  // An id leads to the one listing that has had it, and a listing shows its latest.
+  // An id leads to the one listing that has had it, and a listing shows its latest. With
+  // `has_had` in place of the `any`, loading isn't proved.
   claim every security_id: SecurityId, number: Number {
     (@numbers.get(security_id) == number)
-      == (@listing(number) is some(listing) and listing.has_had(security_id))
+      == (@listing(number) is some(listing)
+        and any entry in listing.history { entry.security_id == security_id })
   }
 
   claim every number: Number {
@@ -161,6 +163,7 @@ pub fn Directory.number_of(self, security_id: Str) -> Number? { @numbers.get(sec
 // Returns the number of every listing, live or delisted, oldest first.
 pub fn Directory.all_numbers(self) -> List<Number> {
   claim every number: Number { result.has(number) == (@listing(number) is not none) }
+  claim has_each_once(result)
 
   @listings.ids()
 }

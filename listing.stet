@@ -42,6 +42,7 @@ pub fn Listing.details_on(self, date: Date) -> read Details? {
 // Returns the id that a trade of that date settles under, or none if the security wasn't listed.
 pub fn Listing.security_id_on(self, date: Date) -> read SecurityId? {
   claim (result is none) == (@details_on(date) is none)
+  claim if result is some(id) { @has_had(id) }
   claim every at, entry in @history {
     if entry.date <= date and every later in @history[at + 1..] { date < later.date } {
       entry.details is none or result == entry.security_id
@@ -93,6 +94,10 @@ pub fn Listing.record(edit self, take entry: Entry) {
   claim every date: Date {
     @security_id_on(date)
       == if date >= old entry.date { old entry.live_id() } else { (old self).security_id_on(date) }
+  }
+
+  claim every id: SecurityId {
+    @has_had(id) == (id == old entry.security_id or (old self).has_had(id))
   }
 
   @security_id = entry.security_id

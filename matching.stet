@@ -38,6 +38,19 @@ fn Directory.duplicate_listings(self, file: ReferenceFile) -> List<Reason> {
     Set.of(file.rows.filter(row => previous_ids.has(row.security_id)).map(row => row.security_id))
   var reasons = Set<Reason>(), first_rows = Map<Number, Size>()
   for at, row in file.rows {
+    invariant every known, position in first_rows {
+      position < at
+        and file.rows.find_where(other => @number_for(other, file.date) == known) == position
+    }
+
+    invariant every done in file.rows[..at] {
+      if @number_for(done, file.date) is some(known) { first_rows.has(known) }
+    }
+
+    invariant every reason: Reason {
+      reasons.has(reason) == any done in file.rows[..at] { @is_second_row(file, done, reason) }
+    }
+
     id = row.security_id
     if @number_for(row, file.date) is some(number) {
       first = file.rows[first_rows.get_or_insert(number, at)].security_id
@@ -51,6 +64,7 @@ fn Directory.duplicate_listings(self, file: ReferenceFile) -> List<Reason> {
     }
   }
 
+  proof has_second_row_if_split(self, file)
   reasons.keys()
 }
 
@@ -86,14 +100,16 @@ spec fn Directory.is_reason_not_to_join(self, row: Row, reason: Reason) -> Bool 
     and previous == row.previous_id
 }
 
-// Two rows with different security ids are the same listing, or one's previous id is the other's
-// security id.
 pub spec fn Directory.splits_a_listing(self, file: ReferenceFile) -> Bool {
-  any a in file.rows, b in file.rows {
-    a.security_id != b.security_id
-      and (@previous_id_of(a, file.date) == b.security_id
-        or (@number_for(a, file.date) is some(number) and @number_for(b, file.date) == number))
-  }
+  any a in file.rows, b in file.rows { @are_one_listing(a, b, file.date) }
+}
+
+// The rows have different security ids, but are the same listing, or the first one's previous id is
+// the other's security id.
+spec fn Directory.are_one_listing(self, a: Row, b: Row, date: Date) -> Bool {
+  a.security_id != b.security_id
+    and (@previous_id_of(a, date) == b.security_id
+      or (@number_for(a, date) is some(number) and @number_for(b, date) == number))
 }
 
 // Whether a reason truly pairs a row with the first row of its listing, or with the row that has

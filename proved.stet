@@ -1,9 +1,11 @@
 // Laws about several calls. This file is only here for its proofs, and users can't import it.
 
+import bytes
 import time { Date }
 import ./directory { Directory, NotKnownYet, Number, Unconfirmed }
 import ./feed { Feed }
-import ./reference { ReferenceFile }
+import ./listing { SecurityId, Ticker }
+import ./reference { ReferenceFile, Row, are_distinct }
 
 // A file that has been applied is accepted again, reports no changes, and makes none.
 pub fn apply_twice(edit directory: Directory, file: ReferenceFile, today: Date) -> ProofOnly<Bool> {
@@ -15,7 +17,7 @@ pub fn apply_twice(edit directory: Directory, file: ReferenceFile, today: Date) 
   proof_only(changes.is_empty() and identical(directory, once))
 }
 
-// Once a file is accepted, each of its tickers leads to that row's security and details. Only a
+// Once a file is accepted, each of its tickers leads to that row's id and details. Only a
 // file that comes after its day was skipped can leave one unconfirmed.
 pub fn find_row(
   edit directory: Directory,
@@ -32,15 +34,73 @@ pub fn find_row(
   row = file.rows[at]
   prove directory.number_of(row.security_id) is some(own)
     and directory.has_ticker(own, row.details.ticker, file.date)
-    and directory.listing(own)?.security_id == row.security_id
+    and directory.listing(own)?.security_id_on(file.date) == row.security_id
 
   found = directory.find(row.details.ticker, file.date) catch _ { return proof_only(was_skipped) }
   number = found else return proof_only(false)
   prove directory.number_of(row.security_id) == number
   listing = directory.listing(number) else return proof_only(false)
   proof_only(
-    listing.security_id == row.security_id and listing.details_on(file.date) == row.details
+    listing.security_id_on(file.date) == row.security_id
+      and listing.details_on(file.date) == row.details
   )
+}
+
+// Once an id leads to a listing it does so for good, through any files and restarts. So two
+// listings are never joined, and the ids of one are never parted.
+pub fn follow_id(edit directory: Directory, id: SecurityId, files: [ReferenceFile], today: Date) {
+  claim (old directory).number_of(id) is none
+    or directory.number_of(id) == (old directory).number_of(id)
+
+  for file in files {
+    invariant (old directory).number_of(id) is none
+      or directory.number_of(id) == (old directory).number_of(id)
+
+    _ = directory.apply(file, today) catch _ { continue }
+    proof directory.loads_as_saved()
+    if bytes.try_decode<Directory>(bytes.encode(directory)) is some(loaded) { directory = loaded }
+  }
+}
+
+// Whatever its previous ids say, no file passes a live ticker straight to another number. And no
+// two of its rows end up as one listing.
+pub fn keep_apart(edit directory: Directory, file: ReferenceFile, today: Date) {
+  claim every ticker: Ticker, before: Number, after: Number {
+    if (old directory).has_ticker(before, ticker, file.date)
+        and directory.has_ticker(after, ticker, file.date) {
+      before == after
+    }
+  }
+
+  claim if succeeds {
+    every j in 0..file.rows.size, i in 0..j {
+      directory.number_of(file.rows[i].security_id) != directory.number_of(file.rows[j].security_id)
+    }
+  }
+
+  _ = directory.apply(file, today)
+}
+
+// A reverse split holds nothing up. Take a file that changes nothing, and give one of its rows an
+// id that's new, with the old one as its previous id. It's accepted, and the listing keeps its
+// number.
+pub fn change_one_id(
+  edit directory: Directory,
+  quiet: ReferenceFile,
+  at: Size,
+  new_id: SecurityId,
+) -> Bool {
+  require at < quiet.rows.size, quiet.rows.all(row => row.previous_id is none)
+  require not directory.has_reached(quiet.date), directory.number_of(new_id) is none
+
+  claim if are_distinct(quiet.rows) and (old directory).agrees_with(quiet) { result }
+
+  row = quiet.rows[at]
+  number = directory.number_of(row.security_id)
+  var file = quiet
+  file.rows[at] = Row { ..row, security_id: new_id, previous_id: row.security_id }
+  _ = directory.apply(file, file.date) catch _ { return false }
+  directory.number_of(new_id) == number
 }
 
 // What `find` says, with its failures as values.
@@ -141,5 +201,8 @@ pub fn take_any_file(edit directory: Directory, date: Date, today: Date, answer:
     or (directory.as_of is some(latest)
       and any number: Number { directory.listing(number)?.details_on(latest) is not none })
 
-  _ = directory.apply(feed.file_for(date, answer), today)
+  file = feed.file_for(date, answer)
+  _ = directory.apply(file, today)
+  prove directory.number_of(file.rows[0].security_id) is some(number)
+    and directory.listing(number)?.details_on(file.date) is not none
 }

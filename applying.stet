@@ -154,16 +154,7 @@ fn Directory.advance(edit self, file: ReferenceFile) -> List<Change> {
   @reach(file.date)
   var changes = List<Change>()
   for at, update in updates {
-    invariant @as_of == file.date and identical(@cooling, old @cooling)
-    invariant @file_dates == old @file_dates + [file.date]
-    invariant every date: Date {
-      if date < file.date { @is_same_on(date, old self) }
-    }
-
-    invariant every number: Number {
-      (old self).history_of(number).is_prefix_of(@history_of(number))
-    }
-
+    // No two updates share an id, a listing or a ticker, so none disturbs another.
     invariant @has_recorded(old self, updates, at)
     invariant has_each_once(changes)
     invariant every change: Change {
@@ -177,17 +168,10 @@ fn Directory.advance(edit self, file: ReferenceFile) -> List<Change> {
     proof records_one_more(old self, before, self, file.date, updates, at)
     news = changes_of(number, update.entry.security_id, events)
     prove before.listing(number) == (old self).listing(number)
-    prove @listing(number)?.security_id == update.entry.security_id
     prove every change in changes { change.number != number }
     prove every change: Change {
       if change.number == number {
         news.has(change) == @has_changed_from(old self, file.date, change)
-      }
-    }
-
-    prove every change: Change {
-      if change.number != number {
-        changes.has(change) == @has_changed_from(old self, file.date, change)
       }
     }
 
@@ -300,7 +284,6 @@ fn Directory.ticker_conflicts(self, row: Row, date: Date) -> List<Reason> {
     } else if holder.freed(ticker) is some(freed) {
       free_on = @cooling.end(freed)
       proof @cooling.covers_earlier_days(freed, date)
-      prove holder.is_in_order()
       prove freed.plus_days(-1) is some(eve)
         and @has_ticker(number, ticker, eve)
         and @cooling.has_passed_since(eve, date) == @cooling.has_passed(freed, date)

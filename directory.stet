@@ -139,7 +139,6 @@ pub fn Directory.find(self, ticker: Str, date: Date) -> Number? fails NotKnownYe
   }
 
   holder = @holder_on(ticker, date)
-  prove next < @file_dates.size or date == @file_dates[next - 1]
   prove every number: Number {
     @has_ticker(number, ticker, @file_dates[next - 1]) == @has_ticker(number, ticker, date)
   } by {

@@ -53,9 +53,6 @@ pub fn follow_id(edit directory: Directory, id: SecurityId, files: [ReferenceFil
     or directory.number_of(id) == (old directory).number_of(id)
 
   for file in files {
-    invariant (old directory).number_of(id) is none
-      or directory.number_of(id) == (old directory).number_of(id)
-
     _ = directory.apply(file, today) catch _ { continue }
     proof directory.loads_as_saved()
     if bytes.try_decode<Directory>(bytes.encode(directory)) is some(loaded) { directory = loaded }

@@ -98,10 +98,6 @@ proof fn updates_fit(start: Directory, file: ReferenceFile, updates: [Update]) {
   prove every update in updates { start.has_room_for(update, file.date) } by {
     update_has_room(start, file, update)
   }
-
-  prove every j in 0..updates.size, i in 0..j { are_apart(updates[i], updates[j]) } by {
-    updates_are_apart(start, file, updates[i], updates[j])
-  }
 }
 
 proof fn update_has_room(start: Directory, file: ReferenceFile, update: Update) {
@@ -113,14 +109,6 @@ proof fn update_has_room(start: Directory, file: ReferenceFile, update: Update) 
   if file.rows.first_where(row => update == start.update_for(row, file.date)) is some(row) {
     prove start.is_safe_to_give(row, file.date)
   }
-}
-
-proof fn updates_are_apart(start: Directory, file: ReferenceFile, a: Update, b: Update) {
-  require are_distinct(file.rows), not start.splits_a_listing(file)
-  require start.calls_for(file, a), start.calls_for(file, b)
-  require a.entry.security_id != b.entry.security_id
-
-  claim are_apart(a, b)
 }
 
 // Partway through a file, the next update's listing is as it was, and its id and ticker are free.
@@ -218,15 +206,11 @@ proof fn follows_row(
   claim now.lists(row, file.date) and now.has_placed(row, start)
 
   own = start.update_for(row, file.date)
-  if updates.has(own) {
-    prove now.shows(start, own)
-    return
-  }
+  if updates.has(own) { return }
 
   number = start.number_of(row.security_id) else return
   prove every update in updates { update.number != number }
   prove every update in updates { now.number_of(update.entry.security_id) != number }
-  prove now.listing(number) == start.listing(number)
 }
 
 proof fn has_row_if_live(

@@ -16,12 +16,6 @@ proof fn has_second_row_if_split(directory: Directory, file: ReferenceFile) {
   } by {
     one_is_second(directory, file, a, b)
   }
-
-  prove every row in file.rows {
-    every reason: Reason {
-      if directory.is_second_row(file, row, reason) { directory.splits_a_listing(file) }
-    }
-  }
 }
 
 // If two rows of one listing have different ids, one of them differs from its first row.

@@ -1,5 +1,5 @@
 # symbols
-A Stet package that keeps a directory of listed securities up to date from a venue's daily reference file. It finds new listings, renames, ticker changes and delistings, and gives each listing a permanent number. A freed ticker can't go to another company until it has cooled, so a late trade report can't land on the wrong one. A file that conflicts is rejected whole, with the reasons.
+A Stet package that keeps a directory of listed securities up to date from a venue's daily reference file. It finds new listings, renames, ticker changes, id changes and delistings, and gives each listing a permanent number. A freed ticker can't go to another company until it has cooled, so a late trade report can't land on the wrong one. A file that conflicts is rejected whole, with the reasons.
 
 ## Start here
 Add the package to your program. It needs no grants.
@@ -31,12 +31,13 @@ You write the provider of `Feed` that downloads from your venue, and each fetch 
 |-|-|
 | `directory.apply(file, today)` | Applies a file and returns its changes, or fails with `Rejected { reasons }`. A repeat returns no changes. |
 | `directory.find(ticker, date)` | Returns the number of the listing that had the ticker on that date. It fails with `NotKnownYet` for a date after `directory.as_of`, and with `Unconfirmed` if a missing file leaves it in doubt. |
-| `directory.listing(number)` | Returns a listing, live or delisted, with its `history` and `details_on(date)`. |
-| `directory.number_of(security_id)`, `all_numbers()` | Return one security's number, or all of them. |
+| `directory.listing(number)` | Returns a listing, live or delisted, with its latest `security_id`, its `history` and `details_on(date)`. |
+| `listing.security_id_on(date)` | Returns the id that a trade of that date settles under, or none if it wasn't listed. |
+| `directory.number_of(security_id)`, `all_numbers()` | Return the number of the listing that has ever had an id, or every number. |
 | `number.number()`, `Number.from_number(n)` | Turn a number into a u64 to store with a trade, and back. |
 | `directory.set_cooling(cooling)` | Changes the period or the holidays. Keep the holidays up to date, since one that's missing shortens the cooling. |
 | `ReferenceFile.parse(bytes)`, `file.to_csv()` | Read and write a file that doesn't come through the feed. |
-| `bytes.encode(directory)`, `bytes.try_decode<Directory>(saved)` | Save and load. Save before you hand out a new number. Older versions' saves load, but those versions can't load a new one. |
+| `bytes.encode(directory)`, `bytes.try_decode<Directory>(saved)` | Save and load. Save before you hand out a new number. Older versions' saves load, but those versions may refuse a new one, and always do once an id has changed. |
 
 ## The reference file
     date,2027-03-01
@@ -55,6 +56,31 @@ To get past a rejected file, correct its `rows` and apply it again.
 
 NOTES.md has the finer rules.
 
+## When a security id changes
+A reverse split gives a company a new ISIN. A file says that it's the same company in a `previous_id` column, whose other cells are empty.
+
+    date,2027-03-02
+    security_id,ticker,venue,name,previous_id
+    US9,ACME,XNYS,"Acme, Inc.",US1
+    US2,BOLT,XNAS,Bolt,
+    end,2
+
+The listing keeps its number, its history and its ticker, and both ids lead to it from then on. `apply` reports `id_changed("US1", "US9")`. Later files may repeat the cell, leave it empty, or call off the split by going back to US1.
+
+If the venue leaves the previous id out, the row reads as another company taking a live ticker, and the file is rejected with `ticker_taken`. Once you know that it's the same company, put the id in and apply the file again. Only that one file needs it.
+
+```stet
+var file = feed.file_for(date, Feed.fetch("reference.venue.example", date))
+for edit row in file.rows {
+  if row.security_id == "US9" { row.previous_id = "US1" }
+}
+
+changes = directory.apply(file, today)
+```
+A row that you build can have one too: `Row("US9", "ACME", "XNYS", "Acme", previous_id: "US1")`.
+
+A file is rejected with `joins_listings` if a row's two ids belong to different listings. It's rejected with `duplicate_listing` if two rows with different security ids are the same listing, or one's previous id is the other's security id.
+
 ## Days that have no file
 A day whose file never comes holds up the later ones. If the venue was closed, add the day to the holidays. Otherwise you can skip it by fetching and applying the next day's file yourself.
 
@@ -64,11 +90,13 @@ For such a date, `find` looks at the files on either side. If both give the tick
 
 **A change that's made and undone within one gap can't be seen.** If a company took a ticker and gave it up between two files, `find` says that nobody had it. If the first holder then took it back, `find` gives that one for the whole gap.
 
-Only `find` refuses. `history`, `details_on` and `has_ticker` go by the last file on or before the date.
+Only `find` refuses. `history`, `details_on`, `security_id_on` and `has_ticker` go by the last file on or before the date.
 
 ## Limits
 - Venues that publish separately, or that share tickers, need a directory each, and their numbers overlap.
-- A company's security id can't change. If it keeps its ticker, that reads as another company taking a live one, so the file is rejected. There's no way to keep the listing's number.
+- The directory takes the file's word for a previous id. A wrong one gives another company the listing's number, its history and its ticker, with no cooling.
+- A wrong link can't be undone. The listing can go back to its old id, but the other one leads to it for good.
+- Two listings can't be joined afterwards. If a company changes both its id and its ticker, and the file has no previous id, that's accepted as a delisting and a new listing, with two numbers.
 - If the venue reuses a ticker too soon, the whole file is rejected, and so is each later one that does the same. There is no override. If the old holder leaves in that same file, its ticker doesn't start to cool until you apply the file without the newcomer's row.
 - A save has no checksum, so a damaged one may load as a different directory. The program that stores it has to guard it.
 
@@ -104,17 +132,21 @@ test "a bad delivery is put right on the next try" with feed {
 - The period and the holidays are just those that you last gave. No file changes them. Whether they're the venue's real ones is up to you.
 
 **Numbers and histories**
-- No call changes a security's number, and no two securities share one.
+- Once a listing has had a security id, that id leads to it for good. No call and no restart moves an id, joins two listings or splits one.
+- An id leads to a listing just if it's in that listing's history, and a listing shows the id of its last entry. No later file changes the id that it had on a date that has been reached.
 - A history is only ever added to. It's oldest first, with at most one entry for a day.
 - Once `find` has answered or refused for a date that has been reached, no later file changes that. Changing the holidays can.
-- If what `bytes.encode` saved loads, it has the saved directory's numbers, histories, cooling and `as_of`, and `find` answers and refuses as it did. That it does load is only tested. A save has no checksum, so this says nothing of one that was altered.
+- If what `bytes.encode` saved loads, it has the saved directory's numbers, ids, histories, cooling and `as_of`, and `find` answers and refuses as it did. That it does load is only tested. A save has no checksum, so this says nothing of one that was altered.
 
 **Applying a file**
 - A file is accepted if it has no conflict and isn't dated after today, and otherwise it's rejected. No file makes `apply` panic.
-- After a file is accepted, the directory lists exactly its rows on its date. If that date is new, it becomes `as_of`.
-- `apply` reports each new listing, rename, ticker change, move to another venue and delisting once, with the right number and details, and reports nothing else.
+- After a file is accepted, the directory lists exactly its rows on its date, each under that row's id. If that date is new, it becomes `as_of`.
+- Each row of an accepted file is the listing that had its security id, or else the one that had its previous id, or else a new one. No two rows are one listing, and no id is remembered but the rows' own security ids.
+- No previous id passes a live ticker to another number.
+- Take a file for a new date that changes nothing and has no previous ids, and give one row an id that's new, with its old one as the previous id. That file is accepted, and the listing keeps its number.
+- `apply` reports each new listing, id change, rename, ticker change, move to another venue and delisting once, with the right number, latest id and details, and reports nothing else.
 - A file that's applied twice in a row is accepted again, and changes nothing. No file for a date that has already been reached changes anything.
-- A rejected file changes nothing. Its rejection has at least one reason, has every one that applies, and has no other. NOTES.md says which apply to a file that's dated in the past or the future.
+- A rejected file changes nothing. Its rejection has at least one reason, has every one that applies, and has no other. NOTES.md says which apply to a file that's dated in the past or the future, and which pairs are named when several rows are one listing.
 
 **The feed**
 - The dates that are due are just the business days after `as_of` and up to today, oldest first. For a new directory, only today can be due.
@@ -132,7 +164,7 @@ The proofs about files start from a parsed `ReferenceFile`. They assume the clai
 - That a file for another date, or a download that failed, gives `NotArrived` with the right cause.
 - The fake feed.
 
-The package is also compared with a slow model of the spec, on its changes, reasons, numbers, histories and refusals, while days are skipped, the cooling changes and the program restarts. It's run with 100,000 listings, where a day's file takes about a fifth of a second.
+The package is also compared with a slow model of the spec, on its changes, reasons, numbers, ids, histories and refusals, while ids change, days are skipped, the cooling changes and the program restarts. It's run with 100,000 listings, where a day's file takes about a fifth of a second, and with a file that changes all of their ids.
 
 ## What's checked at run time
 A ticker, venue, id or name that your own code puts in a `Row` is checked at run time, and a bad one panics. Use `Ticker.of(text)`, `Name.of(text)` and the like for text from outside. The same goes for a period of less than one day, and a `Rejected` that you build with no reasons.

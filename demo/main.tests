@@ -33,3 +33,22 @@ test "a file that's late, repeated or malformed is applied on the next try" with
   catch_up(edit directory, march(2))
   expect directory.find("ACME", march(2)) is none
 }
+
+// This is the correction that README.md shows.
+test "a program can put in the previous id that a venue left out" with feed {
+  var directory = Directory(Cooling { business_days: 5 })
+  date = march(2)
+  today = date
+  _ = directory.apply(
+    ReferenceFile { date: march(1), rows: [Row("US1", "ACME", "XNYS", "Acme")] },
+    date,
+  )
+  Feed.publish(ReferenceFile { date, rows: [Row("US9", "ACME", "XNYS", "Acme")] })
+  var file = feed.file_for(date, Feed.fetch("reference.venue.example", date))
+  for edit row in file.rows {
+    if row.security_id == "US9" { row.previous_id = "US1" }
+  }
+
+  changes = directory.apply(file, today)
+  expect changes.map(change => change.event) == [:id_changed("US1", "US9")]
+}

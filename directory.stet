@@ -1,6 +1,7 @@
 // Every listing that there has ever been, and the ways to look one up.
 
-part applying, matching, saving, proofs/applying, proofs/finding, proofs/matching, proofs/saving
+part applying, finding, matching, saving
+part proofs/applying, proofs/finding, proofs/matching, proofs/saving
 
 import bytes { Bytes }
 import idmap { Id, IdMap }
@@ -9,6 +10,7 @@ import ./cooling { Cooling }
 import ./listing { Details, Entry, Listing, RecordedName, SecurityId, Ticker, Venue }
 import ./reference { ReferenceFile, Row, are_distinct, has_repeat }
 import ./rejection { Reason, Rejected }
+import ./spelling { Spellings, are_alike }
 
 // The permanent internal number that trades refer to.
 pub type Number = Id<Listing>
@@ -25,6 +27,8 @@ pub type Directory {
   numbers: Map<SecurityId, Number> = Map(),
   // The listings that have ever had each ticker.
   holders: Map<Ticker, List<Number>> = Map(),
+  // The same tickers, to be found by their other spellings.
+  spellings: Spellings = Spellings(),
 }
   // On any date, a ticker belongs to at most one listing.
   claim every ticker: Ticker, date: Date, a: Number, b: Number {
@@ -53,6 +57,9 @@ pub type Directory {
   claim every ticker: Ticker, number: Number {
     if @holders_of(ticker).has(number) { @listing(number) is not none }
   }
+
+  // `spellings` leaves out no ticker that has had a holder.
+  claim every ticker: Ticker { @holders_of(ticker).is_empty() or @spellings.has(ticker) }
 
   // No history runs ahead of the files.
   claim every number: Number {
@@ -117,12 +124,15 @@ pub fn Directory.set_cooling(edit self, take cooling: Cooling) {
 // Returns the listing that had a ticker on a date, which is the one that a trade of that date is
 // in. If a business day has gone by without a file, the files on both sides have to agree. Once the
 // date has been reached, no later file changes the answer or the refusal.
+//
+// A dot, a space, a slash and a hyphen inside the ticker count as the same mark. An exact spelling
+// comes first, and any other is refused if it could mean two companies.
 pub fn Directory.find(self, ticker: Str, date: Date) -> Number? fails NotKnownYet | Unconfirmed {
   claim never panics
   claim (fails NotKnownYet) == not @has_reached(date)
   claim (fails Unconfirmed) == @is_in_doubt(ticker, date)
   claim if succeeds {
-    every number: Number { (result == number) == @has_ticker(number, ticker, date) }
+    every number: Number { (result == number) == @answers_to(number, ticker, date) }
   }
 
   // Every answer rests on a file, even an answer of nobody.
@@ -138,19 +148,21 @@ pub fn Directory.find(self, ticker: Str, date: Date) -> Number? fails NotKnownYe
     if @file_dates[at - 1] <= date < @file_dates[at] { at == next }
   }
 
-  holder = @holder_on(ticker, date)
+  found = @match_on(ticker, date)
+  if found is :several { fail Unconfirmed { ticker, date } }
+
   prove every number: Number {
-    @has_ticker(number, ticker, @file_dates[next - 1]) == @has_ticker(number, ticker, date)
+    @answers_to(number, ticker, @file_dates[next - 1]) == @answers_to(number, ticker, date)
   } by {
     nothing_changes_between(self, @file_dates[next - 1], date, number)
   }
 
-  if @cooling.calendar.has_business_day_since(@file_dates[next - 1], date)
-      and holder != @holder_on(ticker, @file_dates[next]) {
-    fail Unconfirmed { ticker, date }
+  if @cooling.calendar.has_business_day_since(@file_dates[next - 1], date) {
+    later = @match_on(ticker, @file_dates[next])
+    if later is :several or later.number() != found.number() { fail Unconfirmed { ticker, date } }
   }
 
-  holder
+  found.number()
 }
 
 // Returns the listing with this number, even if it has been delisted.
@@ -253,7 +265,9 @@ fn Directory.record(edit self, known: Number?, entry: Entry) -> Number {
   @numbers[entry.security_id] = number
   @listings.at(number).record(entry)
   if entry.details is some(details) {
-    @holders.get_or_insert(details.ticker, []).push_unique(number)
+    edit holders = @holders.get_or_insert(details.ticker, [])
+    if holders.is_empty() { @spellings.add(details.ticker) }
+    holders.push_unique(number)
   }
 
   prove every other: Number, ticker: Ticker, date: Date {
@@ -281,10 +295,12 @@ fn has_ticker_in(listings: IdMap<Listing>, number: Number, ticker: Str, date: Da
 
 pub spec fn Directory.has_file_for(self, date: Date) -> Bool { @file_dates.has(date) }
 
-// The date comes before the first file. Or it lies between two files that disagree about the
-// ticker, and a business day has gone by since the earlier one.
+// The date comes before the first file, or the spelling could mean two companies on it. Or it lies
+// between two files that disagree about the ticker, and a business day has gone by since the
+// earlier one.
 pub spec fn Directory.is_in_doubt(self, ticker: Str, date: Date) -> Bool {
   if @file_dates.first() is some(first) and date < first { return true }
+  if @is_ambiguous(ticker, date) { return true }
   any at in 1..@file_dates.size {
     before = @file_dates[at - 1]
     after = @file_dates[at]
@@ -293,7 +309,7 @@ pub spec fn Directory.is_in_doubt(self, ticker: Str, date: Date) -> Bool {
         before < day <= date and @cooling.calendar.is_business_day(day)
       })
       and any number: Number {
-        @has_ticker(number, ticker, before) != @has_ticker(number, ticker, after)
+        @answers_to(number, ticker, before) != @answers_to(number, ticker, after)
       }
   }
 }

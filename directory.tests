@@ -1,3 +1,4 @@
+import codec
 import ./cooling { Calendar }
 import ./helpers { acme, bolt, file_of, march }
 
@@ -16,7 +17,12 @@ fn Directory.set(edit self, day: Int, security_id: SecurityId, ticker: Ticker?) 
 fn Directory.is_same_as(self, other: Directory) -> Bool {
   (@cooling, @as_of, @file_dates, @numbers, @holders)
       == (other.cooling, other.as_of, other.file_dates, other.numbers, other.holders)
+    and @spellings == other.spellings
     and @listings.values == other.listings.values
+}
+
+fn Directory.changes(edit self, day: Int, rows: [Row]) -> List<Change> {
+  @apply(file_of(day, rows), today: march(31))
 }
 
 fn Directory.events(edit self, day: Int, rows: [Row]) -> List<Event> {
@@ -111,6 +117,11 @@ test "a refusal names the ticker and the date" {
 
 fn Directory.restarted(self) -> Directory {
   bytes.try_decode<Directory>(bytes.encode(self)) else panic("it was just saved")
+}
+
+fn load_hex(hex: Str) -> Directory {
+  saved = codec.from_hex(hex) else panic("it's hex")
+  bytes.try_decode<Directory>(saved) else panic("it was a good save")
 }
 
 const reshuffled: List<Row> = [

@@ -11,10 +11,6 @@ const split = with_new_id(acme, "US9")
 const split_unlinked = Row("US9", "ACME", "XNYS", "Acme")
 const acme_number = Number.from_number(0)
 
-fn Directory.changes(edit self, day: Int, rows: [Row]) -> List<Change> {
-  @apply(file_of(day, rows), today: march(31))
-}
-
 fn acme_changes(security_id: SecurityId, events: [Event]) -> List<Change> {
   events.map(event => Change { number: acme_number, security_id, event })
 }

@@ -54,10 +54,6 @@ test "a directory that the first version saved still loads" {
 const old_with_no_file = "83530ee85eff9ee08294719ea9038162816060"
 const old_with_no_listing = "83530ee85eff9e1990518294719ea9038162816060"
 
-fn load_hex(hex: Str) -> Directory {
-  load(codec.from_hex(hex) else panic("it's hex")) else panic("it was a good save")
-}
-
 // What was saved then for `two_weeks_apart()`.
 const old_with_gap = [
   "83530ee85eff9e199c518294719ea90381628160a303501d766bc375822b08c2aa198e5183661bdf3064f544584e",

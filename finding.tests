@@ -1,0 +1,128 @@
+import ./helpers { bolt, file_of, march }
+
+const four_spellings: List<Text> = ["BRK.B", "BRK B", "BRK/B", "BRK-B"]
+
+fn berkshire(ticker: Ticker) -> Row { Row("US1", ticker, "XNYS", "Berkshire") }
+fn brickworks(ticker: Ticker) -> Row { Row("US3", ticker, "XNYS", "Brickworks") }
+fn number(n: u64) -> Number { Number.from_number(n) }
+
+// On the 1st, Berkshire is BRK.B and number 0, and Bolt is number 1.
+fn with_class_b(later: [ReferenceFile]) -> Directory {
+  directory = after([file_of(1, [berkshire("BRK.B"), bolt])] + later)
+  if each(false, true) { directory.restarted() } else { directory }
+}
+
+// What was saved for `with_class_b([])`, when only the venue's own spelling was found.
+const old_with_class_b = [
+  "84530ee85e127fff9e198e518294719ea9038162816061198e51a203501d766bc375822b08c2aa198e5183661bdf",
+  "3064f544584e5953494265726b73686972654542524b2e420043555331822b08c2aa198e5183661bdf3064f54458",
+  "4e415344426f6c7444424f4c540143555332",
+].join("")
+
+test "a mark may be written in any of four ways, and nothing else is forgiven" {
+  directory = if each(false, true) { load_hex(old_with_class_b) } else { with_class_b([]) }
+  for ticker in four_spellings { expect directory.find(ticker, march(1)) == number(0) }
+  expect directory.find("BOLT", march(1)) == number(1)
+  for ticker in ["BRKB", "brk.b", "BRK..B", "BRK_B", "BRK.A", " BRK/B", "BRK/B ", "BO.LT", ""] {
+    expect directory.find(ticker, march(1)) is none
+  }
+}
+
+test "another spelling is refused as the venue's is, under the name that was asked for" {
+  directory = with_class_b([])
+  february = Date { year: 2027, month: 2, day: 26 }
+  expect directory.find("BRK/B", march(2)) fails NotKnownYet { .. }
+  expect directory.find("BRK/B", february) fails Unconfirmed { ticker: "BRK/B", .. }
+}
+
+test "another spelling follows the ticker from one company to the next" {
+  directory = with_class_b([file_of(2, [bolt]), file_of(5, [brickworks("BRK.B"), bolt])])
+  expect directory.find("BRK-B", march(1)) == number(0)
+  expect directory.find("BRK-B", march(2)) is none
+  expect directory.find("BRK-B", march(5)) == number(2)
+}
+
+test "a new spelling from the venue is still a ticker change" {
+  var directory = with_class_b([])
+  expect directory.changes(2, [berkshire("BRK-B"), bolt])
+    == [Change { number: number(0), security_id: "US1", event: :ticker_changed("BRK.B", "BRK-B") }]
+
+  expect directory.history_of(number(0)).filter_map(entry => entry.details?.ticker)
+    == ["BRK.B", "BRK-B"]
+
+  for ticker in four_spellings {
+    expect directory.find(ticker, march(each(1, 2))) == number(0)
+  }
+
+  expect not directory.has_ticker(number(0), "BRK.B", march(2))
+}
+
+test "the files around a gap agree however each spells the ticker" {
+  directory = with_class_b([file_of(8, [berkshire("BRK/B"), bolt])])
+  for ticker in four_spellings { expect directory.find(ticker, march(3)) == number(0) }
+}
+
+test "every spelling is refused in a gap during which the listing left" {
+  directory = with_class_b([file_of(8, [bolt])])
+  for ticker in four_spellings {
+    expect directory.find(ticker, march(3)) fails Unconfirmed { .. }
+  }
+}
+
+fn forty_letters(mark: Str) -> Text { List.filled(40, "A").join(mark) }
+
+test "a ticker may have many marks, but its first and last characters match exactly" {
+  directory = with_class_b([
+    file_of(2, [
+      berkshire("BRK.B"),
+      bolt,
+      Row("US3", "AB.PR.C", "XNYS", "Preferred"),
+      Row("US4", "ZED-", "XNYS", "Zed"),
+      Row("US5", forty_letters("."), "XNYS", "Forty"),
+    ]),
+  ])
+
+  expect directory.find("AB PR/C", march(2)) == number(2)
+  expect directory.find("ZED-", march(2)) == number(3)
+  expect directory.find(each("AB.PRC", "ZED.", "ZED "), march(2)) is none
+  expect directory.find(forty_letters("/"), march(2)) == number(4)
+}
+
+// The same, with Brickworks as BRK-B in that first file.
+const old_with_look_alikes = [
+  "84530ee85e127fff9e198e518294719ea9038162816061198e51a303501d766bc375822b08c2aa198e5183661bdf",
+  "3064f544584e5953494265726b73686972654542524b2e420043555331822b08c2aa198e5183661bdf3064f54458",
+  "4e415344426f6c7444424f4c540143555332822b08c2aa198e5183661bdf3064f544584e59534a427269636b776f",
+  "726b734542524b2d420243555333",
+].join("")
+
+const look_alikes: List<Row> = [berkshire("BRK.B"), bolt, brickworks("BRK-B")]
+
+test "two companies whose tickers are alike each keep their own, and a third spelling is refused" {
+  directory = if each(false, true) {
+    load_hex(old_with_look_alikes)
+  } else {
+    after([file_of(1, look_alikes)])
+  }
+
+  expect directory.find("BRK.B", march(1)) == number(0)
+  expect directory.find("BRK-B", march(1)) == number(2)
+  expect directory.find("BRK/B", march(1)) fails Unconfirmed { ticker: "BRK/B", .. }
+}
+
+test "a look-alike that's listed later changes no answer for an earlier date" {
+  directory = with_class_b([file_of(2, look_alikes)])
+  for ticker in four_spellings { expect directory.find(ticker, march(1)) == number(0) }
+}
+
+test "a look-alike that's listed during a gap leaves only the exact spelling confirmed" {
+  directory = with_class_b([file_of(8, look_alikes)])
+  expect directory.find("BRK.B", march(3)) == number(0)
+  expect directory.find(each("BRK-B", "BRK/B"), march(3)) fails Unconfirmed { .. }
+}
+
+test "two files that each leave a spelling open don't agree on nobody" {
+  directory =
+    after([file_of(each(1, 2), [bolt]), file_of(8, look_alikes), file_of(15, look_alikes)])
+  expect directory.find("BRK/B", march(each(3, 9))) fails Unconfirmed { .. }
+}

@@ -10,7 +10,7 @@ import ./cooling { Cooling }
 import ./listing { Details, Entry, Listing, RecordedName, SecurityId, Ticker, Venue }
 import ./reference { ReferenceFile, Row, are_distinct, has_repeat }
 import ./rejection { Reason, Rejected }
-import ./spelling { Spellings, are_alike }
+import ./spelling { Spellings, are_alike, has_mark }
 
 // The permanent internal number that trades refer to.
 pub type Number = Id<Listing>
@@ -149,7 +149,9 @@ pub fn Directory.find(self, ticker: Str, date: Date) -> Number? fails NotKnownYe
   }
 
   found = @match_on(ticker, date)
-  if found is :several { fail Unconfirmed { ticker, date } }
+  if found is :several or (found is :alike(holder) and @has_rival(holder, ticker, date)) {
+    fail Unconfirmed { ticker, date }
+  }
 
   prove every number: Number {
     @answers_to(number, ticker, @file_dates[next - 1]) == @answers_to(number, ticker, date)

@@ -14,7 +14,10 @@ fn Match.number(self) -> Number? {
 
 // The venue may give BRK.B and BRK-B to two companies, and each has to lead to its own.
 fn Directory.match_on(self, ticker: Str, date: Date) -> Match {
-  claim (result is :several) == @is_ambiguous(ticker, date)
+  claim (result is :several) == any a: Number, b: Number {
+    a != b and @answers_to(a, ticker, date) and @answers_to(b, ticker, date)
+  }
+
   claim result is :several or every number: Number {
     (result.number() == number) == @answers_to(number, ticker, date)
   }
@@ -30,6 +33,34 @@ fn Directory.match_on(self, ticker: Str, date: Date) -> Match {
   found
 }
 
+// Returns true if another listing has, or is still cooling, a different spelling of the ticker that
+// this one has. Files may do that, since `apply` compares tickers exactly, and a report could then
+// be meant for either company.
+fn Directory.has_rival(self, number: Number, ticker: Str, date: Date) -> Bool {
+  proved require has_mark(ticker)
+
+  claim result == any other: Number, day: Date { @is_rival(other, day, number, ticker, date) }
+
+  @spellings.like(ticker).any(spelling => {
+    not @has_ticker(number, spelling, date)
+      and @holders_of(spelling).any(other => other != number and @reserves(other, spelling, date))
+  })
+}
+
+// Returns true if a listing has a ticker on a date, or is still cooling it then. It doesn't look at
+// later entries, so that no later file changes the answer.
+fn Directory.reserves(self, number: Number, ticker: Str, date: Date) -> Bool {
+  claim result == any day: Date {
+    day <= date and @has_ticker(number, ticker, day) and not @cooling.has_passed_since(day, date)
+  }
+
+  history = @history_of(number)
+  held =
+    history.find_last_where(entry => entry.date <= date and entry.has(ticker)) else return false
+  freed = history.get(held + 1)?.date else return true
+  not (@cooling.end(freed) is some(end) and end <= date)
+}
+
 // The claims above are written in terms of these definitions, which are never compiled.
 
 // The listing has the ticker as it's spelled. Or nobody has, and the listing's own is alike.
@@ -43,8 +74,28 @@ pub spec fn Directory.has_alike(self, number: Number, ticker: Str, date: Date) -
   @details_of(number, date) is some(details) and are_alike(ticker, details.ticker)
 }
 
+// A listing has the ticker, but not as it's spelled, and so has or lately had a second one.
 pub spec fn Directory.is_ambiguous(self, ticker: Str, date: Date) -> Bool {
-  any a: Number, b: Number {
-    a != b and @answers_to(a, ticker, date) and @answers_to(b, ticker, date)
+  any number: Number, other: Number, day: Date {
+    @answers_to(number, ticker, date)
+      and not @has_ticker(number, ticker, date)
+      and @is_rival(other, day, number, ticker, date)
   }
+}
+
+// On `date`, or on a `day` that hasn't cooled by then, `other` had the ticker in a spelling that
+// isn't the one that `number` has.
+spec fn Directory.is_rival(
+  self,
+  other: Number,
+  day: Date,
+  number: Number,
+  ticker: Str,
+  date: Date,
+) -> Bool {
+  other != number
+    and day <= date
+    and not @cooling.has_passed_since(day, date)
+    and @has_alike(other, ticker, day)
+    and @details_of(other, day)?.ticker != @details_of(number, date)?.ticker
 }

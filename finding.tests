@@ -126,3 +126,43 @@ test "two files that each leave a spelling open don't agree on nobody" {
     after([file_of(each(1, 2), [bolt]), file_of(8, look_alikes), file_of(15, look_alikes)])
   expect directory.find("BRK/B", march(each(3, 9))) fails Unconfirmed { .. }
 }
+
+// BRK.B is freed on Tuesday the 2nd, and has cooled on Friday the 5th.
+fn with_newcomer(ticker: Ticker, from_day: Int) -> Directory {
+  var files = List<ReferenceFile>()
+  for day in 2..from_day { files.push(file_of(day, [bolt])) }
+  for day in from_day..=5 { files.push(file_of(day, [bolt, brickworks(ticker)])) }
+  with_class_b(files)
+}
+
+test "a freed ticker doesn't lead to a look-alike company until it has cooled" {
+  directory = with_newcomer("BRK-B", from_day: 2)
+  for ticker in four_spellings {
+    expect directory.find(ticker, march(1)) == number(0)
+    expect directory.find(ticker, march(5)) == number(2)
+  }
+
+  day = march(each(2..=4))
+  expect directory.find("BRK-B", day) == number(2)
+  expect directory.find(each("BRK.B", "BRK/B"), day) fails Unconfirmed { .. }
+}
+
+test "when one of two look-alikes leaves, its reports don't land on the other" {
+  var directory = after([file_of(1, look_alikes), file_of(2, [bolt, brickworks("BRK-B")])])
+  expect directory.find("BRK.B", march(2)) fails Unconfirmed { .. }
+
+  // Nor does it matter what became of the ticker afterwards.
+  _ = directory.changes(3, look_alikes)
+  _ = directory.changes(4, [bolt])
+  expect directory.find("BRK.B", march(2)) fails Unconfirmed { .. }
+}
+
+test "a longer period holds back a look-alike, but not a ticker that was passed on as it is" {
+  var passed_on = with_newcomer("BRK.B", from_day: 5)
+  passed_on.set_cooling(Cooling { business_days: 10 })
+  expect passed_on.find("BRK/B", march(5)) == number(2)
+
+  var look_alike = with_newcomer("BRK-B", from_day: 5)
+  look_alike.set_cooling(Cooling { business_days: 10 })
+  expect look_alike.find("BRK/B", march(5)) fails Unconfirmed { .. }
+}

@@ -27,9 +27,7 @@ pub fn Spellings.like(self, ticker: Str) -> [Ticker] {
 
   claim every spelling in result { are_alike(ticker, spelling) }
   claim every spelling: Ticker {
-    if @has(spelling) and spelling != ticker and are_alike(ticker, spelling) {
-      result.has(spelling)
-    }
+    if @has(spelling) and has_mark(ticker) and are_alike(ticker, spelling) { result.has(spelling) }
   }
 
   key = key_of(ticker) else return []

@@ -4,7 +4,7 @@
 import bytes
 import ./helpers { file_of, march }
 import ./symbols {
-  Calendar, Change, Cooling, Directory, Entry, Event, Number, Reason, Row, Unconfirmed,
+  Calendar, Change, Cooling, Directory, Entry, Event, Number, Reason, Row, Ticker, Unconfirmed,
 }
 
 type Few = Int where 0 <= it <= 3
@@ -20,6 +20,10 @@ data ModelCooling { period: Period, holidays: List<Holiday> }
 
 // A company is a position in `ids`, which has each id that it has taken, with the latest last.
 data Model { cooling: ModelCooling, files: List<ModelFile> = [], ids: List<List<ModelId>> = [] }
+
+// The venue's spelling of each ticker. Reports have others too.
+const tickers: List<Ticker> = ["T.A", "T-A", "T/A", "TA"]
+const reported: List<Text> = ["T.A", "T-A", "T/A", "TA", "T A", "T.B", "T..A", "T-A "]
 
 type Outcome = applied(List<Change>) | rejected(List<Reason>)
 
@@ -61,10 +65,54 @@ fn Model.owner(self, ticker: Few, day: Int) -> Int? {
   @company_with(try @rows_on(day).first_where(row => row.ticker == ticker)?.id)
 }
 
+// Every way to write a ticker, with each mark inside it in each of the four ways.
+fn spellings_of(ticker: Str) -> List<Text> {
+  var ways: List<Text> = [""]
+  for at in 0..ticker.size {
+    is_mark = at != 0 and at != ticker.size - 1 and ". /-".contains(ticker[at..at + 1])
+    choices: List<Str> = if is_mark { [".", " ", "/", "-"] } else { [ticker[at..at + 1]] }
+    ways = ways.flat_map(start => choices.map(choice => "{start}{choice}"))
+  }
+
+  ways
+}
+
+const spellings: List<List<Text>> = tickers.map(ticker => spellings_of(ticker))
+
+// The row that has a report's very spelling, or else each row that can be written that way.
+fn Model.rows_for(self, spelling: Str, day: Int) -> List<ModelRow> {
+  rows = @rows_on(day)
+  exact = rows.filter(row => tickers[row.ticker] == spelling)
+  if exact.is_empty() { rows.filter(row => spellings[row.ticker].has(spelling)) } else { exact }
+}
+
+fn Model.companies_for(self, spelling: Str, day: Int) -> List<Int> {
+  @rows_for(spelling, day).filter_map(row => @company_with(row.id))
+}
+
+// Looks back over a whole cooling period for another company that a report could be meant for.
+fn Model.could_be_another(self, spelling: Str, day: Int) -> Bool {
+  found = @rows_for(spelling, day).first() else return false
+  if tickers[found.ticker] == spelling { return false }
+  for earlier in 1..=day {
+    if @cooling.free_on(freed: earlier + 1) <= day { continue }
+    for row in @rows_on(earlier) {
+      if spellings[row.ticker].has(spelling)
+          and row.ticker != found.ticker
+          and @company_with(row.id) != @company_with(found.id) {
+        return true
+      }
+    }
+  }
+
+  false
+}
+
 // A day is unconfirmed if a business day comes after the last file on or before it, and no later
 // than the day itself. The files on either side then have to agree. Nothing is known of the days
 // before the first file.
-fn Model.can_tell(self, ticker: Few, day: Int) -> Bool {
+fn Model.can_tell(self, spelling: Str, day: Int) -> Bool {
+  if @could_be_another(spelling, day) { return false }
   before = @files.last_where(file => file.day <= day) else return false
   var is_unconfirmed = false
   for since in before.day + 1..=day {
@@ -73,7 +121,7 @@ fn Model.can_tell(self, ticker: Few, day: Int) -> Bool {
 
   if not is_unconfirmed { return true }
   after = @files.first_where(file => file.day > day) else panic("the day has been reached")
-  @owner(ticker, before.day) == @owner(ticker, after.day)
+  @companies_for(spelling, before.day) == @companies_for(spelling, after.day)
 }
 
 fn real_number(company: Int) -> Number { Number.from_number(u64(company)) }
@@ -136,7 +184,7 @@ fn Model.repeats_in(self, rows: [ModelRow]) -> List<Reason> {
     if rows[..at].any(other => other.id == row.id) {
       reasons.push(:duplicate_security("US{row.id}"))
     } else if rows[..at].first_where(other => other.ticker == row.ticker) is some(first) {
-      reasons.push(:duplicate_ticker("T{row.ticker}", "US{first.id}", "US{row.id}"))
+      reasons.push(:duplicate_ticker(tickers[row.ticker], "US{first.id}", "US{row.id}"))
     }
   }
 
@@ -166,9 +214,9 @@ fn Model.claims_against(self, row: ModelRow, day: Int) -> List<Reason> {
   for owner, last in last_had {
     free_on = @cooling.free_on(freed: last + 1)
     if last == day {
-      reasons.push(:ticker_taken("T{row.ticker}", "US{row.id}", "US{@latest_id(owner)}"))
+      reasons.push(:ticker_taken(tickers[row.ticker], "US{row.id}", "US{@latest_id(owner)}"))
     } else if day < free_on {
-      reasons.push(:ticker_cooling("T{row.ticker}", "US{row.id}", march(free_on)))
+      reasons.push(:ticker_cooling(tickers[row.ticker], "US{row.id}", march(free_on)))
     }
   }
 
@@ -312,7 +360,7 @@ fn Model.next_file(self, step: Step) -> ModelFile {
 }
 
 fn real_row(row: ModelRow) -> Row {
-  var real = Row("US{row.id}", "T{row.ticker}", "X{row.venue}", "Name {row.name}")
+  var real = Row("US{row.id}", tickers[row.ticker], "X{row.venue}", "Name {row.name}")
   if row.was is some(was) { real.previous_id = "US{was}" }
   real
 }
@@ -346,11 +394,12 @@ fn expect_same(directory: Directory, model: Model) {
   // The days -1 and 0 are the weekend before the earliest file.
   if model.files.is_empty() { return }
   for day in -1..=model.last_day() {
-    for ticker in 0..=3 {
-      if model.can_tell(ticker, day) {
-        expect directory.find("T{ticker}", march(day)) == model.owner(ticker, day).map(real_number)
+    for spelling in reported {
+      if model.can_tell(spelling, day) {
+        company = model.companies_for(spelling, day).first()
+        expect directory.find(spelling, march(day)) == company.map(real_number)
       } else {
-        expect directory.find("T{ticker}", march(day)) fails Unconfirmed { .. }
+        expect directory.find(spelling, march(day)) fails Unconfirmed { .. }
       }
     }
 
@@ -449,6 +498,28 @@ test "they agree on every day around the end of a cooling period" {
 
         compare(ModelCooling { period, holidays: [holiday] }, steps)
       }
+    }
+  }
+}
+
+// The first company keeps its ticker, changes its spelling or leaves, on the day that a second one
+// asks for a spelling. Then days go by, with or without files.
+test "they agree on every mix of two companies' spellings" {
+  first: Edit = if each(false, true) {
+    :remove(0)
+  } else {
+    :put(ModelRow { id: 0, ticker: each(0..=3) })
+  }
+
+  second = Edit.put(ModelRow { id: 1, ticker: each(0..=3) })
+  for period in 1..=4 {
+    for gap in 1..=3 {
+      compare(ModelCooling { period, holidays: [] }, [
+        Step { gap: 1, edits: [:put(ModelRow { id: 0, ticker: 0 })] },
+        Step { gap, edits: [first, second] },
+        Step { gap, edits: [] },
+        Step { gap: 4, edits: [:put(ModelRow { id: 1, ticker: 0 })], restarts: true },
+      ])
     }
   }
 }

@@ -149,9 +149,7 @@ pub fn Directory.find(self, ticker: Str, date: Date) -> Number? fails NotKnownYe
   }
 
   found = @match_on(ticker, date)
-  if found is :several or (found is :alike(holder) and @has_rival(holder, ticker, date)) {
-    fail Unconfirmed { ticker, date }
-  }
+  if found is :several | :contested(_) { fail Unconfirmed { ticker, date } }
 
   prove every number: Number {
     @answers_to(number, ticker, @file_dates[next - 1]) == @answers_to(number, ticker, date)

@@ -2,18 +2,20 @@
 
 part of directory
 
-// Who had a ticker on a date, in the very spelling that was asked for or else in another.
-type Match = nobody | exact(Number) | alike(Number) | several
+// Who had a ticker on a date, in the very spelling that was asked for or else in another. One
+// that's `contested` is the only one to have it, but a rival is still cooling it.
+type Match = nobody | one(Number) | contested(Number) | several
 
 fn Match.number(self) -> Number? {
   match self {
-    :exact(number) | :alike(number) => number
+    :one(number) | :contested(number) => number
     :nobody | :several => none
   }
 }
 
 // The venue may give BRK.B and BRK-B to two companies, and each has to lead to its own.
 fn Directory.match_on(self, ticker: Str, date: Date) -> Match {
+  claim (result is :several | :contested(_)) == @is_ambiguous(ticker, date)
   claim (result is :several) == any a: Number, b: Number {
     a != b and @answers_to(a, ticker, date) and @answers_to(b, ticker, date)
   }
@@ -22,15 +24,19 @@ fn Directory.match_on(self, ticker: Str, date: Date) -> Match {
     (result.number() == number) == @answers_to(number, ticker, date)
   }
 
-  if @holder_on(ticker, date) is some(number) { return :exact(number) }
-  var found = Match.nobody
-  for spelling in @spellings.like(ticker) {
+  if @holder_on(ticker, date) is some(number) { return :one(number) }
+  spellings = @spellings.like(ticker)
+  var found: Number? = none
+  for spelling in spellings {
     number = @holder_on(spelling, date) else continue
-    if found is :alike(first) and first != number { return :several }
-    found = :alike(number)
+    if found is some(first) and first != number { return :several }
+    found = number
   }
 
-  found
+  // The venue seldom has a second spelling, and without one there's no rival to look for.
+  holder = found else return :nobody
+  if spellings.size > 1 and @has_rival(holder, ticker, date) { return :contested(holder) }
+  :one(holder)
 }
 
 // Returns true if another listing has, or is still cooling, a different spelling of the ticker that

@@ -79,6 +79,12 @@ pub proof fn Cooling.covers_earlier_days(self, freed: Date, date: Date) {
   }
 }
 
+pub proof fn Calendar.counts_as(self, other: Calendar, end: time.DayNumber) {
+  require self == other
+
+  claim every first: time.DayNumber { @count(first, end) == other.count(first, end) }
+}
+
 proof fn count_only_grows(calendar: Calendar, first: time.DayNumber, end: time.DayNumber) {
   claim every other: time.DayNumber {
     (if other <= end { calendar.count(first, other) <= calendar.count(first, end) })

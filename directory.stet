@@ -10,7 +10,7 @@ import ./cooling { Cooling }
 import ./listing { Details, Entry, Listing, RecordedName, SecurityId, Ticker, Venue }
 import ./reference { ReferenceFile, Row, are_distinct, has_repeat }
 import ./rejection { Reason, Rejected }
-import ./spelling { Spellings, are_alike, has_mark }
+import ./spelling { Spellings, are_alike, has_mark, only_marks_differ }
 
 // The permanent internal number that trades refer to.
 pub type Number = Id<Listing>
@@ -135,6 +135,13 @@ pub fn Directory.find(self, ticker: Str, date: Date) -> Number? fails NotKnownYe
     every number: Number { (result == number) == @answers_to(number, ticker, date) }
   }
 
+  // No other spelling takes a live ticker from its listing.
+  claim if succeeds {
+    every number: Number {
+      if @has_ticker(number, ticker, date) { result == number }
+    }
+  }
+
   // Every answer rests on a file, even an answer of nobody.
   claim if succeeds {
     any filed: Date { @has_file_for(filed) and filed <= date }
@@ -151,12 +158,7 @@ pub fn Directory.find(self, ticker: Str, date: Date) -> Number? fails NotKnownYe
   found = @match_on(ticker, date)
   if found is :several | :contested(_) { fail Unconfirmed { ticker, date } }
 
-  prove every number: Number {
-    @answers_to(number, ticker, @file_dates[next - 1]) == @answers_to(number, ticker, date)
-  } by {
-    nothing_changes_between(self, @file_dates[next - 1], date, number)
-  }
-
+  proof answers_as_filed(self, ticker, @file_dates[next - 1], date)
   if @cooling.calendar.has_business_day_since(@file_dates[next - 1], date) {
     later = @match_on(ticker, @file_dates[next])
     if later is :several or later.number() != found.number() { fail Unconfirmed { ticker, date } }
@@ -300,7 +302,7 @@ pub spec fn Directory.has_file_for(self, date: Date) -> Bool { @file_dates.has(d
 // earlier one.
 pub spec fn Directory.is_in_doubt(self, ticker: Str, date: Date) -> Bool {
   if @file_dates.first() is some(first) and date < first { return true }
-  if @is_ambiguous(ticker, date) { return true }
+  if @has_reached(date) and @is_ambiguous(ticker, date) { return true }
   any at in 1..@file_dates.size {
     before = @file_dates[at - 1]
     after = @file_dates[at]

@@ -26,15 +26,36 @@ fn Directory.match_on(self, ticker: Str, date: Date) -> Match {
 
   if @holder_on(ticker, date) is some(number) { return :one(number) }
   spellings = @spellings.like(ticker)
+  proof finds_each_alike(self, ticker, date)
+  prove every number: Number {
+    @answers_to(number, ticker, date) == @has_alike(number, ticker, date)
+  }
+
   var found: Number? = none
-  for spelling in spellings {
+  for at, spelling in spellings {
+    invariant every number: Number {
+      (found == number) == any done in spellings[..at] { @has_ticker(number, done, date) }
+    }
+
     number = @holder_on(spelling, date) else continue
-    if found is some(first) and first != number { return :several }
+    if found is some(first) and first != number {
+      prove @answers_to(first, ticker, date) and @answers_to(number, ticker, date)
+      prove @is_rival(first, date, number, ticker, date)
+      return :several
+    }
+
     found = number
   }
 
-  // The venue seldom has a second spelling, and without one there's no rival to look for.
+  prove every number: Number { (found == number) == @answers_to(number, ticker, date) }
   holder = found else return :nobody
+  prove every other: Number, day: Date {
+    if @is_rival(other, day, holder, ticker, date) { spellings.size > 1 }
+  } by {
+    finds_each_alike(self, ticker, day)
+  }
+
+  // The venue seldom has a second spelling, and without one there's no rival to look for.
   if spellings.size > 1 and @has_rival(holder, ticker, date) { return :contested(holder) }
   :one(holder)
 }
@@ -47,23 +68,65 @@ fn Directory.has_rival(self, number: Number, ticker: Str, date: Date) -> Bool {
 
   claim result == any other: Number, day: Date { @is_rival(other, day, number, ticker, date) }
 
-  @spellings.like(ticker).any(spelling => {
-    not @has_ticker(number, spelling, date)
-      and @holders_of(spelling).any(other => other != number and @reserves(other, spelling, date))
-  })
+  spellings = @spellings.like(ticker)
+  for at, spelling in spellings {
+    invariant every done in spellings[..at], other: Number, day: Date {
+      not (@is_rival(other, day, number, ticker, date) and @has_ticker(other, done, day))
+    }
+
+    if @has_ticker(number, spelling, date) { continue }
+    holders = @holders_of(spelling)
+    for seen, other in holders {
+      invariant every done in holders[..seen], day: Date {
+        not (@is_rival(done, day, number, ticker, date) and @has_ticker(done, spelling, day))
+      }
+
+      if other != number and @reserves(other, spelling, date) {
+        prove every day: Date {
+          if day <= date
+              and @has_ticker(other, spelling, day)
+              and not @cooling.has_passed_since(day, date) {
+            @is_rival(other, day, number, ticker, date)
+          }
+        }
+
+        return true
+      }
+    }
+  }
+
+  prove every other: Number, day: Date { not @is_rival(other, day, number, ticker, date) } by {
+    finds_each_alike(self, ticker, day)
+  }
+
+  false
 }
 
-// Returns true if a listing has a ticker on a date, or is still cooling it then. It doesn't look at
-// later entries, so that no later file changes the answer.
+// Returns true if a listing has a ticker on a date, or is still cooling it then. Unlike
+// `Listing.freed`, it ignores what the listing has held since, so no later file changes the answer.
 fn Directory.reserves(self, number: Number, ticker: Str, date: Date) -> Bool {
   claim result == any day: Date {
     day <= date and @has_ticker(number, ticker, day) and not @cooling.has_passed_since(day, date)
   }
 
-  history = @history_of(number)
+  listing = @listing(number) else return false
+  history = listing.history
   held =
     history.find_last_where(entry => entry.date <= date and entry.has(ticker)) else return false
+  prove if every later in history[held + 1..] { date < later.date } {
+    @has_ticker(number, ticker, date)
+  }
+
   freed = history.get(held + 1)?.date else return true
+  prove every day: Date {
+    if day <= date and listing.has_ticker_on(ticker, day) { day < freed }
+  }
+
+  prove freed > date
+    or (freed.plus_days(-1) is some(eve)
+      and @has_ticker(number, ticker, eve)
+      and @cooling.has_passed_since(eve, date) == @cooling.has_passed(freed, date))
+  proof @cooling.covers_earlier_days(freed, date)
   not (@cooling.end(freed) is some(end) and end <= date)
 }
 
@@ -82,6 +145,8 @@ pub spec fn Directory.has_alike(self, number: Number, ticker: Str, date: Date) -
 
 // A listing has the ticker, but not as it's spelled, and so has or lately had a second one.
 pub spec fn Directory.is_ambiguous(self, ticker: Str, date: Date) -> Bool {
+  opaque
+
   any number: Number, other: Number, day: Date {
     @answers_to(number, ticker, date)
       and not @has_ticker(number, ticker, date)

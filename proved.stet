@@ -6,6 +6,7 @@ import ./directory { Directory, NotKnownYet, Number, Unconfirmed }
 import ./feed { Feed }
 import ./listing { SecurityId, Ticker }
 import ./reference { ReferenceFile, Row, are_distinct }
+import ./spelling { are_alike, has_mark, only_marks_differ }
 
 // A file that has been applied is accepted again, reports no changes, and makes none.
 pub fn apply_twice(edit directory: Directory, file: ReferenceFile, today: Date) -> ProofOnly<Bool> {
@@ -36,6 +37,7 @@ pub fn find_row(
     and directory.has_ticker(own, row.details.ticker, file.date)
     and directory.listing(own)?.security_id_on(file.date) == row.security_id
 
+  prove not directory.is_ambiguous(row.details.ticker, file.date)
   found = directory.find(row.details.ticker, file.date) catch _ { return proof_only(was_skipped) }
   number = found else return proof_only(false)
   prove directory.number_of(row.security_id) == number
@@ -100,6 +102,49 @@ pub fn change_one_id(
   directory.number_of(new_id) == number
 }
 
+// A ticker with no mark inside it only leads to a listing that has exactly that ticker, and is
+// never taken to mean two companies.
+pub proof fn needs_no_spelling(directory: Directory, ticker: Str, date: Date) {
+  require not has_mark(ticker)
+
+  claim not directory.is_ambiguous(ticker, date)
+  claim every number: Number {
+    directory.answers_to(number, ticker, date) == directory.has_ticker(number, ticker, date)
+  }
+
+  only_marks_differ(ticker)
+}
+
+// On the date of a file, each spelling finds a listing, if no other has ever had one of them.
+pub fn find_any_spelling(directory: Directory, number: Number, ticker: Str, date: Date) -> Bool {
+  claim if directory.has_file_for(date)
+      and directory.has_alike(number, ticker, date)
+      and every other: Number, day: Date {
+        other == number or not directory.has_alike(other, ticker, day)
+      } {
+    result
+  }
+
+  proof only_marks_differ(ticker)
+  ask(directory, ticker, date) == :found(number)
+}
+
+// A ticker that one company has, or is cooling, leads to no other by the way that it's spelled. The
+// other only gets it if the venue gave it that very ticker, which `apply` has its own claims about.
+pub fn report_while_cooling(directory: Directory, ticker: Str, date: Date) -> Number? {
+  claim if succeeds and result is some(number) {
+    directory.has_ticker(number, ticker, date) or every other: Number, day: Date {
+      if other != number and day <= date and directory.has_ticker(other, ticker, day) {
+        directory.cooling.has_passed_since(day, date)
+      }
+    }
+  }
+
+  number = try directory.find(ticker, date)
+  proof directory.counts_as_rival(number, ticker, date)
+  number
+}
+
 // What `find` says, with its failures as values.
 type Answer = found(Number?) | unconfirmed | not_known_yet
 
@@ -131,8 +176,8 @@ pub fn report_late(
       directory.has_reached(traded)
         and directory.is_in_doubt(ticker, traded) == (old directory).is_in_doubt(ticker, traded)
         and every number: Number {
-          directory.has_ticker(number, ticker, traded)
-            == (old directory).has_ticker(number, ticker, traded)
+          directory.answers_to(number, ticker, traded)
+            == (old directory).answers_to(number, ticker, traded)
         }
     }
 
@@ -145,7 +190,8 @@ pub fn report_late(
 }
 
 // A trade between two files goes by the earlier one. But if a business day has gone by without a
-// file, the later one has to agree, or the trade is refused.
+// file, the later one has to agree, or the trade is refused. The only other refusal is for a
+// spelling that could mean two companies.
 pub fn report_between_files(
   edit directory: Directory,
   ticker: Str,
@@ -161,14 +207,33 @@ pub fn report_between_files(
     latest < day <= traded and directory.cooling.calendar.is_business_day(day)
   }
 
-  before = directory.find(ticker, latest)
+  before = directory.find(ticker, latest) catch _ {
+    return proof_only(directory.is_ambiguous(ticker, latest))
+  }
+
   _ = directory.apply(file, today) catch _ { return proof_only(true) }
   proof directory.keeps_answer(old directory, ticker, latest)
   proof directory.doubts_last_gap(latest, file.date, ticker, traded)
-  after = directory.find(ticker, file.date)
+  after = directory.find(ticker, file.date) catch _ {
+    return proof_only(directory.is_ambiguous(ticker, file.date))
+  }
 
   found = directory.find(ticker, traded) catch _ {
-    return proof_only(is_unconfirmed and before != after)
+    return proof_only(
+      (is_unconfirmed and before != after) or directory.is_ambiguous(ticker, traded)
+    )
+  }
+
+  prove every number: Number {
+    (before == number) == directory.answers_to(number, ticker, latest)
+  }
+
+  prove found == before
+  prove if is_unconfirmed {
+    every number: Number {
+      directory.answers_to(number, ticker, latest)
+        == directory.answers_to(number, ticker, file.date)
+    }
   }
 
   proof_only(found == before and (found == after or not is_unconfirmed))

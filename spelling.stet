@@ -57,6 +57,8 @@ fn is_mark(byte: u8) -> Bool { byte is '.' | ' ' | '/' | '-' }
 
 // Two spellings differ at most in how each mark is written.
 pub spec fn are_alike(a: Str, b: Str) -> Bool {
+  opaque
+
   a.size == b.size and every at in 0..a.size {
     a[at] == b[at] or (has_mark_at(a, at) and has_mark_at(b, at))
   }
@@ -79,4 +81,9 @@ spec fn dotted(ticker: Str) -> [u8] {
   range_list(0, ticker.size).map(at => if has_mark_at(ticker, at) { u8('.') } else { ticker[at] })
 }
 
-proof fn key_tells_alike(a: Str, b: Str) { claim are_alike(a, b) == (dotted(a) == dotted(b)) }
+pub proof fn only_marks_differ(ticker: Str) {
+  claim are_alike(ticker, ticker)
+  claim every other: Ticker {
+    if are_alike(ticker, other) { has_mark(ticker) or ticker == other }
+  }
+}

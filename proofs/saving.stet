@@ -35,6 +35,11 @@ proof fn same_doubts(a: Directory, b: Directory, ticker: Str, date: Date) {
   }
 
   prove every number: Number, day: Date {
-    a.has_ticker(number, ticker, day) == b.has_ticker(number, ticker, day)
+    a.answers_to(number, ticker, day) == b.answers_to(number, ticker, day)
+  } by {
+    same_answers(a, day, b, day, ticker)
   }
+
+  a.cooling.calendar.counts_as(b.cooling.calendar, date.day_number())
+  same_ambiguity(a, b, ticker, date)
 }

@@ -151,10 +151,6 @@ pub fn Directory.find(self, ticker: Str, date: Date) -> Number? fails NotKnownYe
   next = @file_dates.partition_point(filed => filed <= date)
   if next == 0 { fail Unconfirmed { ticker, date } }
 
-  prove every at in 1..@file_dates.size {
-    if @file_dates[at - 1] <= date < @file_dates[at] { at == next }
-  }
-
   found = @match_on(ticker, date)
   if found is :several | :contested(_) { fail Unconfirmed { ticker, date } }
 

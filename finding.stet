@@ -40,7 +40,6 @@ fn Directory.match_on(self, ticker: Str, date: Date) -> Match {
     number = @holder_on(spelling, date) else continue
     if found is some(first) and first != number {
       prove @answers_to(first, ticker, date) and @answers_to(number, ticker, date)
-      prove @is_rival(first, date, number, ticker, date)
       return :several
     }
 

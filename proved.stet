@@ -6,7 +6,7 @@ import ./directory { Directory, NotKnownYet, Number, Unconfirmed }
 import ./feed { Feed }
 import ./listing { SecurityId, Ticker }
 import ./reference { ReferenceFile, Row, are_distinct }
-import ./spelling { are_alike, has_mark, only_marks_differ }
+import ./spelling { has_mark, only_marks_differ }
 
 // A file that has been applied is accepted again, reports no changes, and makes none.
 pub fn apply_twice(edit directory: Directory, file: ReferenceFile, today: Date) -> ProofOnly<Bool> {
@@ -111,8 +111,6 @@ pub proof fn needs_no_spelling(directory: Directory, ticker: Str, date: Date) {
   claim every number: Number {
     directory.answers_to(number, ticker, date) == directory.has_ticker(number, ticker, date)
   }
-
-  only_marks_differ(ticker)
 }
 
 // On the date of a file, each spelling finds a listing, if no other has ever had one of them.
@@ -224,17 +222,7 @@ pub fn report_between_files(
     )
   }
 
-  prove every number: Number {
-    (before == number) == directory.answers_to(number, ticker, latest)
-  }
-
   prove found == before
-  prove if is_unconfirmed {
-    every number: Number {
-      directory.answers_to(number, ticker, latest)
-        == directory.answers_to(number, ticker, file.date)
-    }
-  }
 
   proof_only(found == before and (found == after or not is_unconfirmed))
 }

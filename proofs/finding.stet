@@ -48,8 +48,6 @@ proof fn same_ambiguity(a: Directory, b: Directory, ticker: Str, date: Date) {
 
   claim a.is_ambiguous(ticker, date) == b.is_ambiguous(ticker, date)
 
-  unfold a.is_ambiguous(ticker, date)
-  unfold b.is_ambiguous(ticker, date)
   same_answers(a, date, b, date, ticker)
   prove every number: Number {
     a.has_ticker(number, ticker, date) == b.has_ticker(number, ticker, date)
@@ -70,8 +68,6 @@ proof fn finds_each_alike(directory: Directory, ticker: Str, date: Date) {
         and if are_alike(ticker, details.ticker) { has_mark(ticker) or ticker == details.ticker }
     }
   }
-
-  only_marks_differ(ticker)
 }
 
 // A listing that had the very spelling is a rival to one that only has another, until it has
@@ -88,12 +84,6 @@ pub proof fn Directory.counts_as_rival(self, number: Number, ticker: Str, date: 
   if @has_ticker(number, ticker, date) { return }
   only_marks_differ(ticker)
   unfold @is_ambiguous(ticker, date)
-  prove every other: Number, day: Date { not @is_rival(other, day, number, ticker, date) }
-  prove every other: Number, day: Date {
-    if other != number and day <= date and @has_ticker(other, ticker, day) {
-      @is_rival(other, day, number, ticker, date) or @cooling.has_passed_since(day, date)
-    }
-  }
 }
 
 // Later files don't change who had a ticker on a date that had been reached, or put it in doubt.
@@ -114,7 +104,6 @@ pub proof fn Directory.keeps_answer(self, earlier: Directory, ticker: Str, date:
   }
 
   same_ambiguity(self, earlier, ticker, date)
-  prove every at in earlier.file_dates.size..@file_dates.size { date <= @file_dates[at - 1] }
 }
 
 // What's known of a date that lies between the last two files.

@@ -30,7 +30,7 @@ You write the provider of `Feed` that downloads from your venue, and each fetch 
 | Call | What it does |
 |-|-|
 | `directory.apply(file, today)` | Applies a file and returns its changes, or fails with `Rejected { reasons }`. A repeat returns no changes. |
-| `directory.find(ticker, date)` | Returns the number of the listing that had the ticker on that date. It fails with `NotKnownYet` for a date after `directory.as_of`, and with `Unconfirmed` if a missing file leaves it in doubt. |
+| `directory.find(ticker, date)` | Returns the number of the listing that had the ticker on that date, however its share class is spelled. It fails with `NotKnownYet` for a date after `directory.as_of`, and with `Unconfirmed` if a missing file leaves it in doubt, or the spelling could mean two companies. |
 | `directory.listing(number)` | Returns a listing, live or delisted, with its latest `security_id`, its `history` and `details_on(date)`. |
 | `listing.security_id_on(date)` | Returns the id that a trade of that date settles under, or none if it wasn't listed. |
 | `directory.number_of(security_id)`, `all_numbers()` | Return the number of the listing that has ever had an id, or every number. |
@@ -55,6 +55,21 @@ To get past a rejected file, correct its `rows` and apply it again.
 `file_for` takes a file with no rows for a failed export, and rejects it with the reason `lists_nothing`. If you do mean to delist everything, parse that file yourself and apply it.
 
 NOTES.md has the finer rules.
+
+## Which spellings are found
+`find` treats a dot, a space, a slash and a hyphen inside a ticker as the same mark. A ticker may have several, and each may be written in any of the four ways. That goes for every date, and for a directory that's loaded from an old save.
+
+| The venue has | Found | Not found |
+|-|-|-|
+| `BRK.B` | `BRK.B`, `BRK B`, `BRK/B`, `BRK-B` | `BRKB`, `brk.b`, `BRK..B`, `BRK_B` |
+| `AB.PR.C` | `AB PR/C`, `AB-PR-C` and so on | `AB.PRC` |
+| `ZED-` | `ZED-` | `ZED.`, or `ZED` and a space |
+
+Nothing else is forgiven. Case matters, a mark can't be left out, and two marks aren't one. The first and last characters have to match exactly, so trim a ticker that's padded with spaces.
+
+Only `find` does this. `has_ticker`, conflicts and cooling are exact, and changes, reasons and histories keep the venue's spelling. A refusal names the ticker as you wrote it.
+
+So the venue can give `BRK.B` to one company and `BRK-B` to another. Each of those finds its own listing, and `BRK/B` fails with `Unconfirmed`. If `BRK.B` is then freed, only `BRK-B` finds the other company until `BRK.B` has cooled, and the other three spellings fail with `Unconfirmed`. For the dates after that, all four find it.
 
 ## When a security id changes
 A reverse split gives a company a new ISIN. A file says that it's the same company in a `previous_id` column, whose other cells are empty.
@@ -86,7 +101,7 @@ A day whose file never comes holds up the later ones. If the venue was closed, a
 
 A date is *unconfirmed* if a business day comes after the last file applied on or before it, and no later than the date itself. So a skipped Friday is unconfirmed, and so is its weekend. That goes by the calendar as it is when you call `find`.
 
-For such a date, `find` looks at the files on either side. If both give the ticker to the same listing, or both to nobody, that's the answer. Otherwise it fails with `Unconfirmed`, and waiting won't help. It always fails that way for a date before the first file.
+For such a date, `find` looks at the files on either side. If both give the ticker to the same listing, however each spells it, or both to nobody, that's the answer. Otherwise it fails with `Unconfirmed`, and waiting won't help. It always fails that way for a date before the first file.
 
 **A change that's made and undone within one gap can't be seen.** If a company took a ticker and gave it up between two files, `find` says that nobody had it. If the first holder then took it back, `find` gives that one for the whole gap.
 
@@ -127,7 +142,10 @@ test "a bad delivery is put right on the next try" with feed {
 ## What's proved
 **Tickers**
 - On any date, a ticker belongs to at most one listing, and `find` returns that listing unless it fails. That holds for a loaded directory too.
-- `find` fails with `Unconfirmed` just for a date before the first file, and for an unconfirmed date whose files on either side disagree about the ticker. It fails with `NotKnownYet` just for a date that hasn't been reached, and it never panics.
+- If nobody has a ticker just as it's spelled, `find` returns the listing whose ticker differs only in how its inner marks are written, or nobody if there's none, unless it fails. A ticker with no mark inside it only matches exactly.
+- On the date of a file, every spelling of a live ticker finds its listing, if no other listing has ever had one of them.
+- A ticker that one company has, or is cooling, never finds another company whose ticker is only alike.
+- `find` fails with `Unconfirmed` just for a date before the first file, for an unconfirmed date whose files on either side disagree about the ticker, and for a spelling that could mean two companies. That's one which nobody has exactly, when one company's ticker is alike, and another has or is cooling a different one that's alike too. It fails with `NotKnownYet` just for a date that hasn't been reached, and it never panics.
 - When a file gives a listing a ticker, a whole cooling period of business days has passed since any other listing had it. Once that period has passed, the ticker isn't refused.
 - The period and the holidays are just those that you last gave. No file changes them. Whether they're the venue's real ones is up to you.
 
@@ -135,7 +153,7 @@ test "a bad delivery is put right on the next try" with feed {
 - Once a listing has had a security id, that id leads to it for good. No call and no restart moves an id, joins two listings or splits one.
 - An id leads to a listing just if it's in that listing's history, and a listing shows the id of its last entry. No later file changes the id that it had on a date that has been reached.
 - A history is only ever added to. It's oldest first, with at most one entry for a day.
-- Once `find` has answered or refused for a date that has been reached, no later file changes that. Changing the holidays can.
+- Once `find` has answered or refused for a date that has been reached, no later file changes that. Changing the holidays can, and so can changing the period, for a spelling that could mean two companies.
 - If what `bytes.encode` saved loads, it has the saved directory's numbers, ids, histories, cooling and `as_of`, and `find` answers and refuses as it did. That it does load is only tested. A save has no checksum, so this says nothing of one that was altered.
 
 **Applying a file**
@@ -160,11 +178,12 @@ The proofs about files start from a parsed `ReferenceFile`. They assume the clai
 ## What's only tested
 - That a file is read and written correctly, and that a malformed one is rejected with the right reasons.
 - The order of the changes and of the reasons, their wording, and that numbers are given out in order from 0.
+- That a refusal names the ticker as you wrote it.
 - That every save loads, including those that earlier versions wrote, and which days an old one counts as having had a file.
 - That a file for another date, or a download that failed, gives `NotArrived` with the right cause.
 - The fake feed.
 
-The package is also compared with a slow model of the spec, on its changes, reasons, numbers, ids, histories and refusals, while ids change, days are skipped, the cooling changes and the program restarts. It's run with 100,000 listings, where a day's file takes about a fifth of a second, and with a file that changes all of their ids.
+The package is also compared with a slow model of the spec, on its changes, reasons, numbers, ids, histories and refusals, while ids change, tickers are spelled in several ways, days are skipped, the cooling changes and the program restarts. It's run with 100,000 listings, where a day's file takes about a fifth of a second, with a file that changes all of their ids, and with as many share classes that are found by another spelling.
 
 ## What's checked at run time
 A ticker, venue, id or name that your own code puts in a `Row` is checked at run time, and a bad one panics. Use `Ticker.of(text)`, `Name.of(text)` and the like for text from outside. The same goes for a period of less than one day, and a `Rejected` that you build with no reasons.

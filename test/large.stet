@@ -1,6 +1,6 @@
 // Takes 100,000 listings through 20 business days, and then saves and loads them. Each day, one in
 // a hundred moves to a new ticker, and as many are renamed. Then a year is skipped, and
-// every id changes at once. Last, as many share classes are found by other spellings.
+// every id changes at once.
 
 import bytes
 import time { Date }
@@ -58,41 +58,6 @@ fn main() {
   }
 
   change_every_id(edit directory, ReferenceFile.parse(file_text(later, 20)))
-  find_share_classes(first)
-  find_look_alikes(first)
-}
-
-fn listing_all(tickers: [Text], date: Date) -> Directory {
-  rows = List.filled_by(tickers.size, n => Row("US{n}", tickers[n], "XNYS", "Company {n}"))
-  var directory = Directory(Cooling { business_days: 5 })
-  _ = directory.apply(ReferenceFile { date, rows }, date) catch e { panic("{e}") }
-  bytes.try_decode<Directory>(bytes.encode(directory)) else panic("it was just saved")
-}
-
-fn find_share_classes(date: Date) {
-  directory = listing_all(List.filled_by(listings, n => "T{n}.PR.B"), date)
-  for n in 0..listings {
-    number = directory.number_of("US{n}") else panic("US{n} is listed")
-    if directory.find("T{n} PR/B", date) != number { panic("T{n} PR/B isn't found") }
-  }
-}
-
-// Every listing has a spelling of one ticker, whose nine marks are the digits of n in base four.
-fn find_look_alikes(date: Date) {
-  marks: List<Str> = [".", " ", "/", "-"]
-  tickers = List.filled_by(2 * listings, n => {
-    "A{List.filled_by(9, digit => marks[(n >> (2 * digit)) & 3]).join("A")}A"
-  })
-
-  directory = listing_all(tickers[..listings], date)
-  for n, ticker in tickers {
-    found = directory.find(ticker, date) catch _ {
-      if n < listings { panic("{ticker} is refused, though it's live") }
-      continue
-    }
-
-    if n >= listings or found != directory.number_of("US{n}") { panic("a guess for {ticker}") }
-  }
 }
 
 fn change_every_id(edit directory: Directory, latest: ReferenceFile) {

@@ -65,6 +65,12 @@ fn Directory.duplicate_listings(self, file: ReferenceFile) -> List<Reason> {
   }
 
   proof has_second_row_if_split(self, file)
+
+  // Naming one reason keeps the proof quick.
+  prove if reasons.keys().first() is some(reason) {
+    any row in file.rows { @is_second_row(file, row, reason) }
+  }
+
   reasons.keys()
 }
 

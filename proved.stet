@@ -78,6 +78,15 @@ pub fn keep_apart(edit directory: Directory, file: ReferenceFile, today: Date) {
   }
 
   _ = directory.apply(file, today)
+
+  // A ticker that's live after the file is some row's, and that row was safe to give.
+  prove every ticker: Ticker, after: Number {
+    if directory.has_ticker(after, ticker, file.date) {
+      any row in file.rows {
+        row.details.ticker == ticker and directory.number_of(row.security_id) == after
+      }
+    }
+  }
 }
 
 // A reverse split holds nothing up. Take a file that changes nothing, and give one of its rows an

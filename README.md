@@ -140,37 +140,43 @@ test "a bad delivery is put right on the next try" with feed {
 ```
 
 ## What's proved
+These rules go by the files that were applied. They can't see what happened before the first file or between two, and they take a file's word for which rows are the same company.
+
 **Tickers**
-- On any date, a ticker belongs to at most one listing, and `find` returns that listing unless it fails. That holds for a loaded directory too.
+- On any date, a ticker, spelled exactly, belongs to at most one listing, and `find` returns that listing unless it fails. That holds for a loaded directory too.
 - If nobody has a ticker just as it's spelled, `find` returns the listing whose ticker differs only in how its inner marks are written, or nobody if there's none, unless it fails. A ticker with no mark inside it only matches exactly.
-- On the date of a file, every spelling of a live ticker finds its listing, if no other listing has ever had one of them.
-- A ticker that one company has, or is cooling, never finds another company whose ticker is only alike.
-- `find` fails with `Unconfirmed` just for a date before the first file, for an unconfirmed date whose files on either side disagree about the ticker, and for a spelling that could mean two companies. That's one which nobody has exactly, when one company's ticker is alike, and another has or is cooling a different one that's alike too. It fails with `NotKnownYet` just for a date that hasn't been reached, and it never panics.
-- When a file gives a listing a ticker, a whole cooling period of business days has passed since any other listing had it. Once that period has passed, the ticker isn't refused.
+- On the date of a file, every spelling of a live ticker finds its listing, if no other listing has ever had one of them. A file that came after its day was skipped doesn't count.
+- The venue's own spelling of a ticker that one company has, or is cooling, never finds another company whose ticker is only alike. Your spelling can: if you write `BRK-B` for `BRK.B`, and the venue gives `BRK-B` to another company, you get that one.
+- `find` never panics, and fails in these cases and no others:
+  - `NotKnownYet`, for a date that hasn't been reached.
+  - `Unconfirmed`, for a date before the first file.
+  - `Unconfirmed`, for an unconfirmed date whose files on either side disagree about the ticker.
+  - `Unconfirmed`, for a spelling that could mean two companies. Nobody has it exactly, one company has it in another spelling, and a second company has or is cooling it in a spelling that isn't the first company's.
+- When a file gives a listing a ticker, a whole cooling period of business days has passed since any other listing had it. Once that period has passed, the ticker isn't refused. Only the exact spelling cools, so `BRK-B` can be given out while `BRK.B` is live or cooling.
 - The period and the holidays are just those that you last gave. No file changes them. Whether they're the venue's real ones is up to you.
 
 **Numbers and histories**
 - Once a listing has had a security id, that id leads to it for good. No call and no restart moves an id, joins two listings or splits one.
-- An id leads to a listing just if it's in that listing's history, and a listing shows the id of its last entry. No later file changes the id that it had on a date that has been reached.
+- The ids that lead to a listing are exactly those in its history, and it shows the latest. No later file changes the id that it had on a date that has been reached.
 - A history is only ever added to. It's oldest first, with at most one entry for a day.
 - Once `find` has answered or refused for a date that has been reached, no later file changes that. Changing the holidays can, and so can changing the period, for a spelling that could mean two companies.
-- If what `bytes.encode` saved loads, it has the saved directory's numbers, ids, histories, cooling and `as_of`, and `find` answers and refuses as it did. That it does load is only tested. A save has no checksum, so this says nothing of one that was altered.
+- If a save that this version wrote loads, it has the saved directory's numbers, ids, histories, cooling and `as_of`, and `find` answers and refuses as it did. That it does load is only tested. A save has no checksum, so this says nothing of one that was altered.
 
 **Applying a file**
-- A file is accepted if it has no conflict and isn't dated after today, and otherwise it's rejected. No file makes `apply` panic.
+- A file is accepted if it has no conflict and isn't dated after today, and otherwise it's rejected. A conflict is a repeated id, ticker or listing, a row whose two ids belong to different listings, a ticker that's taken or cooling, or a change to a date that has been reached. No file makes `apply` panic.
 - After a file is accepted, the directory lists exactly its rows on its date, each under that row's id. If that date is new, it becomes `as_of`.
 - Each row of an accepted file is the listing that had its security id, or else the one that had its previous id, or else a new one. No two rows are one listing, and no id is remembered but the rows' own security ids.
 - No previous id passes a live ticker to another number.
-- Take a file for a new date that changes nothing and has no previous ids, and give one row an id that's new, with its old one as the previous id. That file is accepted, and the listing keeps its number.
+- If a new day's file only gives one listing an id that's new, and its only previous id is that listing's old one, it's accepted, and the listing keeps its number.
 - `apply` reports each new listing, id change, rename, ticker change, move to another venue and delisting once, with the right number, latest id and details, and reports nothing else.
-- A file that's applied twice in a row is accepted again, and changes nothing. No file for a date that has already been reached changes anything.
+- A file that has just been accepted is accepted again, and changes nothing. No file for a date that has already been reached changes anything.
 - A rejected file changes nothing. Its rejection has at least one reason, has every one that applies, and has no other. NOTES.md says which apply to a file that's dated in the past or the future, and which pairs are named when several rows are one listing.
 
 **The feed**
 - The dates that are due are just the business days after `as_of` and up to today, oldest first. For a new directory, only today can be due.
 - `file_for` returns a well-formed file as it was parsed, if it's for the date that was asked for and has a row. It returns no other, and rejects an empty one for that date with `lists_nothing`.
-- Whatever the venue sends, `file_for` and `apply` leave the directory either as it was or with a live listing.
-- Once a directory has had a file, `catch_up`'s three steps (`due_dates`, `file_for` and `apply`) never skip a business day, whatever the venue sends.
+- Whatever the venue sends, `file_for` and `apply` leave the directory either as it was or with at least one live listing. A file that leaves out all the others still delists them.
+- Once a directory has had a file, passing the oldest due date through `file_for` and `apply` never skips a business day, whatever the venue sends. The loop around them is yours: stop at the first failure, as `catch_up` does, since going on to the next date skips the one that failed.
 - No bytes make `ReferenceFile.parse` panic.
 
 The proofs about files start from a parsed `ReferenceFile`. They assume the claims of Stet's own libraries.

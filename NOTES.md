@@ -1,7 +1,7 @@
 # Notes
 
 ## Open questions about the spec
-- Can the venue give `BRK.B` and `BRK-B` to different companies? Such a file is accepted, since only the lookup was to change. Treating the marks as the same would then break rules 1, 2 and 4, so the rules win: each live ticker finds its own listing, and any other spelling is refused while one company has it and another has it or is cooling it. If the venue never means to do that, the file could be rejected instead.
+None.
 
 ## Rules that must always hold
 1. On any date, a ticker belongs to at most one listing, and every live ticker leads to its listing. That gives way to rule 4's refusal.
@@ -26,6 +26,7 @@
 - A file is rejected if two rows with different security ids are the same listing, or one's previous id is the other's security id. That counts as a duplicate. Each pair of ids is named once, the lower first, and where several rows are one listing, each is paired with the first.
 - A reason about a ticker names its holder by the latest id that the directory has for it. A change carries the id that its listing has after the file.
 - For an unconfirmed date, two files that give a ticker to the same listing agree, whatever its ids and however each spells it. In each file, an exact spelling comes before the others.
+- A file may give `BRK.B` and `BRK-B` to different companies, since a share class and a preferred can differ in just that way.
 - Whether a spelling could mean two companies goes by the date that's asked about, and by the period and calendar as they are now. A company that freed the very ticker which another now has doesn't count, even if the period has grown since.
 - Cooling applies to ticker changes too. One frees the old ticker to cool, and can't take one that is cooling, so two listings can't swap tickers in a day.
 - The cooling period is at least one business day. Saturdays and Sundays are never business days.

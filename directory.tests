@@ -181,3 +181,35 @@ test "a gap can run from the first date that there is to the last" {
   expect directory.find("ACME", march(1)) fails Unconfirmed { .. }
   expect directory.find("ACME", last) is none
 }
+
+fn december(day: time.Day) -> Date { Date { year: 2027, month: 12, day } }
+
+fn cooling_of(business_days: Int, holidays: [Date]) -> Cooling {
+  Cooling { business_days, calendar: Calendar { holidays: Set.of(holidays) } }
+}
+
+const next_year = Date { year: 2028, month: 1, day: 17 }
+
+// ACME is freed on Thursday the 23rd, and the 24th and the 31st are holidays.
+fn after_christmas() -> Directory {
+  var directory = Directory(cooling_of(3, [december(31), december(24)]))
+  for day in [22, 23, 27] {
+    rows: List<Row> = if day == 22 { [acme, bolt] } else { [bolt] }
+    _ = directory.apply(ReferenceFile { date: december(day), rows }, december(day))
+  }
+
+  if each(false, true) { directory.restarted() } else { directory }
+}
+
+// Returns the reasons that another company can't have ACME on the 28th.
+fn Directory.newcomer_refusal(edit self) -> List<Reason> {
+  rows: List<Row> = [bolt, Row("US3", "ACME", "XNYS", "Acme Mining")]
+  _ = @apply(ReferenceFile { date: december(28), rows }, december(28)) catch e { return e.reasons }
+  []
+}
+
+test "giving only next year's holidays, or only a period, doesn't cut a cooling short" {
+  var directory = after_christmas()
+  directory.set_cooling(cooling_of(3, List.filled(each(0, 1), next_year)))
+  expect directory.newcomer_refusal() == [:ticker_cooling("ACME", "US3", december(29))]
+}

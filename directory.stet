@@ -88,8 +88,13 @@ pub type Directory {
     }
   }
 
-  // This holds for methods that are added later too.
+  // These hold for methods that are added later too.
   claim every pub method { @carries_on_from(old self) }
+  claim every pub method {
+    every date: Date {
+      if (old self).cooling.calendar.holidays.has(date) { @cooling.calendar.holidays.has(date) }
+    }
+  }
 
 // The failure for a question about a date whose file hasn't been applied yet.
 pub data NotKnownYet { date: Date }

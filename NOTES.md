@@ -17,6 +17,7 @@ None.
 11. No answer from the venue empties the directory. Only the caller can choose to.
 12. Once a listing has had a security id, that id leads to it for good. No file and no restart moves an id, joins two listings or splits one.
 13. The directory keeps and reports every ticker as the venue spelled it. Only `find` takes another spelling, and a ticker with no dot, space, slash or hyphen inside it has no other.
+14. The directory loses a holiday only when the caller takes that one away by its date.
 
 ## Other rules
 - One file covers all venues, and a ticker is unique across them. A delisted security id that comes back is the same listing, so the venue must never give one to another company.
@@ -32,6 +33,7 @@ None.
 - The cooling period is at least one business day. Saturdays and Sundays are never business days.
 - A listing can take back its own freed ticker at once, unless another listing has it or is still cooling it. A security that comes back is reported as `listed`, with its old number.
 - A new period or calendar applies to tickers that were freed earlier, but takes no live ticker away. So after the period grows, a listing that has freed a ticker is refused it while an earlier holder's cooling runs.
+- A new calendar has to keep every holiday, even one that's long past or falls on a weekend.
 - A directory knows nothing of the tickers that were freed before its first file.
 - A file for a date that the directory has reached is accepted only if it agrees with what the directory has for that date, in any row order. Its previous ids are ignored, and each row needs the id that its listing had on that date. It confirms nothing, and a correction has to wait for the next day's file. Its rejection gives its duplicates and `rewrites_history`, and says nothing of cooling.
 - A day can be skipped by applying a later file. Its changes then take the later date, in histories and for cooling.

@@ -35,9 +35,18 @@ You write the provider of `Feed` that downloads from your venue, and each fetch 
 | `listing.security_id_on(date)` | Returns the id that a trade of that date settles under, or none if it wasn't listed. |
 | `directory.number_of(security_id)`, `all_numbers()` | Return the number of the listing that has ever had an id, or every number. |
 | `number.number()`, `Number.from_number(n)` | Turn a number into a u64 to store with a trade, and back. |
-| `directory.set_cooling(cooling)` | Changes the period or the holidays. Keep the holidays up to date, since one that's missing shortens the cooling. |
+| `directory.set_cooling(cooling)` | Changes the period, or adds holidays. If the calendar leaves out a holiday that the directory has, it changes nothing, and fails with `MissingHolidays { dates }`, oldest first. |
+| `directory.remove_holiday(date)` | Takes away one holiday, which can end a cooling sooner. Any other date changes nothing. |
 | `ReferenceFile.parse(bytes)`, `file.to_csv()` | Read and write a file that doesn't come through the feed. |
 | `bytes.encode(directory)`, `bytes.try_decode<Directory>(saved)` | Save and load. Save before you hand out a new number. Older versions' saves load, but those versions may refuse a new one, and always do once an id has changed. |
+
+Keep the holidays up to date, since one that's missing shortens the cooling. To add some, or to change the period, start from what the directory has.
+
+```stet
+var cooling = directory.cooling
+cooling.calendar.holidays.extend(next_years_holidays)
+directory.set_cooling(cooling)
+```
 
 ## The reference file
     date,2027-03-01

@@ -90,6 +90,7 @@ test "a change of calendar affects what's cooling, but takes no live ticker away
   var directory = started()
   _ = directory.events(2, [bolt])
   _ = directory.events(5, [mining])
+  directory.remove_holiday(march(8))
   directory.set_cooling(Cooling { business_days: 10 })
   expect directory.refusal(12, [mining, Row("US4", "BOLT", "XNAS", "Bolt Two")])
     == [:ticker_cooling("BOLT", "US4", march(19))]
@@ -100,6 +101,7 @@ test "a longer period can keep a listing from taking back a ticker that another 
   _ = directory.events(2, [bolt])
   _ = directory.events(5, [bolt, mining])
   _ = directory.events(9, [bolt])
+  directory.remove_holiday(march(8))
   directory.set_cooling(Cooling { business_days: 10 })
   expect directory.refusal(15, [bolt, mining]) == [:ticker_cooling("ACME", "US3", march(16))]
   expect directory.events(16, [bolt, mining]) == [:listed(mining.details)]

@@ -90,7 +90,7 @@ pub type Directory {
 
   // These hold for methods that are added later too.
   claim every pub method { @carries_on_from(old self) }
-  claim every pub method {
+  claim every pub method except [remove_holiday] {
     every date: Date {
       if (old self).cooling.calendar.holidays.has(date) { @cooling.calendar.holidays.has(date) }
     }
@@ -110,6 +110,16 @@ Unconfirmed is Shown {
   fn text(self) -> Text { "no file confirms who had {@ticker} on {@date}" }
 }
 
+// The failure for a calendar that leaves out holidays which the directory has, oldest first.
+pub data MissingHolidays { dates: List<Date> }
+
+MissingHolidays is Shown {
+  fn text(self) -> Text {
+    dates = @dates.map(date => "{date}").join(", ")
+    "the calendar leaves out holidays that the directory has: {dates}"
+  }
+}
+
 pub fn Directory.new(take cooling: Cooling) -> Directory {
   claim identical(result.cooling, old cooling) and result.as_of is none
   claim every number: Number { result.listing(number) is none }
@@ -118,12 +128,42 @@ pub fn Directory.new(take cooling: Cooling) -> Directory {
 }
 
 // Changes the period or its calendar, as when next year's holidays are announced. That affects the
-// tickers that are already cooling too.
-pub fn Directory.set_cooling(edit self, take cooling: Cooling) {
-  // The period and every holiday are kept as they were given, and nothing else changes.
-  claim identical(self, Directory { ..old self, cooling: old cooling })
+// tickers that are already cooling too. The calendar has to have every holiday that the directory
+// has, since one that's left out could cut a cooling short.
+pub fn Directory.set_cooling(edit self, take cooling: Cooling) fails MissingHolidays {
+  spec had = old @cooling.calendar.holidays
+  spec given = old cooling.calendar.holidays
 
+  claim fails == any date: Date { had.has(date) and not given.has(date) }
+  claim if fails MissingHolidays(missing) {
+    identical(self, old self) and missing.dates.is_sorted() and every date: Date {
+      missing.dates.has(date) == (had.has(date) and not given.has(date))
+    }
+  }
+
+  // The period and every holiday are kept as they were given, and nothing else changes.
+  claim if succeeds {
+    identical(self, Directory { ..old self, cooling: old cooling })
+  }
+
+  missing = @cooling.calendar.holidays.difference(cooling.calendar.holidays)
+  if not missing.is_empty() { fail MissingHolidays { dates: missing.keys().sorted() } }
   @cooling = cooling
+}
+
+// Takes away one holiday, which can end a cooling sooner. Any other date changes nothing.
+pub fn Directory.remove_holiday(edit self, date: Date) {
+  spec had = old @cooling.calendar.holidays
+
+  claim every day: Date {
+    @cooling.calendar.holidays.has(day) == (had.has(day) and day != date)
+  }
+
+  claim @cooling.business_days == old @cooling.business_days
+  claim identical(self, Directory { ..old self, cooling: @cooling })
+  claim had.has(date) or identical(self, old self)
+
+  @cooling.calendar.holidays.swap_remove(date)
 }
 
 // Returns the listing that had a ticker on a date, which is the one that a trade of that date is

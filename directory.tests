@@ -152,7 +152,7 @@ test "what's unconfirmed goes by the calendar as it is now" {
   expect directory.find("ACME", day) == directory.number_of("US1")
   expect directory.find("ZEN", day) is none
 
-  directory.set_cooling(Cooling { business_days: 3 })
+  directory.remove_holiday(march(5))
   expect directory.find(each("ACME", "ZEN"), day) fails Unconfirmed { .. }
 }
 
@@ -210,6 +210,33 @@ fn Directory.newcomer_refusal(edit self) -> List<Reason> {
 
 test "giving only next year's holidays, or only a period, doesn't cut a cooling short" {
   var directory = after_christmas()
-  directory.set_cooling(cooling_of(3, List.filled(each(0, 1), next_year)))
+  before = copy directory
+  cooling = cooling_of(each(3, 4), List.filled(each(0, 1), next_year))
+  expect directory.set_cooling(cooling) fails MissingHolidays(missing)
+    and missing.dates == [december(24), december(31)]
+
+  expect directory.is_same_as(before)
   expect directory.newcomer_refusal() == [:ticker_cooling("ACME", "US3", december(29))]
+}
+
+test "the holidays that are missing are named in words" {
+  expect "{MissingHolidays { dates: [december(24), december(31)] }}"
+    == "the calendar leaves out holidays that the directory has: 2027-12-24, 2027-12-31"
+}
+
+test "a calendar may add holidays, and one is taken away by its date" {
+  var directory = after_christmas()
+  holidays = [december(24), december(31), next_year]
+  directory.set_cooling(cooling_of(4, holidays))
+  expect directory.newcomer_refusal() == [:ticker_cooling("ACME", "US3", december(30))]
+
+  directory.set_cooling(cooling_of(3, holidays))
+  before = copy directory
+  directory.remove_holiday(december(23))
+  expect directory.is_same_as(before)
+
+  directory.remove_holiday(december(24))
+  if each(false, true) { directory = directory.restarted() }
+  expect directory.cooling == cooling_of(3, [december(31), next_year])
+  expect directory.newcomer_refusal().is_empty()
 }

@@ -2,6 +2,7 @@
 // the files that were accepted and each company's ids. Its days are numbers, and day 1 is a Monday.
 
 import bytes
+import time { Date }
 import ./helpers { file_of, march }
 import ./symbols {
   Calendar, Change, Cooling, Directory, Entry, Event, Number, Reason, Row, Ticker, Unconfirmed,
@@ -39,6 +40,17 @@ fn ModelCooling.free_on(self, freed: Int) -> Int {
   }
 
   day
+}
+
+// Returns the holidays that a new cooling leaves out, and only takes it if there are none.
+fn Model.set_cooling(edit self, cooling: ModelCooling) -> List<Holiday> {
+  var missing = List<Holiday>()
+  for day in 1..=30 {
+    if @cooling.holidays.has(day) and not cooling.holidays.has(day) { missing.push(day) }
+  }
+
+  if missing.is_empty() { @cooling = cooling }
+  missing
 }
 
 fn Model.last_day(self) -> Int { @files.last()?.day else 0 }
@@ -326,11 +338,14 @@ type Edits = List<Edit> where it.size <= 3
 // With -1, the file is dated tomorrow.
 type DaysLate = Int where -1 <= it <= 6
 
-// The cooling changes, and then the program restarts, before the file comes.
+// The cooling changes, and then the program restarts, before the file comes. If the new cooling is
+// refused, a caller who `insists` takes away each holiday that it left out, and gives it again.
 data Step {
   gap: Gap,
   edits: Edits,
+  removed_holiday: Holiday? = none,
   cooling: ModelCooling? = none,
+  insists: Bool = false,
   restarts: Bool = false,
   days_late: DaysLate = 0,
 }
@@ -378,6 +393,16 @@ fn real_outcome(edit directory: Directory, file: ModelFile, today: Int) -> Outco
   :applied(changes)
 }
 
+fn real_missing(edit directory: Directory, cooling: ModelCooling) -> List<Date> {
+  directory.set_cooling(real_cooling(cooling)) catch e { return e.dates }
+  []
+}
+
+fn remove_holiday(edit directory: Directory, edit model: Model, day: Holiday) {
+  directory.remove_holiday(march(day))
+  model.cooling.holidays.retain(holiday => holiday != day)
+}
+
 fn expect_same(directory: Directory, model: Model) {
   expect directory.cooling == real_cooling(model.cooling)
   expect directory.as_of == model.files.last().map(file => march(file.day))
@@ -415,9 +440,15 @@ fn expect_same(directory: Directory, model: Model) {
 fn compare(first_cooling: ModelCooling, steps: [Step]) {
   var directory = Directory(real_cooling(first_cooling)), model = Model { cooling: first_cooling }
   for step in steps {
+    if step.removed_holiday is some(day) { remove_holiday(edit directory, edit model, day) }
     if step.cooling is some(cooling) {
-      directory.set_cooling(real_cooling(cooling))
-      model.cooling = cooling
+      missing = model.set_cooling(cooling)
+      expect real_missing(edit directory, cooling) == missing.map(day => march(day))
+      if step.insists {
+        for day in missing { remove_holiday(edit directory, edit model, day) }
+        expect real_missing(edit directory, cooling).is_empty()
+        model.cooling = cooling
+      }
     }
 
     if step.restarts {

@@ -12,6 +12,7 @@ pub type Directory = directory.Directory
 pub type Number = directory.Number
 pub type Change = directory.Change
 pub type Event = directory.Event
+pub type MissingHolidays = directory.MissingHolidays
 pub type NotKnownYet = directory.NotKnownYet
 pub type Unconfirmed = directory.Unconfirmed
 

@@ -1,4 +1,5 @@
 import ./cooling { Calendar }
+import ./feed
 import ./helpers { acme, bolt, file_of, march }
 
 // Another company that wants Acme's ticker.
@@ -167,4 +168,25 @@ test "a file from the future is rejected" {
 test "a file with no rows delists everything" {
   var directory = started()
   expect directory.events(2, []) == [:delisted(acme.details), :delisted(bolt.details)]
+}
+
+// S1 as T1, and so on, from `first` to `last`.
+fn numbered(first: Int, last: Int) -> List<Row> {
+  List.filled_by(last - first + 1, n => Row("S{first + n}", "T{first + n}", "XNYS", "Company"))
+}
+
+fn directory_of(listings: Int) -> Directory { after([file_of(1, numbered(1, listings))]) }
+
+fn Directory.refusal_text(edit self, day: Int, rows: [Row]) -> Text {
+  @refusal(day, rows).map(reason => "{reason}").join("; ")
+}
+
+test "a partial export is rejected, and doesn't shut out the whole file" {
+  var directory = directory_of(12_000)
+  expect directory.refusal_text(2, numbered(1, 7000))
+    == "the file would delist 5000 of 12000 listings"
+
+  expect feed.due_dates(directory, march(2)) == [march(2)]
+  expect directory.events(2, numbered(1, 12_000)).is_empty()
+  expect directory.find("T12000", march(2)) == Number.from_number(11_999)
 }

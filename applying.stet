@@ -71,6 +71,9 @@ pub fn Directory.apply(edit self, file: ReferenceFile, today: Date) -> List<Chan
     every row in file.rows { (old self).is_safe_to_give(row, file.date) }
   }
 
+  // A partial export can't take away much of the directory.
+  claim @keeps_most_of(old self)
+
   // No id moves to another listing.
   claim every id: SecurityId {
     (old self).number_of(id) is none or @number_of(id) == (old self).number_of(id)
@@ -428,6 +431,19 @@ pub spec fn Directory.is_safe_to_give(self, row: Row, date: Date) -> Bool {
         @cooling.has_passed_since(day, date)
       }
     }
+}
+
+// Of the listings that were live in an earlier directory, no more than ten, or else no more than a
+// tenth, have stopped being live.
+spec fn Directory.keeps_most_of(self, earlier: Directory) -> Bool {
+  numbers = earlier.listings.ids()
+  were_live = numbers.count(number => earlier.is_live(number))
+  numbers.count(number => earlier.is_live(number) and not @is_live(number))
+    <= max(10, were_live / 10)
+}
+
+spec fn Directory.is_live(self, number: Number) -> Bool {
+  @as_of is some(latest) and @details_of(number, latest) is not none
 }
 
 // Whether a change says truly how a listing differs from what an earlier directory had for a date.

@@ -8,7 +8,7 @@ None.
 2. A freed ticker goes to no other company until the cooling period has passed, counted in business days against the holiday calendar.
 3. A listing keeps its number and its history for good, through renames, ticker changes, id changes, delisting and restarts.
 4. A late trade report gets the company that had the ticker that day, or a refusal. For an unconfirmed date, it gets a listing only if the files on both sides agree. README.md gives the limit of that.
-5. Applying the same day's file twice leaves the directory unchanged.
+5. Applying the same day's file twice leaves the directory unchanged, even if only the first time was said to be meant.
 6. A rejected file changes nothing, and the rejection gives the reasons.
 7. After a file is accepted, the directory lists just what that file lists.
 8. Each change that a file makes is reported once.
@@ -18,6 +18,7 @@ None.
 12. Once a listing has had a security id, that id leads to it for good. No file and no restart moves an id, joins two listings or splits one.
 13. The directory keeps and reports every ticker as the venue spelled it. Only `find` takes another spelling, and a ticker with no dot, space, slash or hyphen inside it has no other.
 14. The directory loses a holiday only when the caller takes that one away by its date.
+15. No file delists more than ten listings and more than a tenth of the live ones, unless the caller says that it's meant.
 
 ## Other rules
 - One file covers all venues, and a ticker is unique across them. A delisted security id that comes back is the same listing, so the venue must never give one to another company.
@@ -35,7 +36,8 @@ None.
 - A new period or calendar applies to tickers that were freed earlier, but takes no live ticker away. So after the period grows, a listing that has freed a ticker is refused it while an earlier holder's cooling runs.
 - A new calendar has to keep every holiday, even one that's long past or falls on a weekend.
 - A directory knows nothing of the tickers that were freed before its first file.
-- A file for a date that the directory has reached is accepted only if it agrees with what the directory has for that date, in any row order. Its previous ids are ignored, and each row needs the id that its listing had on that date. It confirms nothing, and a correction has to wait for the next day's file. Its rejection gives its duplicates and `rewrites_history`, and says nothing of cooling.
+- A file for a date that the directory has reached is accepted only if it agrees with what the directory has for that date, in any row order. Its previous ids are ignored, and each row needs the id that its listing had on that date. It confirms nothing, and a correction has to wait for the next day's file. Its rejection gives its duplicates and `rewrites_history`, and says nothing of cooling or delistings.
+- A file would delist each live listing that none of its rows is, even if it has conflicts. So a listing whose id changes isn't counted, and a ticker that passes to a new listing saves none.
 - A day can be skipped by applying a later file. Its changes then take the later date, in histories and for cooling.
 - A save from before the dates of files were kept counts as having had a file on every day from its earliest history entry to its `as_of`. With no entry, it has had one only on its `as_of`.
 - If the venue answers with another day's file, earlier or later, empty or not, the one that was asked for hasn't arrived.
@@ -47,4 +49,4 @@ None.
 - Conflicts are looked for only in a file that's well formed.
 - Numbers start at 0, and are given out in the order of the file's rows.
 - Changes come in the order of the file's rows, and then the delistings by number. A listing's id change comes first, even before it's listed again. Its rename comes before its ticker change, and that before its move.
-- A rejection's duplicates come first, with those of a listing last among them. Then come its other reasons in the order of the rows, with a row's ids before its ticker.
+- A rejection's duplicates come first, with those of a listing last among them. Then come its other reasons in the order of the rows, with a row's ids before its ticker. A mass delisting comes last.

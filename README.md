@@ -30,6 +30,7 @@ You write the provider of `Feed` that downloads from your venue, and each fetch 
 | Call | What it does |
 |-|-|
 | `directory.apply(file, today)` | Applies a file and returns its changes, or fails with `Rejected { reasons }`. A repeat returns no changes. |
+| `directory.apply(file, today, delistings_are_meant: true)` | The same, for a file that's meant to delist many listings. |
 | `directory.find(ticker, date)` | Returns the number of the listing that had the ticker on that date, however its share class is spelled. It fails with `NotKnownYet` for a date after `directory.as_of`, and with `Unconfirmed` if a missing file leaves it in doubt, or the spelling could mean two companies. |
 | `directory.listing(number)` | Returns a listing, live or delisted, with its latest `security_id`, its `history` and `details_on(date)`. |
 | `listing.security_id_on(date)` | Returns the id that a trade of that date settles under, or none if it wasn't listed. |
@@ -61,7 +62,9 @@ A ticker is freed on the date of the first file without it, and that day counts 
 
 To get past a rejected file, correct its `rows` and apply it again.
 
-`file_for` takes a file with no rows for a failed export, and rejects it with the reason `lists_nothing`. If you do mean to delist everything, parse that file yourself and apply it.
+`apply` takes a new day's file for a partial export if it would delist more than ten listings, and also more than a tenth of those that are live before it. New rows don't offset that. It's rejected with the reason `mass_delisting`, and its date is still due. If the delistings are real, apply it with `delistings_are_meant: true`, which lifts that reason alone, for that file alone.
+
+`file_for` takes a file with no rows for a failed export, and rejects it with the reason `lists_nothing`. If you do mean to delist everything, parse that file yourself and apply it, saying that it's meant if more than ten listings are live.
 
 NOTES.md has the finer rules.
 
@@ -118,6 +121,7 @@ Only `find` refuses. `history`, `details_on`, `security_id_on` and `has_ticker` 
 
 ## Limits
 - Venues that publish separately, or that share tickers, need a directory each, and their numbers overlap.
+- A partial export still passes if it loses no more than ten listings, or no more than a tenth of them, and it can't be corrected for its day. Those listings come back with their numbers in the next day's file, but that day's trades in them find nobody, for good.
 - The directory takes the file's word for a previous id. A wrong one gives another company the listing's number, its history and its ticker, with no cooling.
 - A wrong link can't be undone. The listing can go back to its old id, but the other one leads to it for good.
 - Two listings can't be joined afterwards. If a company changes both its id and its ticker, and the file has no previous id, that's accepted as a delisting and a new listing, with two numbers.

@@ -31,7 +31,14 @@ Event is Shown {
 // the directory already has for its date, as a repeat does, returns no changes.
 //
 // `today` keeps out a file with a mistyped date, after which every real one would be too old.
-pub fn Directory.apply(edit self, file: ReferenceFile, today: Date) -> List<Change> fails Rejected {
+// A file that would delist more than ten listings, and more than a tenth of the live ones, is taken
+// for a partial export, unless `delistings_are_meant`.
+pub fn Directory.apply(
+  edit self,
+  file: ReferenceFile,
+  today: Date,
+  delistings_are_meant: Bool = false,
+) -> List<Change> fails Rejected {
   // Every file is accepted or rejected. The claims below would all allow a panic halfway through.
   claim never panics
 
@@ -46,7 +53,10 @@ pub fn Directory.apply(edit self, file: ReferenceFile, today: Date) -> List<Chan
     @as_of == file.date and @file_dates == old @file_dates + [file.date]
   }
 
-  claim succeeds == (file.date <= today and (old self).has_no_conflict_with(file))
+  claim succeeds
+    == (file.date <= today
+      and (old self).has_no_conflict_with(file)
+      and (delistings_are_meant or not (old self).delists_too_many(file)))
   claim if succeeds {
     are_distinct(file.rows) and @has_reached(file.date) and @agrees_with(file)
   }
@@ -54,7 +64,8 @@ pub fn Directory.apply(edit self, file: ReferenceFile, today: Date) -> List<Chan
   // A rejection gives every reason that applies, and no other.
   claim if fails Rejected(rejected) {
     not rejected.reasons.is_empty() and every reason: Reason {
-      rejected.reasons.has(reason) == (old self).is_reason_to_reject(file, today, reason)
+      rejected.reasons.has(reason)
+        == (old self).is_reason_to_reject(file, today, delistings_are_meant, reason)
     }
   }
 
@@ -72,7 +83,7 @@ pub fn Directory.apply(edit self, file: ReferenceFile, today: Date) -> List<Chan
   }
 
   // A partial export can't take away much of the directory.
-  claim @keeps_most_of(old self)
+  claim delistings_are_meant or @keeps_most_of(old self)
 
   // No id moves to another listing.
   claim every id: SecurityId {
@@ -121,14 +132,31 @@ pub fn Directory.apply(edit self, file: ReferenceFile, today: Date) -> List<Chan
     reasons += @id_conflicts(row) + @ticker_conflicts(row, file.date)
   }
 
+  updates = @diff(file)
+  if not delistings_are_meant { reasons += @mass_delisting(file, updates) }
   if not reasons.is_empty() { fail Rejected { reasons } }
 
-  @advance(file)
+  @advance(file, updates)
+}
+
+// Returns a reason if a file's updates would delist too many listings. New ones don't offset that.
+fn Directory.mass_delisting(self, file: ReferenceFile, updates: [Update]) -> List<Reason> {
+  proved require not @has_reached(file.date)
+  proved require updates.count(update => update.entry.details is none) == @count_left_out(file)
+
+  claim result.is_empty() == not @delists_too_many(file)
+  claim every reason: Reason { result.has(reason) == @is_reason_to_doubt(file, reason) }
+
+  delisted = updates.count(update => update.entry.details is none)
+  if delisted <= 10 { return [] }
+  live = @all_numbers().count(number => @details_of(number, file.date) is not none)
+  if delisted * 10 > live { [:mass_delisting(delisted, live)] } else { [] }
 }
 
 // Makes the directory agree with a file that has no conflicts.
-fn Directory.advance(edit self, file: ReferenceFile) -> List<Change> {
+fn Directory.advance(edit self, file: ReferenceFile, updates: [Update]) -> List<Change> {
   proved require not @has_reached(file.date) and @has_no_conflict_with(file)
+  proved require @is_diff(file, updates)
 
   claim @as_of == file.date and @agrees_with(file)
   claim @file_dates == old @file_dates + [file.date]
@@ -152,7 +180,6 @@ fn Directory.advance(edit self, file: ReferenceFile) -> List<Change> {
     result.has(change) == @has_changed_from(old self, file.date, change)
   }
 
-  updates = @diff(file)
   proof updates_fit(self, file, updates)
   @reach(file.date)
   var changes = List<Change>()
@@ -192,6 +219,7 @@ data Update { number: Number?, entry: Entry }
 fn Directory.diff(self, file: ReferenceFile) -> List<Update> {
   claim result.is_empty() == @agrees_with(file)
   claim @is_diff(file, result)
+  claim result.count(update => update.entry.details is none) == @count_left_out(file)
 
   date = file.date
   var updates = List<Update>(), in_file = Set<Number>()
@@ -366,12 +394,13 @@ pub spec fn Directory.has_no_conflict_with(self, file: ReferenceFile) -> Bool {
     }
 }
 
-// A file from the future isn't looked at any further, and nor is the cooling for a date that has
-// been reached.
+// A file from the future isn't looked at any further, and nor are the cooling and the delistings
+// for a date that has been reached.
 pub spec fn Directory.is_reason_to_reject(
   self,
   file: ReferenceFile,
   today: Date,
+  delistings_are_meant: Bool,
   reason: Reason,
 ) -> Bool {
   if file.date > today { return reason == :future_date(file.date) }
@@ -380,10 +409,35 @@ pub spec fn Directory.is_reason_to_reject(
     or if @has_reached(file.date) {
       reason == :rewrites_history(file.date)
     } else {
-      any row in file.rows {
+      (any row in file.rows {
         @is_reason_not_to_join(row, reason) or @is_reason_to_refuse(row, file.date, reason)
-      }
+      }) or (not delistings_are_meant and @is_reason_to_doubt(file, reason))
     }
+}
+
+pub spec fn Directory.delists_too_many(self, file: ReferenceFile) -> Bool {
+  not @has_reached(file.date)
+    and @count_left_out(file) > 10
+    and @count_left_out(file) * 10 > @count_live()
+}
+
+spec fn Directory.is_reason_to_doubt(self, file: ReferenceFile, reason: Reason) -> Bool {
+  @delists_too_many(file)
+    and reason is :mass_delisting(delisted, live)
+    and delisted == @count_left_out(file)
+    and live == @count_live()
+}
+
+spec fn Directory.count_live(self) -> Int { @listings.ids().count(number => @is_live(number)) }
+
+spec fn Directory.count_left_out(self, file: ReferenceFile) -> Int {
+  @listings.ids().count(number => @is_left_out(number, file))
+}
+
+// The listing is live on the file's date, and none of the rows is that listing.
+spec fn Directory.is_left_out(self, number: Number, file: ReferenceFile) -> Bool {
+  @details_of(number, file.date) is not none
+    and every row in file.rows { @number_for(row, file.date) != number }
 }
 
 pub spec fn Directory.is_reason_to_refuse(self, row: Row, date: Date, reason: Reason) -> Bool {
@@ -436,10 +490,8 @@ pub spec fn Directory.is_safe_to_give(self, row: Row, date: Date) -> Bool {
 // Of the listings that were live in an earlier directory, no more than ten, or else no more than a
 // tenth, have stopped being live.
 spec fn Directory.keeps_most_of(self, earlier: Directory) -> Bool {
-  numbers = earlier.listings.ids()
-  were_live = numbers.count(number => earlier.is_live(number))
-  numbers.count(number => earlier.is_live(number) and not @is_live(number))
-    <= max(10, were_live / 10)
+  earlier.listings.ids().count(number => earlier.is_live(number) and not @is_live(number))
+    <= max(10, earlier.count_live() / 10)
 }
 
 spec fn Directory.is_live(self, number: Number) -> Bool {

@@ -30,9 +30,9 @@ fn Directory.events(edit self, day: Int, rows: [Row]) -> List<Event> {
 }
 
 // Returns why a file is rejected, and checks that it changed nothing.
-fn Directory.refusal(edit self, day: Int, rows: [Row]) -> List<Reason> {
+fn Directory.refusal(edit self, day: Int, rows: [Row], is_meant: Bool = false) -> List<Reason> {
   before = copy self
-  _ = @apply(file_of(day, rows), today: march(31)) catch e {
+  _ = @apply(file_of(day, rows), today: march(31), delistings_are_meant: is_meant) catch e {
     expect @is_same_as(before)
     return e.reasons
   }

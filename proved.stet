@@ -1,4 +1,5 @@
 // Laws about several calls. This file is only here for its proofs, and users can't import it.
+// Each file comes with `is_meant`, so that a law holds whatever is said of its delistings.
 
 import bytes
 import time { Date }
@@ -8,13 +9,20 @@ import ./listing { SecurityId, Ticker }
 import ./reference { ReferenceFile, Row, are_distinct }
 import ./spelling { has_mark, only_marks_differ }
 
-// A file that has been applied is accepted again, reports no changes, and makes none.
-pub fn apply_twice(edit directory: Directory, file: ReferenceFile, today: Date) -> ProofOnly<Bool> {
+// A file that has been applied is accepted again, reports no changes, and makes none. That
+// doesn't depend on which time its delistings were said to be meant.
+pub fn apply_twice(
+  edit directory: Directory,
+  file: ReferenceFile,
+  today: Date,
+  is_first_meant: Bool,
+  is_second_meant: Bool,
+) -> ProofOnly<Bool> {
   claim result
 
-  _ = directory.apply(file, today) catch _ { return proof_only(true) }
+  _ = directory.apply(file, today, is_first_meant) catch _ { return proof_only(true) }
   spec once = directory
-  changes = directory.apply(file, today) catch _ { return proof_only(false) }
+  changes = directory.apply(file, today, is_second_meant) catch _ { return proof_only(false) }
   proof_only(changes.is_empty() and identical(directory, once))
 }
 
@@ -24,6 +32,7 @@ pub fn find_row(
   edit directory: Directory,
   file: ReferenceFile,
   today: Date,
+  is_meant: Bool,
   at: Size,
 ) -> ProofOnly<Bool> {
   require at < file.rows.size
@@ -31,7 +40,7 @@ pub fn find_row(
   claim succeeds and result
 
   spec was_skipped = directory.has_reached(file.date) and not directory.has_file_for(file.date)
-  _ = directory.apply(file, today) catch _ { return proof_only(true) }
+  _ = directory.apply(file, today, is_meant) catch _ { return proof_only(true) }
   row = file.rows[at]
   prove directory.number_of(row.security_id) is some(own)
     and directory.has_ticker(own, row.details.ticker, file.date)
@@ -50,12 +59,17 @@ pub fn find_row(
 
 // Once an id leads to a listing it does so for good, through any files and restarts. So two
 // listings are never joined, and the ids of one are never parted.
-pub fn follow_id(edit directory: Directory, id: SecurityId, files: [ReferenceFile], today: Date) {
+pub fn follow_id(
+  edit directory: Directory,
+  id: SecurityId,
+  files: [(ReferenceFile, Bool)],
+  today: Date,
+) {
   claim (old directory).number_of(id) is none
     or directory.number_of(id) == (old directory).number_of(id)
 
-  for file in files {
-    _ = directory.apply(file, today) catch _ { continue }
+  for (file, is_meant) in files {
+    _ = directory.apply(file, today, is_meant) catch _ { continue }
     proof directory.loads_as_saved()
     if bytes.try_decode<Directory>(bytes.encode(directory)) is some(loaded) { directory = loaded }
   }
@@ -63,7 +77,7 @@ pub fn follow_id(edit directory: Directory, id: SecurityId, files: [ReferenceFil
 
 // Whatever its previous ids say, no file passes a live ticker straight to another number. And no
 // two of its rows end up as one listing.
-pub fn keep_apart(edit directory: Directory, file: ReferenceFile, today: Date) {
+pub fn keep_apart(edit directory: Directory, file: ReferenceFile, today: Date, is_meant: Bool) {
   claim every ticker: Ticker, before: Number, after: Number {
     if (old directory).has_ticker(before, ticker, file.date)
         and directory.has_ticker(after, ticker, file.date) {
@@ -77,7 +91,7 @@ pub fn keep_apart(edit directory: Directory, file: ReferenceFile, today: Date) {
     }
   }
 
-  _ = directory.apply(file, today)
+  _ = directory.apply(file, today, is_meant)
 
   // A ticker that's live after the file is some row's, and that row was safe to give.
   prove every ticker: Ticker, after: Number {
@@ -172,13 +186,13 @@ pub fn report_late(
   edit directory: Directory,
   ticker: Str,
   traded: Date,
-  files: [ReferenceFile],
+  files: [(ReferenceFile, Bool)],
   today: Date,
 ) -> Bool {
   claim if (old directory).has_reached(traded) { result }
 
   prompt = ask(directory, ticker, traded)
-  for file in files {
+  for (file, is_meant) in files {
     invariant if (old directory).has_reached(traded) {
       directory.has_reached(traded)
         and directory.is_in_doubt(ticker, traded) == (old directory).is_in_doubt(ticker, traded)
@@ -189,7 +203,7 @@ pub fn report_late(
     }
 
     spec earlier = directory
-    _ = directory.apply(file, today) catch _ { continue }
+    _ = directory.apply(file, today, is_meant) catch _ { continue }
     proof if earlier.has_reached(traded) { directory.keeps_answer(earlier, ticker, traded) }
   }
 
@@ -205,6 +219,7 @@ pub fn report_between_files(
   traded: Date,
   file: ReferenceFile,
   today: Date,
+  is_meant: Bool,
 ) -> ProofOnly<Bool> {
   claim succeeds and result
 
@@ -218,7 +233,7 @@ pub fn report_between_files(
     return proof_only(directory.is_ambiguous(ticker, latest))
   }
 
-  _ = directory.apply(file, today) catch _ { return proof_only(true) }
+  _ = directory.apply(file, today, is_meant) catch _ { return proof_only(true) }
   proof directory.keeps_answer(old directory, ticker, latest)
   proof directory.doubts_last_gap(latest, file.date, ticker, traded)
   after = directory.find(ticker, file.date) catch _ {
@@ -238,7 +253,7 @@ pub fn report_between_files(
 
 // One turn of the morning's loop. Whatever the venue answers, no business day is skipped: the
 // directory only comes to answer for one by applying that day's own file.
-pub fn take_due_file(edit directory: Directory, today: Date, answer: Feed.fetch) {
+pub fn take_due_file(edit directory: Directory, today: Date, answer: Feed.fetch, is_meant: Bool) {
   require directory.as_of is not none
 
   claim every day: Date {
@@ -250,18 +265,24 @@ pub fn take_due_file(edit directory: Directory, today: Date, answer: Feed.fetch)
   }
 
   date = feed.due_dates(directory, today).first() else return
-  _ = directory.apply(feed.file_for(date, answer), today)
+  _ = directory.apply(feed.file_for(date, answer), today, is_meant)
 }
 
 // Whatever the venue answers, and whichever date was asked for, the directory is either as it was
 // or has a live listing.
-pub fn take_any_file(edit directory: Directory, date: Date, today: Date, answer: Feed.fetch) {
+pub fn take_any_file(
+  edit directory: Directory,
+  date: Date,
+  today: Date,
+  answer: Feed.fetch,
+  is_meant: Bool,
+) {
   claim identical(directory, old directory)
     or (directory.as_of is some(latest)
       and any number: Number { directory.listing(number)?.details_on(latest) is not none })
 
   file = feed.file_for(date, answer)
-  _ = directory.apply(file, today)
+  _ = directory.apply(file, today, is_meant)
   prove directory.number_of(file.rows[0].security_id) is some(number)
     and directory.listing(number)?.details_on(file.date) is not none
 }

@@ -24,6 +24,8 @@ pub type Reason =
   | duplicate_listing(first: SecurityId, second: SecurityId)
   // A row's security id and its previous id belong to different listings.
   | joins_listings(security_id: SecurityId, previous_id: SecurityId)
+  // The file would delist more than ten listings, and more than a tenth of those that are live.
+  | mass_delisting(delisted: Int, live: Int)
 
 pub type Flaw =
   | bad_csv(csv.ErrorKind)
@@ -58,6 +60,7 @@ Reason is Shown {
         "{first} and {second} are one listing, but have a row each"
       :joins_listings(security_id, previous_id) =>
         "{security_id} and its previous id {previous_id} belong to different listings"
+      :mass_delisting(delisted, live) => "the file would delist {delisted} of {live} listings"
     }
   }
 }

@@ -15,6 +15,7 @@ test words_for {
   :lists_nothing                           => "the file lists nothing"
   :duplicate_listing("US1", "US9")         => "US1 and US9 are one listing, but have a row each"
   :joins_listings("US2", "US1")            => "US2 and its previous id US1 belong to different listings"
+  :mass_delisting(5000, 12_000)            => "the file would delist 5000 of 12000 listings"
 }
 
 fn words_for_flaw(flaw: Flaw) -> Text { words_for(:malformed(3, flaw)) }

@@ -67,7 +67,8 @@ fn change_every_id(edit directory: Directory, latest: ReferenceFile) {
     row.previous_id = "US0"
   }
 
-  // Each row but the first is a second row for US0, and wants another listing's ticker.
+  // Each row but the first is a second row for US0, and wants another listing's ticker. The last
+  // reason is that all of those listings would be delisted.
   reasons = {
     _ = directory.apply(file, file.date)
     0
@@ -75,7 +76,9 @@ fn change_every_id(edit directory: Directory, latest: ReferenceFile) {
     e.reasons.size
   }
 
-  if reasons != 2 * (listings - 1) { panic("{reasons} reasons for rows that are all one listing") }
+  if reasons != 2 * (listings - 1) + 1 {
+    panic("{reasons} reasons for rows that are all one listing")
+  }
 
   for n, edit row in file.rows { row.previous_id = "US{n}" }
   changes = directory.apply(ReferenceFile.parse(file.to_csv()), file.date)

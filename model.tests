@@ -3,7 +3,7 @@
 
 import bytes
 import time { Date }
-import ./helpers { file_of, march }
+import ./helpers { file_of, march, with_new_id }
 import ./symbols {
   Calendar, Change, Cooling, Directory, Entry, Event, Number, Reason, Row, Ticker, Unconfirmed,
 }
@@ -348,6 +348,7 @@ data Step {
   insists: Bool = false,
   restarts: Bool = false,
   days_late: DaysLate = 0,
+  is_meant: Bool = false,
 }
 
 type Steps = List<Step> where it.size <= 25
@@ -385,11 +386,9 @@ fn real_cooling(cooling: ModelCooling) -> Cooling {
   Cooling { business_days: cooling.period, calendar }
 }
 
-fn real_outcome(edit directory: Directory, file: ModelFile, today: Int) -> Outcome {
-  changes = directory.apply(file_of(file.day, file.rows.map(real_row)), march(today)) catch e {
-    return :rejected(e.reasons)
-  }
-
+fn real_outcome(edit directory: Directory, file: ModelFile, today: Int, is_meant: Bool) -> Outcome {
+  real = file_of(file.day, file.rows.map(real_row))
+  changes = directory.apply(real, march(today), is_meant) catch e { return :rejected(e.reasons) }
   :applied(changes)
 }
 
@@ -458,7 +457,9 @@ fn compare(first_cooling: ModelCooling, steps: [Step]) {
 
     file = model.next_file(step)
     today = file.day + step.days_late
-    expect real_outcome(edit directory, file, today) == model.apply(file, today)
+
+    // With so few companies, saying that delistings are meant can make no difference.
+    expect real_outcome(edit directory, file, today, step.is_meant) == model.apply(file, today)
     expect_same(directory, model)
   }
 }
@@ -552,5 +553,50 @@ test "they agree on every mix of two companies' spellings" {
         Step { gap: 4, edits: [:put(ModelRow { id: 1, ticker: 0 })], restarts: true },
       ])
     }
+  }
+}
+
+// Only a larger directory can have a mass delisting. Its model keeps just which companies are live.
+type Companies = Int where 0 <= it <= 160
+type Some = Int where 0 <= it <= 20
+
+// A file loses some live companies, gives some of the rest new ids, and adds others, of which those
+// that were delisted come first.
+data Export { lost: Some, reissued: Some, added: Some, repeats_a_row: Bool, is_meant: Bool }
+type Exports = List<Export> where it.size <= 6
+
+fn company_row(company: Int) -> Row { Row("S{company}", "T{company}", "XNYS", "Company") }
+
+test "they agree on which files delist too many" (companies: Companies, exports: Exports) {
+  var directory = Directory(Cooling { business_days: 3 }), live = List.filled_by(companies, n => n)
+  _ = directory.apply(file_of(1, live.map(company_row)), march(1))
+  for at, sent in exports {
+    day = at + 2
+    kept = live.last_items(max(live.size - sent.lost, 0))
+    others = List.filled_by(live.size + sent.added, n => n).filter(n => not live.has(n))
+    listed = kept + others.first_items(sent.added)
+    var rows = listed.map(company_row), expected = List<Reason>()
+    for position in 0..min(sent.reissued, kept.size) {
+      rows[position] = with_new_id(rows[position], "N{day}-{position}")
+    }
+
+    if sent.repeats_a_row and rows.last() is some(last) {
+      expected.push(:duplicate_security(last.security_id))
+      rows.push(copy last)
+    }
+
+    gone = live.count(company => not listed.has(company))
+    if gone > 10 and F64(gone) > F64(live.size) / 10.0 and not sent.is_meant {
+      expected.push(:mass_delisting(gone, live.size))
+    }
+
+    changes = directory.apply(file_of(day, rows), march(day), sent.is_meant) catch e {
+      expect e.reasons == expected
+      continue
+    }
+
+    expect expected.is_empty() and changes.count(change => change.event is :delisted(_)) == gone
+    expect directory.apply(file_of(day, rows), march(day)).is_empty()
+    live = listed
   }
 }

@@ -62,6 +62,16 @@ test "a second column of previous ids is malformed" {
   expect reasons_for(text) == [:malformed(2, :needs_column("previous_id"))]
 }
 
+// US9 was US1, if the fifth column is read as its previous id.
+fn with_heading(heading: Str) -> Text {
+  "date,2027-03-02\nsecurity_id,ticker,venue,name,{heading}\nUS9,ZEN,XNYS,Zenith,US1\nend,1\n"
+}
+
+test "a mistyped heading for the previous ids is malformed, and is named as it's written" {
+  heading = each("Previous_ID", "previous id", "previous-id", "PreviousId")
+  expect reasons_for(with_heading(heading)) is [:malformed(2, flaw)] and "{flaw}".contains(heading)
+}
+
 fn from_spreadsheet(first: Str = "date,2027-03-01,,", last: Str = "end,1,,") -> Text {
   "{first}\nsecurity_id,ticker,venue,name\nUS1,ACME,XNYS,Acme\n,,,\n{last}\n"
 }

@@ -72,6 +72,48 @@ test "a mistyped heading for the previous ids is malformed, and is named as it's
   expect reasons_for(with_heading(heading)) is [:malformed(2, flaw)] and "{flaw}".contains(heading)
 }
 
+table Joint  | written: Str {
+  tight      | ""
+  space      | " "
+  hyphen     | "-"
+  underscore | "_"
+  several    | " _- "
+  tab        | "\t"
+  no_break   | "\u{a0}"
+  zero_width | "\u{200b}"
+}
+
+data Letter { before: Joint, is_capital: Bool }
+
+// One way to write some letters, with the same case and joints whatever they are.
+data Style { letters: [Letter; 12], after: Joint }
+
+fn Style.heading(self, letters: Str) -> Text {
+  var heading = ""
+  for at, style in @letters.first_items(letters.size) {
+    letter = letters[at..at + 1]
+    heading += style.before.written
+    heading += if style.is_capital { letter.upper_ascii() } else { copy letter }
+  }
+
+  heading + @after.written
+}
+
+test "however their heading is written, previous ids are never dropped unnoticed" (style: Style) {
+  heading = style.heading("previousid")
+  file = ReferenceFile.parse(with_heading(heading)) catch e {
+    expect e.reasons is [:malformed(2, flaw)] and "{flaw}".contains(heading.trim())
+    return
+  }
+
+  expect file.rows[0].previous_id == "US1"
+}
+
+test "a heading that differs in anything else is ignored" (style: Style) {
+  letters = each("previousisin", "previousids", "previous", "previd", "previous.id", "idprevious")
+  expect ReferenceFile.parse(with_heading(style.heading(letters))).rows[0].previous_id is none
+}
+
 fn from_spreadsheet(first: Str = "date,2027-03-01,,", last: Str = "end,1,,") -> Text {
   "{first}\nsecurity_id,ticker,venue,name\nUS1,ACME,XNYS,Acme\n,,,\n{last}\n"
 }

@@ -46,6 +46,7 @@ None.
 - Tickers, venues and security ids are printable ASCII, and case matters. None of those may be blank, and nor may a name. One that's only no-break or zero-width spaces counts as blank.
 - A file's columns may be in any order. Other columns, blank lines, and plain spaces and tabs around a cell are ignored.
 - A file may have one `previous_id` column, whose cells are each empty or a valid security id. It's written last, and only if a row has a previous id.
+- A heading that's `previous_id` but for its case, spaces, hyphens or underscores is malformed, even if the extra ones are at an end, as in `_previous_id`. Any kind of space counts, such as a tab or a no-break space. Each such heading is named, after a column that's missing or repeated, and before the rows' flaws.
 - Conflicts are looked for only in a file that's well formed.
 - Numbers start at 0, and are given out in the order of the file's rows.
 - Changes come in the order of the file's rows, and then the delistings by number. A listing's id change comes first, even before it's listed again. Its rename comes before its ticker change, and that before its move.

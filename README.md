@@ -94,6 +94,8 @@ A reverse split gives a company a new ISIN. A file says that it's the same compa
 
 The listing keeps its number, its history and its ticker, and both ids lead to it from then on. `apply` reports `id_changed("US1", "US9")`. Later files may repeat the cell, leave it empty, or call off the split by going back to US1.
 
+A heading that differs from `previous_id` only in case, spaces, hyphens or underscores, such as `Previous_ID`, makes the file malformed, and the reason names it.
+
 If the venue leaves the previous id out, the row reads as another company taking a live ticker, and the file is rejected with `ticker_taken`. Once you know that it's the same company, put the id in and apply the file again. Only that one file needs it.
 
 ```stet
@@ -124,6 +126,7 @@ Only `find` refuses. `history`, `details_on`, `security_id_on` and `has_ticker` 
 - A partial export still passes if it loses no more than ten listings, or no more than a tenth of them, and it can't be corrected for its day. Those listings come back with their numbers in the next day's file, but that day's trades in them find nobody, for good.
 - The directory takes the file's word for a previous id. A wrong one gives another company the listing's number, its history and its ticker, with no cooling.
 - A wrong link can't be undone. The listing can go back to its old id, but the other one leads to it for good.
+- A column with any other heading, such as `previous_isin`, links nothing, and there's no warning. Nor does a previous id that the directory never saw, such as one from a skipped day.
 - Two listings can't be joined afterwards. If a company changes both its id and its ticker, and the file has no previous id, that's accepted as a delisting and a new listing, with two numbers.
 - If the venue reuses a ticker too soon, the whole file is rejected, and so is each later one that does the same. There is no override. If the old holder leaves in that same file, its ticker doesn't start to cool until you apply the file without the newcomer's row.
 - A save has no checksum, so a damaged one may load as a different directory. The program that stores it has to guard it.

@@ -29,7 +29,8 @@ pub fn Row.new(
 }
 
 // Reads a file, and reports every row that's malformed. Its columns may be in any order, and
-// `previous_id` may be left out. Other columns are ignored, and so are spaces around a cell.
+// `previous_id` may be left out, but not mistyped. Other columns are ignored, and so are spaces
+// around a cell.
 pub fn ReferenceFile.parse(bytes: [u8]) -> ReferenceFile fails Rejected {
   // Whatever the bytes are, they're read, or rejected with a reason.
   claim never panics
@@ -47,9 +48,10 @@ pub fn ReferenceFile.parse(bytes: [u8]) -> ReferenceFile fails Rejected {
   declared = row_count_of(last) else fail malformed(last.number, :no_end)
   if lines.size < 3 { fail malformed(last.number, :needs_column("security_id")) }
 
-  columns = find_columns(lines[1])
+  var reasons = mistyped_headings(lines[1])
+  columns = find_columns(lines[1]) catch e { fail Rejected { reasons: e.reasons + reasons } }
   body = lines[2..lines.size - 1]
-  var rows = List<Row>(), reasons = List<Reason>()
+  var rows = List<Row>()
   for line in body {
     row = columns.row_of(line) catch flaw {
       reasons.push(:malformed(line.number, flaw))
@@ -207,6 +209,23 @@ fn find_column(header: Line, name: Str) -> Size fails Rejected {
 
 fn find_optional_column(header: Line, name: Str) -> Size? fails Rejected {
   if header.cells.has(name) { find_column(header, name) } else { none }
+}
+
+// If such a column were ignored, a company whose id changes would get a second number for good.
+fn mistyped_headings(header: Line) -> List<Reason> {
+  header.cells
+    .filter(heading => heading != "previous_id" and letters_of(heading) == "previousid")
+    .map(heading => Reason.malformed(header.number, :mistyped_heading(heading)))
+}
+
+// Returns a heading in lower case, without its hyphens, its underscores or any kind of space.
+fn letters_of(heading: Str) -> Text {
+  var letters = ""
+  for c in heading.chars {
+    if c is not '-' | '_' and not "{c}".is_blank() { letters.push_char(c.lower_ascii()) }
+  }
+
+  letters
 }
 
 fn Columns.row_of(self, line: Line) -> Row fails Flaw {

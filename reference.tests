@@ -1,3 +1,5 @@
+import ./cooling { Cooling }
+import ./directory { Directory }
 import ./helpers { acme, bolt, file_of, march }
 
 const top = "date,2027-03-01\nsecurity_id,ticker,venue,name\n"
@@ -69,7 +71,37 @@ fn with_heading(heading: Str) -> Text {
 
 test "a mistyped heading for the previous ids is malformed, and is named as it's written" {
   heading = each("Previous_ID", "previous id", "previous-id", "PreviousId")
-  expect reasons_for(with_heading(heading)) is [:malformed(2, flaw)] and "{flaw}".contains(heading)
+  expect reasons_for(with_heading(heading)) == [:malformed(2, :mistyped_heading(heading))]
+
+  with_both = "date,2027-03-02\nsecurity_id,ticker,venue,name,previous_id,{heading}\n"
+    + "US9,ZEN,XNYS,Zenith,US1,US1\nend,1\n"
+  expect reasons_for(with_both) == [:malformed(2, :mistyped_heading(heading))]
+}
+
+test "each mistyped heading is named, along with the file's other flaws" {
+  expect reasons_for("date,2027-03-02\nPrevious_ID,Security_ID,ticker,venue,name\nend,0") == [
+    :malformed(2, :needs_column("security_id")),
+    :malformed(2, :mistyped_heading("Previous_ID")),
+  ]
+
+  expect reasons_for(with_heading("_previous_id,PREVIOUS_ID")) == [
+    :malformed(2, :mistyped_heading("_previous_id")),
+    :malformed(2, :mistyped_heading("PREVIOUS_ID")),
+    :malformed(3, :wrong_cell_count),
+  ]
+}
+
+fn number_under(heading: Str) -> u64? {
+  var directory = Directory(Cooling { business_days: 3 })
+  _ = directory.apply(file_of(1, [acme]), march(1))
+  _ = directory.apply(ReferenceFile.parse(with_heading(heading)), march(2))
+  directory.number_of("US9").map(number => number.number())
+}
+
+test number_under {
+  "previous_id"   => 0
+  " previous_id " => 0
+  "previous_isin" => 1
 }
 
 table Joint  | written: Str {
@@ -100,7 +132,7 @@ fn Style.heading(self, letters: Str) -> Text {
 }
 
 test "however their heading is written, previous ids are never dropped unnoticed" (style: Style) {
-  heading = style.heading("previousid")
+  heading: Text = if each(false, true) { style.heading("previousid") } else { "previous_id" }
   file = ReferenceFile.parse(with_heading(heading)) catch e {
     expect e.reasons is [:malformed(2, flaw)] and "{flaw}".contains(heading.trim())
     return

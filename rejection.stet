@@ -35,6 +35,8 @@ pub type Flaw =
   | bad_cell(column: Text)
   | no_end
   | wrong_row_count(declared: Int, found: Int)
+  // The heading is `previous_id`, but for its case, spaces, hyphens or underscores.
+  | mistyped_heading(Text)
 
 Rejected is Shown {
   fn text(self) -> Text { @reasons.map(reason => "{reason}").join("; ") }
@@ -75,6 +77,7 @@ Flaw is Shown {
       :bad_cell(column) => "the {column} is blank, or has a character that isn't allowed"
       :no_end => "the file has to finish with end,ROW_COUNT, and may have been cut short"
       :wrong_row_count(declared, found) => "the row count is {declared}, but the file has {found}"
+      :mistyped_heading(heading) => "the heading {heading} has to be written previous_id"
     }
   }
 }

@@ -21,11 +21,12 @@ test words_for {
 fn words_for_flaw(flaw: Flaw) -> Text { words_for(:malformed(3, flaw)) }
 
 test words_for_flaw {
-  :bad_csv(:bare_quote)  => "line 3: {csv.ErrorKind.bare_quote.message()}"
-  :no_date               => "line 3: the file has to begin with date,YYYY-MM-DD"
-  :needs_column("venue") => "line 3: there has to be exactly one venue column"
-  :wrong_cell_count      => "line 3: the row doesn't have one cell for each column"
-  :bad_cell("name")      => "line 3: the name is blank, or has a character that isn't allowed"
-  :no_end                => "line 3: the file has to finish with end,ROW_COUNT, and may have been cut short"
-  :wrong_row_count(2, 1) => "line 3: the row count is 2, but the file has 1"
+  :bad_csv(:bare_quote)            => "line 3: {csv.ErrorKind.bare_quote.message()}"
+  :no_date                         => "line 3: the file has to begin with date,YYYY-MM-DD"
+  :needs_column("venue")           => "line 3: there has to be exactly one venue column"
+  :wrong_cell_count                => "line 3: the row doesn't have one cell for each column"
+  :bad_cell("name")                => "line 3: the name is blank, or has a character that isn't allowed"
+  :no_end                          => "line 3: the file has to finish with end,ROW_COUNT, and may have been cut short"
+  :wrong_row_count(2, 1)           => "line 3: the row count is 2, but the file has 1"
+  :mistyped_heading("Previous_ID") => "line 3: the heading Previous_ID has to be written previous_id"
 }

@@ -111,6 +111,24 @@ test "a file with a date in the future doesn't block the real one" with feed {
   expect outcome(edit directory, 1) == "1 change"
 }
 
+fn next_march(day: time.Day) -> Date { Date { year: 2028, month: 3, day } }
+
+// The second file was applied with its own date, a year too late, as today.
+fn a_year_ahead() -> Directory {
+  var directory = new_directory()
+  for date in [march(1), next_march(2)] {
+    _ = directory.apply(ReferenceFile { date, rows: [acme] }, today: date)
+  }
+
+  directory
+}
+
+test "after a wrong date, the morning's loop fails and names both dates" with feed {
+  var directory = a_year_ahead()
+  message = outcome(edit directory, 2)
+  expect message == "the directory has reached 2028-03-02, but today is 2027-03-02"
+}
+
 test "a file that comes in place of an earlier one doesn't put a trade on the wrong company"
     with feed {
   // Acme is delisted on the 2nd. Once its ticker has cooled, Acme Mining has it for two days.

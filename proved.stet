@@ -268,6 +268,16 @@ pub fn take_due_file(edit directory: Directory, today: Date, answer: Feed.fetch,
   _ = directory.apply(feed.file_for(date, answer), today, is_meant)
 }
 
+// A morning's loop that has nothing to do leaves nothing wrong: the latest file isn't from the
+// future, and no business day has come since.
+pub fn is_up_to_date(directory: Directory, today: Date) -> Bool {
+  claim if succeeds and result and directory.as_of is some(latest) {
+    latest <= today and not directory.cooling.calendar.has_business_day_since(latest, today)
+  }
+
+  feed.due_dates(directory, today).is_empty()
+}
+
 // Whatever the venue answers, and whichever date was asked for, the directory is either as it was
 // or has a live listing.
 pub fn take_any_file(

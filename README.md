@@ -31,6 +31,7 @@ You write the provider of `Feed` that downloads from your venue, and each fetch 
 |-|-|
 | `directory.apply(file, today)` | Applies a file and returns its changes, or fails with `Rejected { reasons }`. A repeat returns no changes. |
 | `directory.apply(file, today, delistings_are_meant: true)` | The same, for a file that's meant to delist many listings. |
+| `feed.due_dates(directory, today)` | Returns the business days whose files are due, oldest first. It fails with `AheadOfToday { as_of, today }` if the directory has reached a date after today. |
 | `directory.find(ticker, date)` | Returns the number of the listing that had the ticker on that date, however its share class is spelled. It fails with `NotKnownYet` for a date after `directory.as_of`, and with `Unconfirmed` if a missing file leaves it in doubt, or the spelling could mean two companies. |
 | `directory.listing(number)` | Returns a listing, live or delisted, with its latest `security_id`, its `history` and `details_on(date)`. |
 | `listing.security_id_on(date)` | Returns the id that a trade of that date settles under, or none if it wasn't listed. |
@@ -129,6 +130,7 @@ Only `find` refuses. `history`, `details_on`, `security_id_on` and `has_ticker` 
 - A column with any other heading, such as `previous_isin`, links nothing, and there's no warning. Nor does a previous id that the directory never saw, such as one from a skipped day.
 - Two listings can't be joined afterwards. If a company changes both its id and its ticker, and the file has no previous id, that's accepted as a delisting and a new listing, with two numbers.
 - If the venue reuses a ticker too soon, the whole file is rejected, and so is each later one that does the same. There is no override. If the old holder leaves in that same file, its ticker doesn't start to cool until you apply the file without the newcomer's row.
+- `apply` takes your word for `today`. If a wrong one lets in a file from the future, the real files until then can't change anything, and `due_dates` fails. Only going back to an earlier save undoes that.
 - A save has no checksum, so a damaged one may load as a different directory. The program that stores it has to guard it.
 
 ## Testing your program against a bad feed

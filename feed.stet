@@ -45,20 +45,34 @@ table describe(cause: Cause) -> Str {
   :broken        => "the download broke off"
 }
 
+// The failure for a directory that has reached a date after today, so one of the two is wrong.
+pub data AheadOfToday { as_of: Date, today: Date }
+
+AheadOfToday is Shown {
+  fn text(self) -> Text { "the directory has reached {@as_of}, but today is {@today}" }
+}
+
 // Returns the business days up to today whose files haven't been applied, oldest first. A new
 // directory starts with today's.
-pub fn due_dates(directory: Directory, today: Date) -> List<Date> {
-  claim every date: Date {
-    result.has(date)
-      == (date <= today
-        and directory.cooling.calendar.is_business_day(date)
-        and if directory.as_of is some(latest) { date > latest } else { date == today })
+pub fn due_dates(directory: Directory, today: Date) -> List<Date> fails AheadOfToday {
+  claim fails == (directory.as_of is some(latest) and latest > today)
+  claim if fails AheadOfToday(ahead) { ahead.as_of == directory.as_of and ahead.today == today }
+  claim if succeeds {
+    every date: Date {
+      result.has(date)
+        == (date <= today
+          and directory.cooling.calendar.is_business_day(date)
+          and if directory.as_of is some(latest) { date > latest } else { date == today })
+    }
   }
 
   // A file that came out of turn would skip the ones before it for good.
-  claim every j in 0..result.size, i in 0..j { result[i] < result[j] }
+  claim if succeeds {
+    every j in 0..result.size, i in 0..j { result[i] < result[j] }
+  }
 
   first = directory.as_of else today
+  if first > today { fail AheadOfToday { as_of: first, today } }
   first.through(today).filter(
     date => not directory.has_reached(date) and directory.cooling.calendar.is_business_day(date)
   )

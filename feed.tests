@@ -18,7 +18,8 @@ test "each business day since the last file is due" {
   var directory = new_directory()
   _ = directory.apply(file_of(4, [acme]), march(4))
   expect due_dates(directory, march(10)) == [march(5), march(9), march(10)]
-  expect due_dates(directory, march(4)).is_empty() and due_dates(directory, march(1)).is_empty()
+  expect due_dates(directory, march(4)).is_empty()
+  expect due_dates(directory, march(1)) fails AheadOfToday { .. }
 }
 
 test "yesterday's file doesn't pass for today's" {
@@ -127,6 +128,16 @@ test "after a wrong date, the morning's loop fails and names both dates" with fe
   var directory = a_year_ahead()
   message = outcome(edit directory, 2)
   expect message == "the directory has reached 2028-03-02, but today is 2027-03-02"
+}
+
+test "asking what's due fails until today catches up with the directory" {
+  directory = a_year_ahead()
+  today = each(march(2), next_march(1))
+  expect due_dates(directory, today) fails AheadOfToday(ahead)
+    and ahead == AheadOfToday { as_of: next_march(2), today }
+
+  expect due_dates(directory, next_march(2)).is_empty()
+  expect due_dates(directory, next_march(3)) == [next_march(3)]
 }
 
 test "a file that comes in place of an earlier one doesn't put a trade on the wrong company"

@@ -166,3 +166,27 @@ test "a longer period holds back a look-alike, but not a ticker that was passed 
   look_alike.set_cooling(Cooling { business_days: 10 })
   expect look_alike.find("BRK/B", march(5)) fails Unconfirmed { .. }
 }
+
+fn Directory.words_for(self, ticker: Str, date: Date) -> Text {
+  _ = @find(ticker, date) catch e { return "{e}" }
+  "not refused"
+}
+
+const x_dot_a = Row("US1", "X.A", "XNYS", "Class A")
+const x_dash_a = Row("US3", "X-A", "XNYS", "Preferred A")
+
+test "a spelling that could mean two companies isn't blamed on a missing file" {
+  directory = after([file_of(1, [x_dot_a, x_dash_a]), file_of(2, [x_dash_a])])
+  expect directory.words_for("X/A", march(1)) == "X/A could mean two companies on 2027-03-01"
+  expect directory.words_for("X.A", march(2)) == "X.A could mean two companies on 2027-03-02"
+  expect directory.words_for("X/A", march(-2)) == "no file confirms who had X/A on 2027-02-26"
+}
+
+test "on a skipped day, a spelling could mean two companies only if the earlier file says so" {
+  both = [x_dot_a, x_dash_a]
+  expect after([file_of(1, both), file_of(3, both)]).words_for("X/A", march(2))
+    == "X/A could mean two companies on 2027-03-02"
+
+  expect after([file_of(1, [x_dot_a]), file_of(3, both)]).words_for("X/A", march(2))
+    == "no file confirms who had X/A on 2027-03-02"
+}

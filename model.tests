@@ -136,6 +136,14 @@ fn Model.can_tell(self, spelling: Str, day: Int) -> Bool {
   @companies_for(spelling, before.day) == @companies_for(spelling, after.day)
 }
 
+fn Model.refusal(self, spelling: Str, day: Int) -> Text {
+  if @could_be_another(spelling, day) {
+    "{spelling} could mean two companies on {march(day)}"
+  } else {
+    "no file confirms who had {spelling} on {march(day)}"
+  }
+}
+
 fn real_number(company: Int) -> Number { Number.from_number(u64(company)) }
 
 // Looks back over a whole cooling period for another company with the ticker.
@@ -423,7 +431,8 @@ fn expect_same(directory: Directory, model: Model) {
         company = model.companies_for(spelling, day).first()
         expect directory.find(spelling, march(day)) == company.map(real_number)
       } else {
-        expect directory.find(spelling, march(day)) fails Unconfirmed { .. }
+        expect directory.find(spelling, march(day)) fails Unconfirmed(refusal)
+          and "{refusal}" == model.refusal(spelling, day)
       }
     }
 

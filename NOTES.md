@@ -29,7 +29,7 @@ None.
 - A reason about a ticker names its holder by the latest id that the directory has for it. A change carries the id that its listing has after the file.
 - For an unconfirmed date, two files that give a ticker to the same listing agree, whatever its ids and however each spells it. In each file, an exact spelling comes before the others.
 - A file may give `BRK.B` and `BRK-B` to different companies, since a share class and a preferred can differ in just that way.
-- Whether a spelling could mean two companies goes by the date that's asked about, and by the period and calendar as they are now. A company that freed the very ticker which another now has doesn't count, even if the period has grown since.
+- Whether a spelling could mean two companies goes by the date that's asked about, and by the period and calendar as they are now. A company that freed the very ticker which another now has doesn't count, even if the period has grown since. On a skipped day it goes by the earlier file, so a look-alike that's only in the later one gives `no_file`.
 - Cooling applies to ticker changes too. One frees the old ticker to cool, and can't take one that is cooling, so two listings can't swap tickers in a day.
 - The cooling period is at least one business day. Saturdays and Sundays are never business days.
 - A listing can take back its own freed ticker at once, unless another listing has it or is still cooling it. A security that comes back is reported as `listed`, with its old number.

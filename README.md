@@ -32,7 +32,7 @@ You write the provider of `Feed` that downloads from your venue, and each fetch 
 | `directory.apply(file, today)` | Applies a file and returns its changes, or fails with `Rejected { reasons }`. A repeat returns no changes. |
 | `directory.apply(file, today, delistings_are_meant: true)` | The same, for a file that's meant to delist many listings. |
 | `feed.due_dates(directory, today)` | Returns the business days whose files are due, oldest first. It fails with `AheadOfToday { as_of, today }` if the directory has reached a date after today. |
-| `directory.find(ticker, date)` | Returns the number of the listing that had the ticker on that date, however its share class is spelled. It fails with `NotKnownYet` for a date after `directory.as_of`, and with `Unconfirmed` if a missing file leaves it in doubt, or the spelling could mean two companies. |
+| `directory.find(ticker, date)` | Returns the number of the listing that had the ticker on that date, however its share class is spelled. It fails with `NotKnownYet` for a date after `directory.as_of`, and with `Unconfirmed` if it's in doubt. That failure's `cause` is `two_companies` if the spelling could mean two on that date, even a skipped one, and otherwise `no_file`. |
 | `directory.listing(number)` | Returns a listing, live or delisted, with its latest `security_id`, its `history` and `details_on(date)`. |
 | `listing.security_id_on(date)` | Returns the id that a trade of that date settles under, or none if it wasn't listed. |
 | `directory.number_of(security_id)`, `all_numbers()` | Return the number of the listing that has ever had an id, or every number. |
@@ -82,7 +82,7 @@ Nothing else is forgiven. Case matters, a mark can't be left out, and two marks 
 
 Only `find` does this. `has_ticker`, conflicts and cooling are exact, and changes, reasons and histories keep the venue's spelling. A refusal names the ticker as you wrote it.
 
-So the venue can give `BRK.B` to one company and `BRK-B` to another. Each of those finds its own listing, and `BRK/B` fails with `Unconfirmed`. If `BRK.B` is then freed, only `BRK-B` finds the other company until `BRK.B` has cooled, and the other three spellings fail with `Unconfirmed`. For the dates after that, all four find it.
+So the venue can give `BRK.B` to one company and `BRK-B` to another. Each of those finds its own listing, and `BRK/B` fails with `Unconfirmed`, which reads "BRK/B could mean two companies on 2027-03-01". If `BRK.B` is then freed, only `BRK-B` finds the other company until `BRK.B` has cooled, and the other three spellings fail with `Unconfirmed`. For the dates after that, all four find it.
 
 ## When a security id changes
 A reverse split gives a company a new ISIN. A file says that it's the same company in a `previous_id` column, whose other cells are empty.

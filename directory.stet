@@ -104,10 +104,18 @@ NotKnownYet is Shown {
 }
 
 // The failure for a question that the files which were applied can't settle. Waiting won't help.
-pub data Unconfirmed { ticker: Text, date: Date }
+pub data Unconfirmed { ticker: Text, date: Date, cause: Doubt }
+
+// If the spelling could mean two companies on the date, that's the cause, even on a skipped day.
+pub type Doubt = no_file | two_companies
 
 Unconfirmed is Shown {
-  fn text(self) -> Text { "no file confirms who had {@ticker} on {@date}" }
+  fn text(self) -> Text {
+    match @cause {
+      :no_file => "no file confirms who had {@ticker} on {@date}"
+      :two_companies => "{@ticker} could mean two companies on {@date}"
+    }
+  }
 }
 
 // The failure for a calendar that leaves out holidays which the directory has, oldest first.
@@ -176,6 +184,13 @@ pub fn Directory.find(self, ticker: Str, date: Date) -> Number? fails NotKnownYe
   claim never panics
   claim (fails NotKnownYet) == not @has_reached(date)
   claim (fails Unconfirmed) == @is_in_doubt(ticker, date)
+  claim if fails Unconfirmed(refusal) {
+    (refusal.cause is :two_companies) == @is_ambiguous(ticker, date)
+  }
+
+  // No refusal sends anyone after a file that was applied.
+  claim if fails Unconfirmed(refusal) and refusal.cause is :no_file { not @has_file_for(date) }
+
   claim if succeeds {
     every number: Number { (result == number) == @answers_to(number, ticker, date) }
   }
@@ -194,15 +209,17 @@ pub fn Directory.find(self, ticker: Str, date: Date) -> Number? fails NotKnownYe
 
   if not @has_reached(date) { fail NotKnownYet { date } }
   next = @file_dates.partition_point(filed => filed <= date)
-  if next == 0 { fail Unconfirmed { ticker, date } }
+  if next == 0 { fail Unconfirmed { ticker, date, cause: :no_file } }
 
   found = @match_on(ticker, date)
-  if found is :several | :contested(_) { fail Unconfirmed { ticker, date } }
+  if found is :several | :contested(_) { fail Unconfirmed { ticker, date, cause: :two_companies } }
 
   proof answers_as_filed(self, ticker, @file_dates[next - 1], date)
   if @cooling.calendar.has_business_day_since(@file_dates[next - 1], date) {
     later = @match_on(ticker, @file_dates[next])
-    if later is :several or later.number() != found.number() { fail Unconfirmed { ticker, date } }
+    if later is :several or later.number() != found.number() {
+      fail Unconfirmed { ticker, date, cause: :no_file }
+    }
   }
 
   found.number()

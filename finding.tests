@@ -190,3 +190,10 @@ test "on a skipped day, a spelling could mean two companies only if the earlier 
   expect after([file_of(1, [x_dot_a]), file_of(3, both)]).words_for("X/A", march(2))
     == "no file confirms who had X/A on 2027-03-02"
 }
+
+test "a program can tell the two causes apart" {
+  var directory = after([file_of(1, [x_dot_a, x_dash_a]), file_of(3, [])])
+  if each(false, true) { directory = directory.restarted() }
+  expect directory.find("X/A", march(each(1, 2))) fails Unconfirmed { cause: :two_companies, .. }
+  expect directory.find("X.A", march(each(0, 2))) fails Unconfirmed { cause: :no_file, .. }
+}

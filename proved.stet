@@ -3,7 +3,7 @@
 
 import bytes
 import time { Date }
-import ./directory { Directory, NotKnownYet, Number, Unconfirmed }
+import ./directory { Directory, Doubt, NotKnownYet, Number, Unconfirmed }
 import ./feed { Feed }
 import ./listing { SecurityId, Ticker }
 import ./reference { ReferenceFile, Row, are_distinct }
@@ -167,12 +167,12 @@ pub fn report_while_cooling(directory: Directory, ticker: Str, date: Date) -> Nu
 }
 
 // What `find` says, with its failures as values.
-type Answer = found(Number?) | unconfirmed | not_known_yet
+type Answer = found(Number?) | unconfirmed(Doubt) | not_known_yet
 
 fn ask(directory: Directory, ticker: Str, date: Date) -> Answer {
   found = directory.find(ticker, date) catch e {
     return match e {
-      Unconfirmed(_) => :unconfirmed
+      Unconfirmed(refusal) => :unconfirmed(refusal.cause)
       NotKnownYet(_) => :not_known_yet
     }
   }
@@ -196,6 +196,7 @@ pub fn report_late(
     invariant if (old directory).has_reached(traded) {
       directory.has_reached(traded)
         and directory.is_in_doubt(ticker, traded) == (old directory).is_in_doubt(ticker, traded)
+        and directory.is_ambiguous(ticker, traded) == (old directory).is_ambiguous(ticker, traded)
         and every number: Number {
           directory.answers_to(number, ticker, traded)
             == (old directory).answers_to(number, ticker, traded)

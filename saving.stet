@@ -112,10 +112,11 @@ pub proof fn Directory.loads_as_saved(self) {
   if Directory.from_stand_in(@stand_in()) is some(loaded) { same_entries(loaded, self) }
 }
 
-// So after a restart, `find` refuses just what it did before.
+// So after a restart, `find` refuses just what it did before, with the same cause.
 pub proof fn Directory.loads_with_same_doubts(self, ticker: Str, date: Date) {
   claim if bytes.try_decode<Directory>(bytes.encode(self)) is some(loaded) {
     loaded.is_in_doubt(ticker, date) == @is_in_doubt(ticker, date)
+      and loaded.is_ambiguous(ticker, date) == @is_ambiguous(ticker, date)
   }
 
   @loads_as_saved()

@@ -15,6 +15,7 @@ pub type Event = directory.Event
 pub type MissingHolidays = directory.MissingHolidays
 pub type NotKnownYet = directory.NotKnownYet
 pub type Unconfirmed = directory.Unconfirmed
+pub type Doubt = directory.Doubt
 
 pub type BusinessDays = cooling.BusinessDays
 pub type Calendar = cooling.Calendar

@@ -91,6 +91,7 @@ pub proof fn Directory.keeps_answer(self, earlier: Directory, ticker: Str, date:
   require @carries_on_from(earlier), identical(@cooling, earlier.cooling), earlier.has_reached(date)
 
   claim @is_in_doubt(ticker, date) == earlier.is_in_doubt(ticker, date)
+  claim @is_ambiguous(ticker, date) == earlier.is_ambiguous(ticker, date)
   claim every number: Number {
     @answers_to(number, ticker, date) == earlier.answers_to(number, ticker, date)
   }

@@ -136,7 +136,9 @@ pub fn Directory.apply(
   if not delistings_are_meant { reasons += @mass_delisting(file, updates) }
   if not reasons.is_empty() { fail Rejected { reasons } }
 
-  @advance(file, updates)
+  changes = @advance(file, updates)
+  proof delists_those_left_out(old self, self, file)
+  changes
 }
 
 // Returns a reason if a file's updates would delist too many listings. New ones don't offset that.
@@ -149,7 +151,8 @@ fn Directory.mass_delisting(self, file: ReferenceFile, updates: [Update]) -> Lis
 
   delisted = updates.count(update => update.entry.details is none)
   if delisted <= 10 { return [] }
-  live = @all_numbers().count(number => @details_of(number, file.date) is not none)
+  live = @listings.ids().count(number => @details_of(number, file.date) is not none)
+  proof counts_live_on(self, file.date)
   if delisted * 10 > live { [:mass_delisting(delisted, live)] } else { [] }
 }
 

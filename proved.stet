@@ -121,6 +121,7 @@ pub fn change_one_id(
   number = directory.number_of(row.security_id)
   var file = quiet
   file.rows[at] = Row { ..row, security_id: new_id, previous_id: row.security_id }
+  proof if directory.agrees_with(quiet) { directory.delists_none(quiet, file) }
   _ = directory.apply(file, file.date) catch _ { return false }
   directory.number_of(new_id) == number
 }
@@ -269,11 +270,12 @@ pub fn take_due_file(edit directory: Directory, today: Date, answer: Feed.fetch,
   _ = directory.apply(feed.file_for(date, answer), today, is_meant)
 }
 
-// A morning's loop that has nothing to do leaves nothing wrong: the latest file isn't from the
-// future, and no business day has come since.
+// A morning's loop succeeds with nothing to do only if the latest file isn't from the future, and
+// no business day has come since.
 pub fn is_up_to_date(directory: Directory, today: Date) -> Bool {
-  claim if succeeds and result and directory.as_of is some(latest) {
-    latest <= today and not directory.cooling.calendar.has_business_day_since(latest, today)
+  claim if directory.as_of is some(latest) {
+    (succeeds and result)
+      == (latest <= today and not directory.cooling.calendar.has_business_day_since(latest, today))
   }
 
   feed.due_dates(directory, today).is_empty()

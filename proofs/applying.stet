@@ -254,13 +254,6 @@ proof fn counts_live_on(directory: Directory, date: Date) {
 
   claim directory.count_live()
     == directory.listings.ids().count(number => directory.details_of(number, date) is not none)
-
-  stays_live(directory, date)
-  count_same(
-    directory.listings.ids(),
-    number => directory.is_live(number),
-    number => directory.details_of(number, date) is not none,
-  )
 }
 
 // The listings that stop being live are just those that the file left out.
@@ -274,12 +267,6 @@ proof fn delists_those_left_out(start: Directory, now: Directory, file: Referenc
   prove every number: Number {
     start.is_left_out(number, file) == (start.is_live(number) and not now.is_live(number))
   }
-
-  count_same(
-    start.listings.ids(),
-    number => start.is_left_out(number, file),
-    number => start.is_live(number) and not now.is_live(number),
-  )
 }
 
 // A file delists nothing if each row has the id of a quiet file's, or has that as its previous id.
@@ -296,8 +283,4 @@ pub proof fn Directory.delists_none(self, quiet: ReferenceFile, file: ReferenceF
   prove every at, row in quiet.rows {
     @number_for(file.rows[at], file.date) == @number_of(row.security_id)
   }
-
-  prove every number: Number { not @is_left_out(number, file) }
-
-  count_range(@listings.ids(), number => @is_left_out(number, file))
 }

@@ -1,6 +1,6 @@
 // Takes 100,000 listings through 20 business days, and then saves and loads them. Each day, one in
 // a hundred moves to a new ticker, and as many are renamed. Then a year is skipped, and
-// every id changes at once.
+// every id changes at once. Last, all but one are delisted.
 
 import bytes
 import time { Date }
@@ -58,6 +58,7 @@ fn main() {
   }
 
   change_every_id(edit directory, ReferenceFile.parse(file_text(later, 20)))
+  delist_all_but_one(edit directory, Date { ..later, day: 3 })
 }
 
 fn change_every_id(edit directory: Directory, latest: ReferenceFile) {
@@ -89,4 +90,14 @@ fn change_every_id(edit directory: Directory, latest: ReferenceFile) {
     number = loaded.number_of("US{n}") else panic("US{n} has lost its number")
     if loaded.number_of("XS{n}") != number { panic("XS{n} isn't the listing that US{n} was") }
   }
+}
+
+fn delist_all_but_one(edit directory: Directory, date: Date) {
+  file = ReferenceFile { date, rows: [Row("XS0", "N0", "XNYS", "Company 0")] }
+  _ = directory.apply(file, date) catch e {
+    if e.reasons != [:mass_delisting(listings - 1, listings)] { panic("{e}") }
+  }
+
+  changes = directory.apply(file, date, delistings_are_meant: true)
+  if changes.size != listings - 1 { panic("it should only be accepted once it's meant") }
 }

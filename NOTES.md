@@ -37,7 +37,7 @@ None.
 - A new calendar has to keep every holiday, even one that's long past or falls on a weekend.
 - A directory knows nothing of the tickers that were freed before its first file.
 - A file for a date that the directory has reached is accepted only if it agrees with what the directory has for that date, in any row order. Its previous ids are ignored, and each row needs the id that its listing had on that date. It confirms nothing, and a correction has to wait for the next day's file. Its rejection gives its duplicates and `rewrites_history`, and says nothing of cooling or delistings.
-- A file would delist each live listing that none of its rows is, even if it has conflicts. So a listing whose id changes isn't counted, and a ticker that passes to a new listing saves none.
+- A file would delist each live listing that none of its rows is, even if it has conflicts. So a listing whose id changes isn't counted, but one whose ticker is only in another listing's row is.
 - A day can be skipped by applying a later file. Its changes then take the later date, in histories and for cooling.
 - A save from before the dates of files were kept counts as having had a file on every day from its earliest history entry to its `as_of`. With no entry, it has had one only on its `as_of`.
 - If the venue answers with another day's file, earlier or later, empty or not, the one that was asked for hasn't arrived.

@@ -170,44 +170,47 @@ These rules go by the files that were applied. They can't see what happened befo
   - `Unconfirmed`, for a date before the first file.
   - `Unconfirmed`, for an unconfirmed date whose files on either side disagree about the ticker.
   - `Unconfirmed`, for a spelling that could mean two companies. Nobody has it exactly, one company has it in another spelling, and a second company has or is cooling it in a spelling that isn't the first company's.
+- The cause of an `Unconfirmed` is `two_companies` whenever that last case applies, and otherwise `no_file`. It's never `no_file` for a date whose file was applied in its turn.
 - When a file gives a listing a ticker, a whole cooling period of business days has passed since any other listing had it. Once that period has passed, the ticker isn't refused. Only the exact spelling cools, so `BRK-B` can be given out while `BRK.B` is live or cooling.
-- The period and the holidays are just those that you last gave. No file changes them. Whether they're the venue's real ones is up to you.
+- The period and the holidays are just those that `set_cooling` last accepted, or the first ones, less any holiday that you've taken away since. No file changes them. Whether they're the venue's real ones is up to you.
+- The directory loses a holiday only through `remove_holiday`, which takes just that date. `set_cooling` fails if its calendar leaves one out, and only then. It names just the missing dates, oldest first, and changes nothing.
 
 **Numbers and histories**
 - Once a listing has had a security id, that id leads to it for good. No call and no restart moves an id, joins two listings or splits one.
 - The ids that lead to a listing are exactly those in its history, and it shows the latest. No later file changes the id that it had on a date that has been reached.
 - A history is only ever added to. It's oldest first, with at most one entry for a day.
-- Once `find` has answered or refused for a date that has been reached, no later file changes that. Changing the holidays can, and so can changing the period, for a spelling that could mean two companies.
+- Once `find` has answered or refused for a date that has been reached, no later file changes that, or the refusal's cause. Changing the holidays can, and so can changing the period, for a spelling that could mean two companies.
 - If a save that this version wrote loads, it has the saved directory's numbers, ids, histories, cooling and `as_of`, and `find` answers and refuses as it did. That it does load is only tested. A save has no checksum, so this says nothing of one that was altered.
 
 **Applying a file**
-- A file is accepted if it has no conflict and isn't dated after today, and otherwise it's rejected. A conflict is a repeated id, ticker or listing, a row whose two ids belong to different listings, a ticker that's taken or cooling, or a change to a date that has been reached. No file makes `apply` panic.
+- A file is accepted if it has no conflict, isn't dated after today and isn't a mass delisting that you haven't said is meant. Otherwise it's rejected. A conflict is a repeated id, ticker or listing, a row whose two ids belong to different listings, a ticker that's taken or cooling, or a change to a date that has been reached. No file makes `apply` panic.
+- No file delists more than ten listings and more than a tenth of those that were live, unless you say that it's meant. Saying so lifts no other reason.
 - After a file is accepted, the directory lists exactly its rows on its date, each under that row's id. If that date is new, it becomes `as_of`.
 - Each row of an accepted file is the listing that had its security id, or else the one that had its previous id, or else a new one. No two rows are one listing, and no id is remembered but the rows' own security ids.
 - No previous id passes a live ticker to another number.
 - If a new day's file only gives one listing an id that's new, and its only previous id is that listing's old one, it's accepted, and the listing keeps its number.
 - `apply` reports each new listing, id change, rename, ticker change, move to another venue and delisting once, with the right number, latest id and details, and reports nothing else.
-- A file that has just been accepted is accepted again, and changes nothing. No file for a date that has already been reached changes anything.
+- A file that has just been accepted is accepted again, and changes nothing, even if only the first time was said to be meant. No file for a date that has already been reached changes anything.
 - A rejected file changes nothing. Its rejection has at least one reason, has every one that applies, and has no other. NOTES.md says which apply to a file that's dated in the past or the future, and which pairs are named when several rows are one listing.
 
 **The feed**
-- The dates that are due are just the business days after `as_of` and up to today, oldest first. For a new directory, only today can be due.
+- The dates that are due are just the business days after `as_of` and up to today, oldest first. For a new directory, only today can be due. `due_dates` fails if `as_of` is after today, and only then, and gives both dates.
 - `file_for` returns a well-formed file as it was parsed, if it's for the date that was asked for and has a row. It returns no other, and rejects an empty one for that date with `lists_nothing`.
-- Whatever the venue sends, `file_for` and `apply` leave the directory either as it was or with at least one live listing. A file that leaves out all the others still delists them.
+- Whatever the venue sends, `file_for` and `apply` leave the directory either as it was or with at least one live listing. A file that leaves out all the others still delists them, if they're ten or fewer or you say that it's meant.
 - Once a directory has had a file, passing the oldest due date through `file_for` and `apply` never skips a business day, whatever the venue sends. The loop around them is yours: stop at the first failure, as `catch_up` does, since going on to the next date skips the one that failed.
 - No bytes make `ReferenceFile.parse` panic.
 
 The proofs about files start from a parsed `ReferenceFile`. They assume the claims of Stet's own libraries.
 
 ## What's only tested
-- That a file is read and written correctly, and that a malformed one is rejected with the right reasons.
+- That a file is read and written correctly, and that a malformed one is rejected with the right reasons. That includes a mistyped `previous_id` heading.
 - The order of the changes and of the reasons, their wording, and that numbers are given out in order from 0.
-- That a refusal names the ticker as you wrote it.
+- That a refusal names the ticker as you wrote it, and the wording of each failure.
 - That every save loads, including those that earlier versions wrote, and which days an old one counts as having had a file.
 - That a file for another date, or a download that failed, gives `NotArrived` with the right cause.
 - The fake feed.
 
-The package is also compared with a slow model of the spec, on its changes, reasons, numbers, ids, histories and refusals, while ids change, tickers are spelled in several ways, days are skipped, the cooling changes and the program restarts. It's run with 100,000 listings, where a day's file takes about a fifth of a second, with a file that changes all of their ids, and with as many share classes that are found by another spelling.
+The package is also compared with a slow model of the spec, on its changes, reasons, numbers, ids, histories and refusals, while ids change, tickers are spelled in several ways, days are skipped, the cooling changes and the program restarts. A second model, with some 200 companies, covers mass delistings. The package is run with 100,000 listings, where a day's file takes about a fifth of a second, with a file that changes all of their ids, with one that delists all but one, and with as many share classes that are found by another spelling.
 
 ## What's checked at run time
 A ticker, venue, id or name that your own code puts in a `Row` is checked at run time, and a bad one panics. Use `Ticker.of(text)`, `Name.of(text)` and the like for text from outside. The same goes for a period of less than one day, and a `Rejected` that you build with no reasons.

@@ -52,3 +52,15 @@ test "a program can put in the previous id that a venue left out" with feed {
   changes = directory.apply(file, today)
   expect changes.map(change => change.event) == [:id_changed("US1", "US9")]
 }
+
+// This is how README.md adds holidays.
+test "a program can add holidays to those that the directory has" {
+  calendar = Calendar { holidays: Set.of([march(26)]) }
+  var directory = Directory(Cooling { business_days: 5, calendar })
+  expect directory.set_cooling(Cooling { business_days: 5 }) fails symbols.MissingHolidays { .. }
+
+  var cooling = directory.cooling
+  cooling.calendar.holidays.extend([march(29)])
+  directory.set_cooling(cooling)
+  expect directory.cooling.calendar.holidays == Set.of([march(26), march(29)])
+}

@@ -1,16 +1,12 @@
-import ./cooling { Calendar }
 import ./feed
-import ./helpers { acme, bolt, file_of, march, with_new_id }
-
-// Another company that wants Acme's ticker.
-const mining = Row("US3", "ACME", "XNYS", "Acme Mining")
+import ./helpers {
+  acme, bolt, cooling_of, directory_after, events_from, file_of, march, mining, reasons_against,
+  reasons_against_file, with_new_id,
+}
 
 // It has Acme and Bolt as of Monday the 1st. Tickers cool for three days, and the 8th is a holiday.
 fn started() -> Directory {
-  var directory =
-    Directory(Cooling { business_days: 3, calendar: Calendar { holidays: Set.of([march(8)]) } })
-  _ = directory.apply(file_of(1, [acme, bolt]), march(1)) catch e { panic("{e}") }
-  directory
+  directory_after([file_of(1, [acme, bolt])], holidays: [march(8)])
 }
 
 test "a new listing gets a number of its own" {
@@ -26,7 +22,7 @@ test "a new name, ticker and venue keep the number and the history" {
   var directory = started()
   number = directory.number_of("US1") else panic("it's listed")
   zenith = Row("US1", "ZEN", "XNAS", "Zenith")
-  expect directory.events(2, [zenith, bolt])
+  expect events_from(edit directory, 2, [zenith, bolt])
     == [:renamed("Acme", "Zenith"), :ticker_changed("ACME", "ZEN"), :venue_changed("XNYS", "XNAS")]
 
   expect directory.find("ZEN", march(2)) == number and directory.find("ACME", march(1)) == number
@@ -39,19 +35,21 @@ test "a new name, ticker and venue keep the number and the history" {
 
 test "a move to another venue is reported by itself" {
   var directory = started()
-  expect directory.events(2, [Row("US1", "ACME", "XNAS", "Acme"), bolt]).map(event => "{event}")
+  expect events_from(edit directory, 2, [Row("US1", "ACME", "XNAS", "Acme"), bolt])
+      .map(event => "{event}")
     == ["moved from XNYS to XNAS"]
 }
 
 test "a freed ticker is refused until it has cooled, over a weekend and a holiday" {
   var directory = started()
-  expect directory.events(3, [acme, bolt]).is_empty()
-  expect directory.events(4, [bolt]) == [:delisted(acme.details)]
+  expect events_from(edit directory, 3, [acme, bolt]).is_empty()
+  expect events_from(edit directory, 4, [bolt]) == [:delisted(acme.details)]
   for day in 5..=9 {
-    expect directory.refusal(day, [bolt, mining]) == [:ticker_cooling("ACME", "US3", march(10))]
+    expect reasons_against(edit directory, day, [bolt, mining])
+      == [:ticker_cooling("ACME", "US3", march(10))]
   }
 
-  expect directory.events(10, [bolt, mining]) == [:listed(mining.details)]
+  expect events_from(edit directory, 10, [bolt, mining]) == [:listed(mining.details)]
   expect directory.find("ACME", march(10)) == directory.number_of("US3")
   expect directory.find("ACME", march(3)) == directory.number_of("US1")
 }
@@ -59,14 +57,14 @@ test "a freed ticker is refused until it has cooled, over a weekend and a holida
 test "a ticker change frees a ticker to cool, and can't take one that's cooling" {
   var directory = started()
   zenith = Row("US1", "ZEN", "XNYS", "Acme")
-  _ = directory.events(2, [zenith, bolt])
-  expect directory.refusal(4, [zenith, Row("US2", "ACME", "XNAS", "Bolt")])
+  _ = events_from(edit directory, 2, [zenith, bolt])
+  expect reasons_against(edit directory, 4, [zenith, Row("US2", "ACME", "XNAS", "Bolt")])
     == [:ticker_cooling("ACME", "US2", march(5))]
 }
 
 test "two listings can't swap tickers" {
   var directory = started()
-  expect directory.refusal(2, [
+  expect reasons_against(edit directory, 2, [
     Row("US1", "BOLT", "XNYS", "Acme"),
     Row("US2", "ACME", "XNAS", "Bolt"),
   ]) == [:ticker_taken("BOLT", "US1", "US2"), :ticker_taken("ACME", "US2", "US1")]
@@ -74,47 +72,47 @@ test "two listings can't swap tickers" {
 
 test "a ticker can't change hands in one file, but cools once the newcomer is left out" {
   var directory = started()
-  expect directory.refusal(2, [bolt, mining]) == [:ticker_taken("ACME", "US3", "US1")]
-  _ = directory.events(2, [bolt])
-  expect directory.events(5, [bolt, mining]) == [:listed(mining.details)]
+  expect reasons_against(edit directory, 2, [bolt, mining]) == [:ticker_taken("ACME", "US3", "US1")]
+  _ = events_from(edit directory, 2, [bolt])
+  expect events_from(edit directory, 5, [bolt, mining]) == [:listed(mining.details)]
 }
 
 test "a security that comes back has its old number, and its ticker at once" {
   var directory = started()
-  _ = directory.events(2, [bolt])
-  expect directory.events(3, [acme, bolt]) == [:listed(acme.details)]
+  _ = events_from(edit directory, 2, [bolt])
+  expect events_from(edit directory, 3, [acme, bolt]) == [:listed(acme.details)]
   expect directory.find("ACME", march(3)) == directory.find("ACME", march(1))
   expect directory.all_numbers().size == 2
 }
 
 test "a change of calendar affects what's cooling, but takes no live ticker away" {
   var directory = started()
-  _ = directory.events(2, [bolt])
-  _ = directory.events(5, [mining])
+  _ = events_from(edit directory, 2, [bolt])
+  _ = events_from(edit directory, 5, [mining])
   directory.remove_holiday(march(8))
   directory.set_cooling(Cooling { business_days: 10 })
-  expect directory.refusal(12, [mining, Row("US4", "BOLT", "XNAS", "Bolt Two")])
+  expect reasons_against(edit directory, 12, [mining, Row("US4", "BOLT", "XNAS", "Bolt Two")])
     == [:ticker_cooling("BOLT", "US4", march(19))]
 }
 
 test "a longer period can keep a listing from taking back a ticker that another had before it" {
   var directory = started()
-  _ = directory.events(2, [bolt])
-  _ = directory.events(5, [bolt, mining])
-  _ = directory.events(9, [bolt])
+  _ = events_from(edit directory, 2, [bolt])
+  _ = events_from(edit directory, 5, [bolt, mining])
+  _ = events_from(edit directory, 9, [bolt])
   directory.remove_holiday(march(8))
   directory.set_cooling(Cooling { business_days: 10 })
-  expect directory.refusal(15, [bolt, mining]) == [:ticker_cooling("ACME", "US3", march(16))]
-  expect directory.events(16, [bolt, mining]) == [:listed(mining.details)]
+  expect reasons_against(edit directory, 15, [bolt, mining])
+    == [:ticker_cooling("ACME", "US3", march(16))]
+  expect events_from(edit directory, 16, [bolt, mining]) == [:listed(mining.details)]
 }
 
 test "holidays that are added while a ticker is cooling make it wait longer" {
   var directory = started()
-  _ = directory.events(2, [bolt])
-  holidays = Set.of([march(3), march(5), march(8)])
-  directory.set_cooling(Cooling { business_days: 3, calendar: Calendar { holidays } })
-  expect directory.refusal(9, [mining]) == [:ticker_cooling("ACME", "US3", march(10))]
-  expect directory.events(10, [bolt, mining]) == [:listed(mining.details)]
+  _ = events_from(edit directory, 2, [bolt])
+  directory.set_cooling(cooling_of(3, [march(3), march(5), march(8)]))
+  expect reasons_against(edit directory, 9, [mining]) == [:ticker_cooling("ACME", "US3", march(10))]
+  expect events_from(edit directory, 10, [bolt, mining]) == [:listed(mining.details)]
 }
 
 test "a late file takes the directory to its own date, and not to today" {
@@ -125,35 +123,36 @@ test "a late file takes the directory to its own date, and not to today" {
 
 test "a rejection gives every conflict, and applies none of the good rows" {
   var directory = started()
-  _ = directory.events(2, [bolt])
+  _ = events_from(edit directory, 2, [bolt])
   rows = [
     Row("US2", "BOLT", "XNAS", "Bolt Group"),
     mining,
     Row("US4", "COG", "XNYS", "Cog"),
     Row("US5", "COG", "XNAS", "Cogent"),
   ]
-  expect "{Rejected { reasons: directory.refusal(3, rows) }}"
+  expect "{Rejected { reasons: reasons_against(edit directory, 3, rows) }}"
     == "US4 and US5 both claim COG; US3 can't have ACME, which is cooling until 2027-03-05"
 }
 
 test "a file that comes again changes nothing, in any row order and after later ones" {
   var directory = started()
-  _ = directory.events(2, [bolt])
+  _ = events_from(edit directory, 2, [bolt])
   before = copy directory
-  expect directory.events(2, [bolt]).is_empty() and directory.events(1, [bolt, acme]).is_empty()
-  expect directory.is_same_as(before)
+  expect events_from(edit directory, 2, [bolt]).is_empty()
+    and events_from(edit directory, 1, [bolt, acme]).is_empty()
+  expect are_same(directory, before)
 }
 
 test "another file for the same day, or for a day that was skipped, can't rewrite history" {
   var directory = started()
-  expect directory.refusal(1, [acme]) == [:rewrites_history(march(1))]
-  _ = directory.events(3, [bolt])
-  expect directory.refusal(2, [bolt]) == [:rewrites_history(march(2))]
+  expect reasons_against(edit directory, 1, [acme]) == [:rewrites_history(march(1))]
+  _ = events_from(edit directory, 3, [bolt])
+  expect reasons_against(edit directory, 2, [bolt]) == [:rewrites_history(march(2))]
 }
 
 test "a file for a date that has been reached is also told of its duplicates" {
   var directory = started()
-  expect directory.refusal(1, [acme, bolt, bolt, mining]) == [
+  expect reasons_against(edit directory, 1, [acme, bolt, bolt, mining]) == [
     :duplicate_security("US2"),
     :duplicate_ticker("ACME", "US1", "US3"),
     :rewrites_history(march(1)),
@@ -162,12 +161,13 @@ test "a file for a date that has been reached is also told of its duplicates" {
 
 test "a file from the future is rejected" {
   var directory = started()
-  expect directory.refusal(32, [acme, bolt]) == [:future_date(march(32))]
+  expect reasons_against_file(edit directory, file_of(32, [acme, bolt]), today: march(31))
+    == [:future_date(march(32))]
 }
 
 test "a file with no rows delists everything" {
   var directory = started()
-  expect directory.events(2, []) == [:delisted(acme.details), :delisted(bolt.details)]
+  expect events_from(edit directory, 2, []) == [:delisted(acme.details), :delisted(bolt.details)]
 }
 
 // S1 as T1, and so on, from `first` to `last`.
@@ -175,25 +175,25 @@ fn numbered(first: Int, last: Int) -> List<Row> {
   List.filled_by(last - first + 1, n => Row("S{first + n}", "T{first + n}", "XNYS", "Company"))
 }
 
-fn directory_of(listings: Int) -> Directory { after([file_of(1, numbered(1, listings))]) }
+fn directory_of(listings: Int) -> Directory { directory_after([file_of(1, numbered(1, listings))]) }
 
-fn Directory.refusal_text(edit self, day: Int, rows: [Row]) -> Text {
-  @refusal(day, rows).map(reason => "{reason}").join("; ")
+fn rejection_text(edit directory: Directory, day: Int, rows: [Row]) -> Text {
+  reasons_against(edit directory, day, rows).map(reason => "{reason}").join("; ")
 }
 
 test "a partial export is rejected, and doesn't shut out the whole file" {
   var directory = directory_of(12_000)
-  expect directory.refusal_text(2, numbered(1, 7000))
+  expect rejection_text(edit directory, 2, numbered(1, 7000))
     == "the file would delist 5000 of 12000 listings"
 
   expect feed.due_dates(directory, march(2)) == [march(2)]
-  expect directory.events(2, numbered(1, 12_000)).is_empty()
+  expect events_from(edit directory, 2, numbered(1, 12_000)).is_empty()
   expect directory.find("T12000", march(2)) == Number.from_number(11_999)
 }
 
 fn reasons_to_leave_out(listings: Int, left_out: Int, added: Int) -> List<Reason> {
   var directory = directory_of(listings)
-  directory.refusal(2, numbered(left_out + 1, listings + added))
+  reasons_against(edit directory, 2, numbered(left_out + 1, listings + added))
 }
 
 test reasons_to_leave_out {
@@ -213,22 +213,23 @@ test reasons_to_leave_out {
 test "a listing whose id changes isn't delisted" {
   var directory = directory_of(100)
   rows = numbered(1, 100).map(row => with_new_id(row, "N{row.security_id}"))
-  expect directory.events(2, rows).count(event => event is :id_changed(_, _)) == 100
+  expect events_from(edit directory, 2, rows).count(event => event is :id_changed(_, _)) == 100
 }
 
 test "a file with no rows still delists ten listings" {
   var directory = directory_of(10)
-  expect directory.events(2, ReferenceFile.parse(file_of(2, []).to_csv()).rows).size == 10
+  expect events_from(edit directory, 2, ReferenceFile.parse(file_of(2, []).to_csv()).rows).size
+    == 10
 }
 
 test "saying that the delistings are meant lifts that reason alone, for that file alone" {
   var directory = directory_of(100)
   rows = numbered(1, 89)
   with_newcomer = rows + [Row("N1", "T100", "XNYS", "Newcomer")]
-  expect directory.refusal_text(2, with_newcomer)
+  expect rejection_text(edit directory, 2, with_newcomer)
     == "N1 can't have T100 until S100 has freed it and it has cooled; the file would delist 11 of 100 listings"
 
-  expect directory.refusal(2, with_newcomer, is_meant: true)
+  expect reasons_against(edit directory, 2, with_newcomer, is_meant: true)
     == [:ticker_taken("T100", "N1", "S100")]
 
   changes = directory.apply(file_of(2, rows), march(2), delistings_are_meant: true)
@@ -236,13 +237,16 @@ test "saying that the delistings are meant lifts that reason alone, for that fil
     == numbered(90, 100).map(row => Event.delisted(row.details))
 
   once = copy directory
-  expect directory.events(2, rows).is_empty() and directory.is_same_as(once)
-  expect directory.refusal_text(3, numbered(1, 78)) == "the file would delist 11 of 89 listings"
+  expect events_from(edit directory, 2, rows).is_empty() and are_same(directory, once)
+  expect rejection_text(edit directory, 3, numbered(1, 78))
+    == "the file would delist 11 of 89 listings"
 }
 
 test "a file for a date that has been reached, or is still to come, isn't blamed for delistings" {
   var directory = directory_of(100)
   is_meant = each(false, true)
-  expect directory.refusal(1, numbered(1, 50), is_meant) == [:rewrites_history(march(1))]
-  expect directory.refusal(32, numbered(1, 50), is_meant) == [:future_date(march(32))]
+  expect reasons_against(edit directory, 1, numbered(1, 50), is_meant)
+    == [:rewrites_history(march(1))]
+  expect reasons_against_file(edit directory, file_of(32, numbered(1, 50)), march(31), is_meant)
+    == [:future_date(march(32))]
 }

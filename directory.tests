@@ -1,6 +1,17 @@
 import codec
-import ./cooling { Calendar }
-import ./helpers { acme, bolt, file_of, march }
+import ./helpers {
+  acme, bolt, cooling_of, directory_after, file_of, march, maybe_restart, mining,
+  reasons_against_file,
+}
+
+// An IdMap has no `==`, so neither does a Directory. This reads private fields, which keeps it out
+// of helpers.tests.
+pub fn are_same(a: Directory, b: Directory) -> Bool {
+  (a.cooling, a.as_of, a.file_dates, a.numbers, a.holders)
+      == (b.cooling, b.as_of, b.file_dates, b.numbers, b.holders)
+    and a.spellings == b.spellings
+    and a.listings.values == b.listings.values
+}
 
 // Changes one listing on a day. The days since the last change had files that changed nothing.
 fn Directory.set(edit self, day: Int, security_id: SecurityId, ticker: Ticker?) -> Number {
@@ -11,33 +22,6 @@ fn Directory.set(edit self, day: Int, security_id: SecurityId, ticker: Ticker?) 
   details =
     ticker.map(each_ticker => Details { ticker: each_ticker, venue: "XNYS", name: "A name" })
   @record(@number_of(security_id), Entry { date: march(day), security_id, details })
-}
-
-// An IdMap has no `==`, so neither does a Directory.
-fn Directory.is_same_as(self, other: Directory) -> Bool {
-  (@cooling, @as_of, @file_dates, @numbers, @holders)
-      == (other.cooling, other.as_of, other.file_dates, other.numbers, other.holders)
-    and @spellings == other.spellings
-    and @listings.values == other.listings.values
-}
-
-fn Directory.changes(edit self, day: Int, rows: [Row]) -> List<Change> {
-  @apply(file_of(day, rows), today: march(31))
-}
-
-fn Directory.events(edit self, day: Int, rows: [Row]) -> List<Event> {
-  @apply(file_of(day, rows), today: march(day)).map(change => change.event)
-}
-
-// Returns why a file is rejected, and checks that it changed nothing.
-fn Directory.refusal(edit self, day: Int, rows: [Row], is_meant: Bool = false) -> List<Reason> {
-  before = copy self
-  _ = @apply(file_of(day, rows), today: march(31), delistings_are_meant: is_meant) catch e {
-    expect @is_same_as(before)
-    return e.reasons
-  }
-
-  []
 }
 
 test "a ticker leads to whoever had it on the day" {
@@ -69,18 +53,10 @@ test "a number can be stored as an integer, and still finds a delisted security"
   expect directory.listing(Number.from_number(stored + 1)) is none
 }
 
-// Tickers cool for three days, and there are no holidays.
-fn after(files: [ReferenceFile]) -> Directory {
-  var directory = Directory(Cooling { business_days: 3 })
-  for file in files {
-    _ = directory.apply(file, file.date) catch e { panic("{e}") }
-  }
-
-  directory
-}
-
 // In between, US1 left and another company had ACME.
-fn two_weeks_apart() -> Directory { after([file_of(1, [acme, bolt]), file_of(15, [bolt])]) }
+fn two_weeks_apart() -> Directory {
+  directory_after([file_of(1, [acme, bolt]), file_of(15, [bolt])])
+}
 
 test "a skipped day only has an answer if the files on both sides agree" {
   directory = two_weeks_apart()
@@ -94,14 +70,14 @@ test "a skipped day only has an answer if the files on both sides agree" {
 }
 
 test "it doesn't guess about a day before its first file" {
-  var directory = after([file_of(3, [acme])])
-  if each(false, true) { directory = directory.restarted() }
+  var directory = directory_after([file_of(3, [acme])])
+  maybe_restart(edit directory)
   expect directory.find(each("ACME", "NOPE"), march(2)) fails Unconfirmed { .. }
 }
 
 test "a first file that lists nothing is still the first file" {
-  var directory = after([file_of(1, []), file_of(2, [acme])])
-  if each(false, true) { directory = directory.restarted() }
+  var directory = directory_after([file_of(1, []), file_of(2, [acme])])
+  maybe_restart(edit directory)
   expect directory.find("ACME", march(1)) is none
   expect directory.find("ACME", march(0)) fails Unconfirmed { .. }
 }
@@ -115,10 +91,6 @@ test "a refusal names the ticker and the date" {
   expect false
 }
 
-fn Directory.restarted(self) -> Directory {
-  bytes.try_decode<Directory>(bytes.encode(self)) else panic("it was just saved")
-}
-
 fn load_hex(hex: Str) -> Directory {
   saved = codec.from_hex(hex) else panic("it's hex")
   bytes.try_decode<Directory>(saved) else panic("it was a good save")
@@ -130,11 +102,13 @@ const reshuffled: List<Row> = [
   Row("US4", "NEW", "XNYS", "New"),
 ]
 
-fn without_friday() -> Directory { after([file_of(4, [acme, bolt]), file_of(8, reshuffled)]) }
+fn without_friday() -> Directory {
+  directory_after([file_of(4, [acme, bolt]), file_of(8, reshuffled)])
+}
 
 test "a skipped Friday and its weekend stay unconfirmed, after a restart or a file that's too late" {
   var directory = without_friday()
-  if each(false, true) { directory = directory.restarted() }
+  maybe_restart(edit directory)
   if each(false, true) {
     expect directory.apply(file_of(5, [acme, bolt]), march(8)).is_empty()
   }
@@ -147,8 +121,7 @@ test "a skipped Friday and its weekend stay unconfirmed, after a restart or a fi
 test "what's unconfirmed goes by the calendar as it is now" {
   var directory = without_friday()
   day = march(each(5, 6))
-  calendar = Calendar { holidays: Set.of([march(5)]) }
-  directory.set_cooling(Cooling { business_days: 3, calendar })
+  directory.set_cooling(cooling_of(3, [march(5)]))
   expect directory.find("ACME", day) == directory.number_of("US1")
   expect directory.find("ZEN", day) is none
 
@@ -158,14 +131,15 @@ test "what's unconfirmed goes by the calendar as it is now" {
 
 test "a file that changes no listing still confirms its day and the weekend after it" {
   var directory =
-    after([file_of(4, [acme, bolt]), file_of(5, [acme, bolt]), file_of(9, reshuffled)])
-  if each(false, true) { directory = directory.restarted() }
+    directory_after([file_of(4, [acme, bolt]), file_of(5, [acme, bolt]), file_of(9, reshuffled)])
+  maybe_restart(edit directory)
   expect directory.find("ACME", march(each(5..=7))) == directory.number_of("US1")
   expect directory.find("ACME", march(8)) fails Unconfirmed { .. }
 }
 
 test "a file that's dated on a weekend confirms the rest of it, but not the Friday before" {
-  directory = after([file_of(4, [acme, bolt]), file_of(6, [bolt]), file_of(8, [acme, bolt])])
+  directory =
+    directory_after([file_of(4, [acme, bolt]), file_of(6, [bolt]), file_of(8, [acme, bolt])])
   expect directory.find("ACME", march(5)) fails Unconfirmed { .. }
   expect directory.find("ACME", march(each(6, 7))) is none
 }
@@ -173,7 +147,7 @@ test "a file that's dated on a weekend confirms the rest of it, but not the Frid
 test "a gap can run from the first date that there is to the last" {
   first = Date { year: 0, month: 1, day: 1 }
   last = Date { year: 9999, month: 12, day: 31 }
-  directory = after([
+  directory = directory_after([
     ReferenceFile { date: first, rows: [acme, bolt] },
     ReferenceFile { date: last, rows: [bolt] },
   ])
@@ -184,28 +158,25 @@ test "a gap can run from the first date that there is to the last" {
 
 fn december(day: time.Day) -> Date { Date { year: 2027, month: 12, day } }
 
-fn cooling_of(business_days: Int, holidays: [Date]) -> Cooling {
-  Cooling { business_days, calendar: Calendar { holidays: Set.of(holidays) } }
-}
-
 const next_year = Date { year: 2028, month: 1, day: 17 }
 
 // ACME is freed on Thursday the 23rd, and the 24th and the 31st are holidays.
 fn after_christmas() -> Directory {
-  var directory = Directory(cooling_of(3, [december(31), december(24)]))
-  for day in [22, 23, 27] {
-    rows: List<Row> = if day == 22 { [acme, bolt] } else { [bolt] }
-    _ = directory.apply(ReferenceFile { date: december(day), rows }, december(day))
-  }
+  files = [
+    ReferenceFile { date: december(22), rows: [acme, bolt] },
+    ReferenceFile { date: december(23), rows: [bolt] },
+    ReferenceFile { date: december(27), rows: [bolt] },
+  ]
 
-  if each(false, true) { directory.restarted() } else { directory }
+  var directory = directory_after(files, holidays: [december(31), december(24)])
+  maybe_restart(edit directory)
+  directory
 }
 
 // Returns the reasons that another company can't have ACME on the 28th.
-fn Directory.newcomer_refusal(edit self) -> List<Reason> {
-  rows: List<Row> = [bolt, Row("US3", "ACME", "XNYS", "Acme Mining")]
-  _ = @apply(ReferenceFile { date: december(28), rows }, december(28)) catch e { return e.reasons }
-  []
+fn reasons_against_newcomer(edit directory: Directory) -> List<Reason> {
+  file = ReferenceFile { date: december(28), rows: [bolt, mining] }
+  reasons_against_file(edit directory, file, today: file.date)
 }
 
 test "giving only next year's holidays, or only a period, doesn't cut a cooling short" {
@@ -215,8 +186,8 @@ test "giving only next year's holidays, or only a period, doesn't cut a cooling 
   expect directory.set_cooling(cooling) fails MissingHolidays(missing)
     and missing.dates == [december(24), december(31)]
 
-  expect directory.is_same_as(before)
-  expect directory.newcomer_refusal() == [:ticker_cooling("ACME", "US3", december(29))]
+  expect are_same(directory, before)
+  expect reasons_against_newcomer(edit directory) == [:ticker_cooling("ACME", "US3", december(29))]
 }
 
 test "the holidays that are missing are named in words" {
@@ -228,15 +199,15 @@ test "a calendar may add holidays, and one is taken away by its date" {
   var directory = after_christmas()
   holidays = [december(24), december(31), next_year]
   directory.set_cooling(cooling_of(4, holidays))
-  expect directory.newcomer_refusal() == [:ticker_cooling("ACME", "US3", december(30))]
+  expect reasons_against_newcomer(edit directory) == [:ticker_cooling("ACME", "US3", december(30))]
 
   directory.set_cooling(cooling_of(3, holidays))
   before = copy directory
   directory.remove_holiday(december(23))
-  expect directory.is_same_as(before)
+  expect are_same(directory, before)
 
   directory.remove_holiday(december(24))
-  if each(false, true) { directory = directory.restarted() }
+  maybe_restart(edit directory)
   expect directory.cooling == cooling_of(3, [december(31), next_year])
-  expect directory.newcomer_refusal().is_empty()
+  expect reasons_against_newcomer(edit directory).is_empty()
 }

@@ -1,11 +1,8 @@
 import tasks
-import ./cooling { Calendar, Cooling }
-import ./helpers { acme, bolt, file_of, march }
+import ./helpers { acme, bolt, directory_after, file_of, march, mining }
 import ./symbols { Change, Row }
 
-fn new_directory() -> Directory {
-  Directory(Cooling { business_days: 3, calendar: Calendar { holidays: Set.of([march(8)]) } })
-}
+fn new_directory() -> Directory { directory_after([], holidays: [march(8)]) }
 
 fn bytes_of(file: ReferenceFile) -> List<u8> { file.to_csv().into_bytes() }
 
@@ -116,12 +113,7 @@ fn next_march(day: time.Day) -> Date { Date { year: 2028, month: 3, day } }
 
 // The second file was applied with its own date, a year too late, as today.
 fn a_year_ahead() -> Directory {
-  var directory = new_directory()
-  for date in [march(1), next_march(2)] {
-    _ = directory.apply(ReferenceFile { date, rows: [acme] }, today: date)
-  }
-
-  directory
+  directory_after([file_of(1, [acme]), ReferenceFile { date: next_march(2), rows: [acme] }])
 }
 
 test "after a wrong date, the morning's loop fails and names both dates" with feed {
@@ -143,7 +135,6 @@ test "asking what's due fails until today catches up with the directory" {
 test "a file that comes in place of an earlier one doesn't put a trade on the wrong company"
     with feed {
   // Acme is delisted on the 2nd. Once its ticker has cooled, Acme Mining has it for two days.
-  mining = Row("US3", "ACME", "XNYS", "Acme Mining")
   Feed.publish(file_of(1, [acme, bolt]))
   for day in 3..=11 {
     Feed.publish(file_of(day, if day is 9..=10 { [bolt, mining] } else { [bolt] }))
@@ -207,7 +198,6 @@ test "a caller who means it can parse an empty file and apply it" {
 // A listing, a ticker change, a quiet day, a delisting, and a freed ticker that's used again.
 fn first_week() -> List<ReferenceFile> {
   zenith = Row("US1", "ZEN", "XNYS", "Acme")
-  mining = Row("US3", "ACME", "XNYS", "Acme Mining")
   [
     file_of(1, [acme, bolt]),
     file_of(2, [zenith, bolt]),

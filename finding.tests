@@ -1,15 +1,15 @@
-import ./helpers { bolt, file_of, march }
+import ./helpers { bolt, changes_from, directory_after, file_of, march, maybe_restart, number }
 
 const four_spellings: List<Text> = ["BRK.B", "BRK B", "BRK/B", "BRK-B"]
 
 fn berkshire(ticker: Ticker) -> Row { Row("US1", ticker, "XNYS", "Berkshire") }
 fn brickworks(ticker: Ticker) -> Row { Row("US3", ticker, "XNYS", "Brickworks") }
-fn number(n: u64) -> Number { Number.from_number(n) }
 
 // On the 1st, Berkshire is BRK.B and number 0, and Bolt is number 1.
 fn with_class_b(later: [ReferenceFile]) -> Directory {
-  directory = after([file_of(1, [berkshire("BRK.B"), bolt])] + later)
-  if each(false, true) { directory.restarted() } else { directory }
+  var directory = directory_after([file_of(1, [berkshire("BRK.B"), bolt])] + later)
+  maybe_restart(edit directory)
+  directory
 }
 
 // What was saved for `with_class_b([])`, when only the venue's own spelling was found.
@@ -44,7 +44,7 @@ test "another spelling follows the ticker from one company to the next" {
 
 test "a new spelling from the venue is still a ticker change" {
   var directory = with_class_b([])
-  expect directory.changes(2, [berkshire("BRK-B"), bolt])
+  expect changes_from(edit directory, 2, [berkshire("BRK-B"), bolt])
     == [Change { number: number(0), security_id: "US1", event: :ticker_changed("BRK.B", "BRK-B") }]
 
   expect directory.history_of(number(0)).filter_map(entry => entry.details?.ticker)
@@ -102,7 +102,7 @@ test "two companies whose tickers are alike each keep their own, and a third spe
   directory = if each(false, true) {
     load_hex(old_with_look_alikes)
   } else {
-    after([file_of(1, look_alikes)])
+    directory_after([file_of(1, look_alikes)])
   }
 
   expect directory.find("BRK.B", march(1)) == number(0)
@@ -122,8 +122,11 @@ test "a look-alike that's listed during a gap leaves only the exact spelling con
 }
 
 test "two files that each leave a spelling open don't agree on nobody" {
-  directory =
-    after([file_of(each(1, 2), [bolt]), file_of(8, look_alikes), file_of(15, look_alikes)])
+  directory = directory_after([
+    file_of(each(1, 2), [bolt]),
+    file_of(8, look_alikes),
+    file_of(15, look_alikes),
+  ])
   expect directory.find("BRK/B", march(each(3, 9))) fails Unconfirmed { .. }
 }
 
@@ -148,12 +151,13 @@ test "a freed ticker doesn't lead to a look-alike company until it has cooled" {
 }
 
 test "when one of two look-alikes leaves, its reports don't land on the other" {
-  var directory = after([file_of(1, look_alikes), file_of(2, [bolt, brickworks("BRK-B")])])
+  var directory =
+    directory_after([file_of(1, look_alikes), file_of(2, [bolt, brickworks("BRK-B")])])
   expect directory.find("BRK.B", march(2)) fails Unconfirmed { .. }
 
   // Nor does it matter what became of the ticker afterwards.
-  _ = directory.changes(3, look_alikes)
-  _ = directory.changes(4, [bolt])
+  _ = changes_from(edit directory, 3, look_alikes)
+  _ = changes_from(edit directory, 4, [bolt])
   expect directory.find("BRK.B", march(2)) fails Unconfirmed { .. }
 }
 
@@ -176,7 +180,7 @@ const x_dot_a = Row("US1", "X.A", "XNYS", "Class A")
 const x_dash_a = Row("US3", "X-A", "XNYS", "Preferred A")
 
 test "a spelling that could mean two companies isn't blamed on a missing file" {
-  directory = after([file_of(1, [x_dot_a, x_dash_a]), file_of(2, [x_dash_a])])
+  directory = directory_after([file_of(1, [x_dot_a, x_dash_a]), file_of(2, [x_dash_a])])
   expect directory.words_for("X/A", march(1)) == "X/A could mean two companies on 2027-03-01"
   expect directory.words_for("X.A", march(2)) == "X.A could mean two companies on 2027-03-02"
   expect directory.words_for("X/A", march(-2)) == "no file confirms who had X/A on 2027-02-26"
@@ -184,16 +188,16 @@ test "a spelling that could mean two companies isn't blamed on a missing file" {
 
 test "on a skipped day, a spelling could mean two companies only if the earlier file says so" {
   both = [x_dot_a, x_dash_a]
-  expect after([file_of(1, both), file_of(3, both)]).words_for("X/A", march(2))
+  expect directory_after([file_of(1, both), file_of(3, both)]).words_for("X/A", march(2))
     == "X/A could mean two companies on 2027-03-02"
 
-  expect after([file_of(1, [x_dot_a]), file_of(3, both)]).words_for("X/A", march(2))
+  expect directory_after([file_of(1, [x_dot_a]), file_of(3, both)]).words_for("X/A", march(2))
     == "no file confirms who had X/A on 2027-03-02"
 }
 
 test "a program can tell the two causes apart" {
-  var directory = after([file_of(1, [x_dot_a, x_dash_a]), file_of(3, [])])
-  if each(false, true) { directory = directory.restarted() }
+  var directory = directory_after([file_of(1, [x_dot_a, x_dash_a]), file_of(3, [])])
+  maybe_restart(edit directory)
   expect directory.find("X/A", march(each(1, 2))) fails Unconfirmed { cause: :two_companies, .. }
   expect directory.find("X.A", march(each(0, 2))) fails Unconfirmed { cause: :no_file, .. }
 }

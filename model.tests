@@ -1,9 +1,8 @@
 // Compares the package with a slow model that's written from the spec, and that keeps nothing but
 // the files that were accepted and each company's ids. Its days are numbers, and day 1 is a Monday.
 
-import bytes
 import time { Date }
-import ./helpers { file_of, march, with_new_id }
+import ./helpers { file_of, march, restarted, with_new_id }
 import ./symbols {
   Calendar, Change, Cooling, Directory, Entry, Event, Number, Reason, Row, Ticker, Unconfirmed,
 }
@@ -459,10 +458,7 @@ fn compare(first_cooling: ModelCooling, steps: [Step]) {
       }
     }
 
-    if step.restarts {
-      directory =
-        bytes.try_decode<Directory>(bytes.encode(directory)) else panic("it was just saved")
-    }
+    if step.restarts { directory = restarted(directory) }
 
     file = model.next_file(step)
     today = file.day + step.days_late

@@ -1,6 +1,4 @@
-import ./cooling { Cooling }
-import ./directory { Directory }
-import ./helpers { acme, bolt, file_of, march }
+import ./helpers { acme, bolt, directory_after, file_of, march }
 
 const top = "date,2027-03-01\nsecurity_id,ticker,venue,name\n"
 const sample = top + "US1,ACME,XNYS,\"Acme, Inc.\"\nUS2,BRK B,XNAS,Société Brick\nend,2\n"
@@ -92,8 +90,7 @@ test "each mistyped heading is named, along with the file's other flaws" {
 }
 
 fn number_under(heading: Str) -> u64? {
-  var directory = Directory(Cooling { business_days: 3 })
-  _ = directory.apply(file_of(1, [acme]), march(1))
+  var directory = directory_after([file_of(1, [acme])])
   _ = directory.apply(ReferenceFile.parse(with_heading(heading)), march(2))
   directory.number_of("US9").map(number => number.number())
 }

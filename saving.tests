@@ -1,31 +1,27 @@
 import codec
-import ./cooling { Calendar }
-import ./helpers { acme, bolt, file_of, march, with_new_id }
+import ./helpers {
+  acme, bolt, directory_after, file_of, march, maybe_restart, mining, restarted, with_new_id,
+}
 
 // ACME has changed hands, BOLT is cooling, and the last file brought no changes.
 fn busy() -> Directory {
-  calendar = Calendar { holidays: Set.of([march(26)]) }
-  var directory = Directory(Cooling { business_days: 3, calendar })
-  mining = Row("US3", "ACME", "XNYS", "Acme Mining")
   zenith = Row("US1", "ZEN", "XNYS", "Acme")
-  for file in [
+  files = [
     file_of(1, [bolt, acme]),
     file_of(2, [zenith, bolt]),
     file_of(8, [mining, zenith]),
     file_of(9, [mining, zenith]),
-  ] {
-    _ = directory.apply(file, file.date) catch e { panic("{e}") }
-  }
+  ]
 
-  directory
+  directory_after(files, holidays: [march(26)])
 }
 
 fn load(saved: [u8]) -> Directory? { bytes.try_decode<Directory>(saved) }
 
 test "a loaded directory is the same, and carries on as the saved one would" {
   var directory = busy()
-  var loaded = load(bytes.encode(directory)) else panic("it was just saved")
-  expect loaded.is_same_as(directory)
+  var loaded = restarted(directory)
+  expect are_same(loaded, directory)
 
   newcomer = [Row("US4", "BOLT", "XNAS", "Bolt Two")]
   expect loaded.apply(file_of(10, newcomer), march(10)) fails Rejected { .. }
@@ -46,7 +42,7 @@ test "a directory that the first version saved still loads" {
   saved = codec.from_hex(first_version) else panic("it's hex")
   var expected = busy()
   expected.file_dates = march(1).through(march(9))
-  expect load(saved) is some(loaded) and loaded.is_same_as(expected)
+  expect load(saved) is some(loaded) and are_same(loaded, expected)
 }
 
 // What was saved before saves had their files' dates: with no file, and after empty ones on the 1st
@@ -67,7 +63,7 @@ test "an old save counts as having had every day's file, and only a later gap is
   expect loaded.find("ACME", Date { year: 2027, month: 2, day: 26 }) fails Unconfirmed { .. }
 
   _ = loaded.apply(file_of(17, [Row("US2", "BLT", "XNAS", "Bolt")]), march(17))
-  if each(false, true) { loaded = loaded.restarted() }
+  maybe_restart(edit loaded)
   expect loaded.find("BOLT", march(16)) fails Unconfirmed { .. }
   expect loaded.find("ACME", march(9)) == loaded.number_of("US1")
 }
@@ -107,7 +103,7 @@ test "a save that has a blank name still loads, and the next file can correct it
 
 test "a directory that has had no file can be saved" {
   directory = Directory(Cooling { business_days: 3 })
-  expect load(bytes.encode(directory)) is some(loaded) and loaded.is_same_as(directory)
+  expect load(bytes.encode(directory)) is some(loaded) and are_same(loaded, directory)
 }
 
 test "a save that's cut short isn't loaded" {

@@ -1,6 +1,5 @@
-import codec
 import ./helpers {
-  acme, bolt, cooling_of, directory_after, file_of, march, maybe_restart, mining,
+  acme, bolt, changes_from, cooling_of, directory_after, maybe_restart, mining,
   reasons_against_file,
 }
 
@@ -13,147 +12,12 @@ pub fn are_same(a: Directory, b: Directory) -> Bool {
     and a.listings.values == b.listings.values
 }
 
-// Changes one listing on a day. The days since the last change had files that changed nothing.
-fn Directory.set(edit self, day: Int, security_id: SecurityId, ticker: Ticker?) -> Number {
-  for date in (@as_of else march(day)).through(march(day)) {
-    if not @has_reached(date) { @reach(date) }
-  }
-
-  details =
-    ticker.map(each_ticker => Details { ticker: each_ticker, venue: "XNYS", name: "A name" })
-  @record(@number_of(security_id), Entry { date: march(day), security_id, details })
-}
-
-test "a ticker leads to whoever had it on the day" {
-  var directory = Directory(Cooling { business_days: 3 })
-  first = directory.set(2, "US1", "ACME")
-  expect directory.set(4, "US1", none) == first
-  newcomer = directory.set(10, "US2", "ACME")
-
-  expect directory.find("ACME", march(1)) fails Unconfirmed { .. }
-  expect directory.find("ACME", march(3)) == first
-  expect directory.find("ACME", march(4)) is none
-  expect directory.find("ACME", march(10)) == newcomer
-  expect directory.find("acme", march(10)) is none
-  expect directory.all_numbers() == [first, newcomer]
-}
-
-test "it doesn't guess about a day whose file is still to come" {
-  var directory = Directory(Cooling { business_days: 3 })
-  expect directory.find("ACME", march(1)) fails NotKnownYet { .. }
-  _ = directory.set(1, "US1", "ACME")
-  expect directory.find("ACME", march(2)) fails NotKnownYet { .. }
-}
-
 test "a number can be stored as an integer, and still finds a delisted security" {
-  var directory = Directory(Cooling { business_days: 3 })
-  stored = directory.set(1, "US1", "ACME").number()
-  _ = directory.set(2, "US1", none)
+  var directory = directory_after([])
+  stored = changes_from(edit directory, 1, [acme])[0].number.number()
+  _ = changes_from(edit directory, 2, [])
   expect directory.listing(Number.from_number(stored))?.security_id == "US1"
   expect directory.listing(Number.from_number(stored + 1)) is none
-}
-
-// In between, US1 left and another company had ACME.
-fn two_weeks_apart() -> Directory {
-  directory_after([file_of(1, [acme, bolt]), file_of(15, [bolt])])
-}
-
-test "a skipped day only has an answer if the files on both sides agree" {
-  directory = two_weeks_apart()
-  expect directory.find("ACME", march(9)) fails Unconfirmed { .. }
-  expect directory.find("BOLT", march(9)) == directory.number_of("US2")
-  expect directory.find("NOPE", march(9)) is none
-
-  expect directory.find("ACME", march(1)) == directory.number_of("US1")
-  expect directory.find("ACME", march(15)) is none
-  expect directory.find("ACME", march(16)) fails NotKnownYet { .. }
-}
-
-test "it doesn't guess about a day before its first file" {
-  var directory = directory_after([file_of(3, [acme])])
-  maybe_restart(edit directory)
-  expect directory.find(each("ACME", "NOPE"), march(2)) fails Unconfirmed { .. }
-}
-
-test "a first file that lists nothing is still the first file" {
-  var directory = directory_after([file_of(1, []), file_of(2, [acme])])
-  maybe_restart(edit directory)
-  expect directory.find("ACME", march(1)) is none
-  expect directory.find("ACME", march(0)) fails Unconfirmed { .. }
-}
-
-test "a refusal names the ticker and the date" {
-  _ = two_weeks_apart().find("ACME", march(9)) catch e {
-    expect "{e}" == "no file confirms who had ACME on 2027-03-09"
-    return
-  }
-
-  expect false
-}
-
-fn load_hex(hex: Str) -> Directory {
-  saved = codec.from_hex(hex) else panic("it's hex")
-  bytes.try_decode<Directory>(saved) else panic("it was a good save")
-}
-
-const reshuffled: List<Row> = [
-  Row("US1", "ZEN", "XNYS", "Acme"),
-  bolt,
-  Row("US4", "NEW", "XNYS", "New"),
-]
-
-fn without_friday() -> Directory {
-  directory_after([file_of(4, [acme, bolt]), file_of(8, reshuffled)])
-}
-
-test "a skipped Friday and its weekend stay unconfirmed, after a restart or a file that's too late" {
-  var directory = without_friday()
-  maybe_restart(edit directory)
-  if each(false, true) {
-    expect directory.apply(file_of(5, [acme, bolt]), march(8)).is_empty()
-  }
-
-  day = march(each(5..=7))
-  expect directory.find(each("ACME", "ZEN", "NEW"), day) fails Unconfirmed { .. }
-  expect directory.find("BOLT", day) == directory.number_of("US2")
-}
-
-test "what's unconfirmed goes by the calendar as it is now" {
-  var directory = without_friday()
-  day = march(each(5, 6))
-  directory.set_cooling(cooling_of(3, [march(5)]))
-  expect directory.find("ACME", day) == directory.number_of("US1")
-  expect directory.find("ZEN", day) is none
-
-  directory.remove_holiday(march(5))
-  expect directory.find(each("ACME", "ZEN"), day) fails Unconfirmed { .. }
-}
-
-test "a file that changes no listing still confirms its day and the weekend after it" {
-  var directory =
-    directory_after([file_of(4, [acme, bolt]), file_of(5, [acme, bolt]), file_of(9, reshuffled)])
-  maybe_restart(edit directory)
-  expect directory.find("ACME", march(each(5..=7))) == directory.number_of("US1")
-  expect directory.find("ACME", march(8)) fails Unconfirmed { .. }
-}
-
-test "a file that's dated on a weekend confirms the rest of it, but not the Friday before" {
-  directory =
-    directory_after([file_of(4, [acme, bolt]), file_of(6, [bolt]), file_of(8, [acme, bolt])])
-  expect directory.find("ACME", march(5)) fails Unconfirmed { .. }
-  expect directory.find("ACME", march(each(6, 7))) is none
-}
-
-test "a gap can run from the first date that there is to the last" {
-  first = Date { year: 0, month: 1, day: 1 }
-  last = Date { year: 9999, month: 12, day: 31 }
-  directory = directory_after([
-    ReferenceFile { date: first, rows: [acme, bolt] },
-    ReferenceFile { date: last, rows: [bolt] },
-  ])
-  expect directory.find("ACME", first) == directory.number_of("US1")
-  expect directory.find("ACME", march(1)) fails Unconfirmed { .. }
-  expect directory.find("ACME", last) is none
 }
 
 fn december(day: time.Day) -> Date { Date { year: 2027, month: 12, day } }

@@ -1,6 +1,6 @@
 import ./helpers {
   acme, bolt, changes_from, directory_after, events_from, file_of, march, maybe_restart, mining,
-  reasons_against, restarted, with_new_id,
+  number, reasons_against, restarted, with_new_id,
 }
 
 const zen = Row("US1", "ZEN", "XNYS", "Zenith")
@@ -12,7 +12,7 @@ fn monday() -> Directory { directory_after([file_of(1, [acme, bolt])]) }
 // Acme after a reverse split.
 const split = with_new_id(acme, "US9")
 const split_unlinked = Row("US9", "ACME", "XNYS", "Acme")
-const acme_number = Number.from_number(0)
+const acme_number = number(0)
 
 fn acme_changes(security_id: SecurityId, events: [Event]) -> List<Change> {
   events.map(event => Change { number: acme_number, security_id, event })
@@ -72,7 +72,7 @@ test "a new id is reported before the other changes, and the old ticker cools" {
   rows = [zenith, bolt, mining]
   expect reasons_against(edit directory, 4, rows) == [:ticker_cooling("ACME", "US3", march(5))]
   _ = changes_from(edit directory, 5, rows)
-  expect directory.find("ACME", march(5)) == Number.from_number(2)
+  expect directory.find("ACME", march(5)) == number(2)
 }
 
 test "a new id doesn't give a listing another's ticker" {
@@ -166,9 +166,8 @@ test "a previous id that's the row's own, or that no listing has had, says nothi
   var directory = monday()
   listed = with_new_id(newcomer, "US9")
   rows = [Row { ..acme, previous_id: "US1" }, bolt, listed]
-  expect directory.apply(file_of(2, rows), march(2)) == [
-    Change { number: Number.from_number(2), security_id: "US9", event: :listed(listed.details) },
-  ]
+  expect directory.apply(file_of(2, rows), march(2))
+    == [Change { number: number(2), security_id: "US9", event: :listed(listed.details) }]
   expect directory.number_of("US7") is none
   expect events_from(edit directory, 3, rows).is_empty()
 }

@@ -1,7 +1,8 @@
-import codec
 import ./helpers {
-  acme, bolt, directory_after, file_of, march, maybe_restart, mining, restarted, with_new_id,
+  acme, bolt, directory_after, events_from, file_of, march, maybe_restart, mining, restarted,
+  with_new_id,
 }
+import ./old_saves { load_hex }
 
 // ACME has changed hands, BOLT is cooling, and the last file brought no changes.
 fn busy() -> Directory {
@@ -29,36 +30,14 @@ test "a loaded directory is the same, and carries on as the saved one would" {
     == directory.apply(file_of(11, newcomer), march(11))
 }
 
-// What the first version of the package saved for `busy()`. Don't write it again with a later one.
-const first_version = [
-  "83530ee85eff9e1996518294719ea9038162816119a751a503501d766bc375822b08c2aa198e5183661bdf3064f5",
-  "44584e415344426f6c7444424f4c540043555332822b08c2aa198e5183661bdf3064f544584e59534441636d6544",
-  "41434d450143555331822b08c2aa198f5183661bdf3064f544584e59534441636d65435a454e0143555331822b08",
-  "c2aa199551e00043555332822b08c2aa19955183661bdf3064f544584e59534b41636d65204d696e696e67444143",
-  "4d450243555333",
-].join("")
-
 test "a directory that the first version saved still loads" {
-  saved = codec.from_hex(first_version) else panic("it's hex")
   var expected = busy()
   expected.file_dates = march(1).through(march(9))
-  expect load(saved) is some(loaded) and are_same(loaded, expected)
+  expect are_same(load_hex(old_saves.first_version), expected)
 }
 
-// What was saved before saves had their files' dates: with no file, and after empty ones on the 1st
-// and the 3rd.
-const old_with_no_file = "83530ee85eff9ee08294719ea9038162816060"
-const old_with_no_listing = "83530ee85eff9e1990518294719ea9038162816060"
-
-// What was saved then for `two_weeks_apart()`.
-const old_with_gap = [
-  "83530ee85eff9e199c518294719ea90381628160a303501d766bc375822b08c2aa198e5183661bdf3064f544584e",
-  "59534441636d654441434d450043555331822b08c2aa198e5183661bdf3064f544584e415344426f6c7444424f4c",
-  "540143555332822b08c2aa199c51e00043555331",
-].join("")
-
 test "an old save counts as having had every day's file, and only a later gap is unconfirmed" {
-  var loaded = load_hex(old_with_gap)
+  var loaded = load_hex(old_saves.with_gap)
   expect loaded.find("ACME", march(9)) == loaded.number_of("US1")
   expect loaded.find("ACME", Date { year: 2027, month: 2, day: 26 }) fails Unconfirmed { .. }
 
@@ -69,36 +48,21 @@ test "an old save counts as having had every day's file, and only a later gap is
 }
 
 test "an old save with no history has had no file but its latest" {
-  expect load_hex(old_with_no_file).file_dates.is_empty()
-  expect load_hex(old_with_no_listing).file_dates == [march(3)]
+  expect load_hex(old_saves.with_no_file).file_dates.is_empty()
+  expect load_hex(old_saves.with_no_listing).file_dates == [march(3)]
 }
 
-// What was saved after a file for the 1st, before a listing's id could change.
-const old_with_fixed_ids = [
-  "84530ee85e127fff9e198e518294719ea9038162816061198e51a203501d766bc375822b08c2aa198e5183661bdf",
-  "3064f544584e59534441636d654441434d450043555331822b08c2aa198e5183661bdf3064f544584e415344426f",
-  "6c7444424f4c540143555332",
-].join("")
-
 test "an id can change after an old save, and the files around a gap still agree" {
-  var loaded = load_hex(old_with_fixed_ids)
+  var loaded = load_hex(old_saves.with_fixed_ids)
   _ = loaded.apply(file_of(8, [with_new_id(acme, "US9"), bolt]), march(8))
   number = Number.from_number(0)
   expect loaded.find("ACME", march(3)) == number
   expect loaded.listing(number)?.security_id_on(march(3)) == "US1"
 }
 
-// What an early version saved on the 1st, for a listing whose name was only a no-break space.
-const blank_name = [
-  "83530ee85eff9e198e518294719ea90381628160a103501d766bc375822b08c2aa198e5183661bdf3064f544584e",
-  "595342c2a04441434d450043555331",
-].join("")
-
 test "a save that has a blank name still loads, and the next file can correct it" {
-  saved = codec.from_hex(blank_name) else panic("it's hex")
-  var loaded = load(saved) else panic("it was a good save")
-  expect loaded.apply(file_of(2, [acme]), march(2)).map(change => change.event)
-    == [:renamed("\u{a0}", "Acme")]
+  var loaded = load_hex(old_saves.blank_name)
+  expect events_from(edit loaded, 2, [acme]) == [:renamed("\u{a0}", "Acme")]
 }
 
 test "a directory that has had no file can be saved" {

@@ -1,7 +1,7 @@
 import ./feed
 import ./helpers {
-  acme, bolt, cooling_of, directory_after, events_from, file_of, march, mining, reasons_against,
-  reasons_against_file, with_new_id,
+  acme, bolt, changes_from, cooling_of, directory_after, events_from, file_of, march, mining,
+  number, reasons_against, reasons_against_file, rejection_text, with_new_id,
 }
 
 // It has Acme and Bolt as of Monday the 1st. Tickers cool for three days, and the 8th is a holiday.
@@ -38,6 +38,13 @@ test "a move to another venue is reported by itself" {
   expect events_from(edit directory, 2, [Row("US1", "ACME", "XNAS", "Acme"), bolt])
       .map(event => "{event}")
     == ["moved from XNYS to XNAS"]
+}
+
+test "a security that comes back under a new name is only reported as listed" {
+  var directory = directory_after([file_of(1, [acme, bolt]), file_of(2, [bolt])])
+  changes = changes_from(edit directory, 3, [bolt, Row { ..mining, security_id: "US1" }])
+  expect changes.map(change => "{change.event}") == ["listed as ACME (Acme Mining)"]
+  expect changes[0].number == number(0)
 }
 
 test "a freed ticker is refused until it has cooled, over a weekend and a holiday" {
@@ -130,7 +137,7 @@ test "a rejection gives every conflict, and applies none of the good rows" {
     Row("US4", "COG", "XNYS", "Cog"),
     Row("US5", "COG", "XNAS", "Cogent"),
   ]
-  expect "{Rejected { reasons: reasons_against(edit directory, 3, rows) }}"
+  expect rejection_text(edit directory, 3, rows)
     == "US4 and US5 both claim COG; US3 can't have ACME, which is cooling until 2027-03-05"
 }
 
@@ -148,6 +155,14 @@ test "another file for the same day, or for a day that was skipped, can't rewrit
   expect reasons_against(edit directory, 1, [acme]) == [:rewrites_history(march(1))]
   _ = events_from(edit directory, 3, [bolt])
   expect reasons_against(edit directory, 2, [bolt]) == [:rewrites_history(march(2))]
+}
+
+test "a listing that a file left out can't be put back until the next day" {
+  var directory = directory_after([file_of(1, [acme, bolt]), file_of(2, [bolt])])
+  expect reasons_against(edit directory, 2, [acme, bolt]) == [:rewrites_history(march(2))]
+  _ = changes_from(edit directory, 3, [acme, bolt])
+  expect directory.find("ACME", march(3)) == number(0)
+  expect directory.find("ACME", march(2)) is none
 }
 
 test "a file for a date that has been reached is also told of its duplicates" {
@@ -176,10 +191,6 @@ fn numbered(first: Int, last: Int) -> List<Row> {
 }
 
 fn directory_of(listings: Int) -> Directory { directory_after([file_of(1, numbered(1, listings))]) }
-
-fn rejection_text(edit directory: Directory, day: Int, rows: [Row]) -> Text {
-  reasons_against(edit directory, day, rows).map(reason => "{reason}").join("; ")
-}
 
 test "a partial export is rejected, and doesn't shut out the whole file" {
   var directory = directory_of(12_000)
@@ -249,4 +260,23 @@ test "a file for a date that has been reached, or is still to come, isn't blamed
     == [:rewrites_history(march(1))]
   expect reasons_against_file(edit directory, file_of(32, numbered(1, 50)), march(31), is_meant)
     == [:future_date(march(32))]
+}
+
+test "a mass delisting is counted in spite of the file's conflicts, and comes after them" {
+  var directory = directory_of(30)
+  rows = numbered(1, 18) + numbered(1, 1) + [
+    Row("S30", "T30", "XNYS", "Company", previous_id: "S29"),
+    Row("N1", "T28", "XNYS", "Newcomer"),
+  ]
+
+  expect rejection_text(edit directory, 2, rows)
+    == [
+      "S1 has more than one row",
+      "S30 and its previous id S29 belong to different listings",
+      "N1 can't have T28 until S28 has freed it and it has cooled",
+      "the file would delist 11 of 30 listings",
+    ].join("; ")
+
+  reasons = reasons_against(edit directory, 2, rows)
+  expect reasons_against(edit directory, 2, rows, is_meant: true) == reasons[..3]
 }

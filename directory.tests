@@ -1,5 +1,6 @@
+import ./feed
 import ./helpers {
-  acme, bolt, changes_from, cooling_of, directory_after, maybe_restart, mining,
+  acme, bolt, changes_from, cooling_of, directory_after, file_of, march, maybe_restart, mining,
   reasons_against_file,
 }
 
@@ -74,4 +75,14 @@ test "a calendar may add holidays, and one is taken away by its date" {
   maybe_restart(edit directory)
   expect directory.cooling == cooling_of(3, [december(31), next_year])
   expect reasons_against_newcomer(edit directory).is_empty()
+}
+
+test "a holiday on a weekend has to be kept too, and a day that stops being one is due" {
+  var directory = directory_after([file_of(1, [acme])], holidays: [march(2), march(6)])
+  expect feed.due_dates(directory, march(3)) == [march(3)]
+  expect directory.set_cooling(cooling_of(3, [march(2)])) fails MissingHolidays(missing)
+    and missing.dates == [march(6)]
+
+  directory.remove_holiday(march(2))
+  expect feed.due_dates(directory, march(3)) == [march(2), march(3)]
 }

@@ -1,5 +1,6 @@
 import ./helpers {
-  acme, bolt, changes_from, cooling_of, directory_after, file_of, march, maybe_restart, number,
+  acme, bolt, changes_from, cooling_of, directory_after, events_from, file_of, march, maybe_restart,
+  number, rejection_text,
 }
 import ./old_saves { load_hex }
 
@@ -318,4 +319,25 @@ test "a program can tell the two causes apart" {
   maybe_restart(edit directory)
   expect directory.find("X/A", march(each(1, 2))) fails Unconfirmed { cause: :two_companies, .. }
   expect directory.find("X.A", march(each(0, 2))) fails Unconfirmed { cause: :no_file, .. }
+}
+
+test "a ticker that's freed twice cools twice, and a lookup goes by the spell before its date" {
+  var directory = directory_after([])
+  for day in [1, 2, 3, 4, 5, 8, 9] {
+    rows: List<Row> = if day is 1 | 8 { [x_dot_a, x_dash_a] } else { [x_dash_a] }
+    _ = changes_from(edit directory, day, rows)
+  }
+
+  if each(false, true) {
+    rows = [x_dash_a, Row("US4", "X.A", "XNYS", "Newcomer")]
+    expect rejection_text(edit directory, 10, rows)
+      == "US4 can't have X.A, which is cooling until 2027-03-12"
+
+    expect events_from(edit directory, 12, rows) == [:listed(rows[1].details)]
+  }
+
+  expect directory.words_for("X/A", march(4)) == "X/A could mean two companies on 2027-03-04"
+  expect directory.words_for("X/A", march(9)) == "X/A could mean two companies on 2027-03-09"
+  expect directory.find("X/A", march(5)) == number(1)
+  expect directory.find("X.A", march(8)) == number(0)
 }

@@ -6,7 +6,7 @@ import ./cooling { Calendar, Cooling }
 import ./directory { Change, Directory, Event, Number, are_same }
 import ./listing { SecurityId }
 import ./reference { ReferenceFile, Row }
-import ./rejection { Reason }
+import ./rejection { Reason, Rejected }
 
 // A day of March 2027, which begins on a Monday. A larger number runs on into the months after.
 pub fn march(day: Int) -> Date {
@@ -76,6 +76,10 @@ pub fn reasons_against(
   is_meant: Bool = false,
 ) -> List<Reason> {
   reasons_against_file(edit directory, file_of(day, rows), march(day), is_meant)
+}
+
+pub fn rejection_text(edit directory: Directory, day: Int, rows: [Row]) -> Text {
+  "{Rejected { reasons: reasons_against(edit directory, day, rows) }}"
 }
 
 pub fn restarted(directory: Directory) -> Directory {

@@ -1,6 +1,7 @@
+import ./feed
 import ./helpers {
-  acme, bolt, directory_after, events_from, file_of, march, maybe_restart, mining, restarted,
-  with_new_id,
+  acme, bolt, changes_from, directory_after, events_from, file_of, march, maybe_restart, mining,
+  number, rejection_text, restarted, with_new_id,
 }
 import ./old_saves { load_hex }
 
@@ -28,6 +29,44 @@ test "a loaded directory is the same, and carries on as the saved one would" {
   expect loaded.apply(file_of(10, newcomer), march(10)) fails Rejected { .. }
   expect loaded.apply(file_of(11, newcomer), march(11))
     == directory.apply(file_of(11, newcomer), march(11))
+}
+
+test "only a save keeps the numbers that a file gave out" {
+  cog = Row("US3", "COG", "XNYS", "Cog")
+  var directory = directory_after([file_of(1, [acme])])
+  var from_the_1st = restarted(directory)
+  expect changes_from(edit directory, 2, [acme, bolt, cog]).map(change => change.number)
+    == [number(1), number(2)]
+
+  var from_the_2nd = restarted(directory)
+  expect changes_from(edit from_the_2nd, 2, [acme, cog, bolt]).is_empty()
+  expect from_the_2nd.number_of("US2") == number(1) and from_the_2nd.number_of("US3") == number(2)
+
+  _ = changes_from(edit from_the_1st, 2, [acme, cog, bolt])
+  expect from_the_1st.number_of("US3") == number(1) and from_the_1st.number_of("US2") == number(2)
+}
+
+test "going back to a save undoes a file that a wrong today let in" {
+  var directory = directory_after([file_of(1, [acme])])
+  var loaded = restarted(directory)
+  mistyped = Date { year: 2028, month: 3, day: 2 }
+  _ = directory.apply(ReferenceFile { date: mistyped, rows: [acme] }, today: mistyped)
+  expect rejection_text(edit directory, 2, [acme, bolt])
+    == "the file disagrees with what the directory already has for 2027-03-02"
+
+  expect feed.due_dates(loaded, march(2)) == [march(2)]
+  expect changes_from(edit loaded, 2, [acme, bolt])
+    == [Change { number: number(1), security_id: "US2", event: :listed(bolt.details) }]
+}
+
+test "a name keeps its line break, in a change and through a restart" {
+  var directory = directory_after([file_of(1, [bolt])])
+  text = "date,2027-03-02\nsecurity_id,ticker,venue,name\nUS2,BOLT,XNAS,\"Bolt\nGroup\"\nend,1\n"
+  expect events_from(edit directory, 2, ReferenceFile.parse(text).rows).map(event => "{event}")
+    == ["renamed from Bolt to Bolt\nGroup"]
+
+  loaded = restarted(directory)
+  expect loaded.details_of(number(0), march(2))?.name == "Bolt\nGroup"
 }
 
 test "a directory that the first version saved still loads" {

@@ -133,27 +133,12 @@ pub fn Directory.apply(
   }
 
   updates = @diff(file)
-  if not delistings_are_meant { reasons += @mass_delisting(file, updates) }
+  if not delistings_are_meant { reasons += @reasons_against_delistings(file, updates) }
   if not reasons.is_empty() { fail Rejected { reasons } }
 
   changes = @advance(file, updates)
   proof delists_those_left_out(old self, self, file)
   changes
-}
-
-// Returns a reason if a file's updates would delist too many listings. New ones don't offset that.
-fn Directory.mass_delisting(self, file: ReferenceFile, updates: [Update]) -> List<Reason> {
-  proved require not @has_reached(file.date)
-  proved require updates.count(update => update.entry.details is none) == @count_left_out(file)
-
-  claim result.is_empty() == not @delists_too_many(file)
-  claim every reason: Reason { result.has(reason) == @is_reason_to_doubt(file, reason) }
-
-  delisted = updates.count(update => update.entry.details is none)
-  if delisted <= 10 { return [] }
-  live = @listings.ids().count(number => @details_of(number, file.date) is not none)
-  proof counts_live_on(self, file.date)
-  if delisted * 10 > live { [:mass_delisting(delisted, live)] } else { [] }
 }
 
 // Makes the directory agree with a file that has no conflicts.
@@ -218,11 +203,13 @@ fn Directory.advance(edit self, file: ReferenceFile, updates: [Update]) -> List<
 // A listing's next entry. A new listing has no number yet.
 data Update { number: Number?, entry: Entry }
 
+fn Update.is_delisting(self) -> Bool { @entry.details is none }
+
 // Returns the rows that differ from the directory on the file's date, and then the delistings.
 fn Directory.diff(self, file: ReferenceFile) -> List<Update> {
   claim result.is_empty() == @agrees_with(file)
   claim @is_diff(file, result)
-  claim result.count(update => update.entry.details is none) == @count_left_out(file)
+  claim result.count(update => update.is_delisting()) == @count_left_out(file)
 
   date = file.date
   var updates = List<Update>(), in_file = Set<Number>()
@@ -253,7 +240,7 @@ fn Directory.diff(self, file: ReferenceFile) -> List<Update> {
   for at, number in numbers {
     invariant every update in updates { @calls_for(file, update) }
     invariant every update in updates {
-      update.entry.details is not none or any done in numbers[..at] { update.number == done }
+      not update.is_delisting() or any done in numbers[..at] { update.number == done }
     }
 
     invariant if are_distinct(file.rows) { has_each_id_once(updates) }
@@ -414,33 +401,8 @@ pub spec fn Directory.is_reason_to_reject(
     } else {
       (any row in file.rows {
         @is_reason_not_to_join(row, reason) or @is_reason_to_refuse(row, file.date, reason)
-      }) or (not delistings_are_meant and @is_reason_to_doubt(file, reason))
+      }) or (not delistings_are_meant and @is_reason_against_delistings(file, reason))
     }
-}
-
-pub spec fn Directory.delists_too_many(self, file: ReferenceFile) -> Bool {
-  not @has_reached(file.date)
-    and @count_left_out(file) > 10
-    and @count_left_out(file) * 10 > @count_live()
-}
-
-spec fn Directory.is_reason_to_doubt(self, file: ReferenceFile, reason: Reason) -> Bool {
-  @delists_too_many(file)
-    and reason is :mass_delisting(delisted, live)
-    and delisted == @count_left_out(file)
-    and live == @count_live()
-}
-
-spec fn Directory.count_live(self) -> Int { @listings.ids().count(number => @is_live(number)) }
-
-spec fn Directory.count_left_out(self, file: ReferenceFile) -> Int {
-  @listings.ids().count(number => @is_left_out(number, file))
-}
-
-// The listing is live on the file's date, and none of the rows is that listing.
-spec fn Directory.is_left_out(self, number: Number, file: ReferenceFile) -> Bool {
-  @details_of(number, file.date) is not none
-    and every row in file.rows { @number_for(row, file.date) != number }
 }
 
 pub spec fn Directory.is_reason_to_refuse(self, row: Row, date: Date, reason: Reason) -> Bool {
@@ -488,17 +450,6 @@ pub spec fn Directory.is_safe_to_give(self, row: Row, date: Date) -> Bool {
         @cooling.has_passed_since(day, date)
       }
     }
-}
-
-// Of the listings that were live in an earlier directory, no more than ten, or else no more than a
-// tenth, have stopped being live.
-spec fn Directory.keeps_most_of(self, earlier: Directory) -> Bool {
-  earlier.listings.ids().count(number => earlier.is_live(number) and not @is_live(number))
-    <= max(10, earlier.count_live() / 10)
-}
-
-spec fn Directory.is_live(self, number: Number) -> Bool {
-  @as_of is some(latest) and @details_of(number, latest) is not none
 }
 
 // Whether a change says truly how a listing differs from what an earlier directory had for a date.

@@ -10,7 +10,7 @@ spec fn Directory.update_for(self, row: Row, date: Date) -> Update {
 // The update is a row's, or else it delists a live listing that has no row.
 spec fn Directory.calls_for(self, file: ReferenceFile, update: Update) -> Bool {
   entry = update.entry
-  if entry.details is not none {
+  if not update.is_delisting() {
     return any row in file.rows { update == @update_for(row, file.date) }
   }
 
@@ -56,7 +56,7 @@ spec fn Directory.has_room_for(self, update: Update, date: Date) -> Bool {
 spec fn are_apart(a: Update, b: Update) -> Bool {
   a.entry.security_id != b.entry.security_id
     and (a.number is none or a.number != b.number)
-    and (a.entry.details is none or a.entry.details?.ticker != b.entry.details?.ticker)
+    and (a.is_delisting() or a.entry.details?.ticker != b.entry.details?.ticker)
 }
 
 spec fn Directory.can_record(self, date: Date, updates: [Update]) -> Bool {
@@ -237,50 +237,5 @@ proof fn has_row_if_live(
   prove every update in updates { update.number != number }
   prove every row in file.rows {
     if start.number_for(row, file.date) == number { now.number_of(row.security_id) == number }
-  }
-}
-
-// Nothing changes after the latest file, so a later date has the same live listings.
-proof fn stays_live(directory: Directory, date: Date) {
-  require not directory.has_reached(date)
-
-  claim every number: Number {
-    directory.is_live(number) == (directory.details_of(number, date) is not none)
-  }
-}
-
-proof fn counts_live_on(directory: Directory, date: Date) {
-  require not directory.has_reached(date)
-
-  claim directory.count_live()
-    == directory.listings.ids().count(number => directory.details_of(number, date) is not none)
-}
-
-// The listings that stop being live are just those that the file left out.
-proof fn delists_those_left_out(start: Directory, now: Directory, file: ReferenceFile) {
-  require not start.has_reached(file.date), now.as_of == file.date, now.agrees_with(file)
-  require every row in file.rows { now.has_placed(row, start) }
-
-  claim start.delists_too_many(file) or now.keeps_most_of(start)
-
-  stays_live(start, file.date)
-  prove every number: Number {
-    start.is_left_out(number, file) == (start.is_live(number) and not now.is_live(number))
-  }
-}
-
-// A file delists nothing if each row has the id of a quiet file's, or has that as its previous id.
-pub proof fn Directory.delists_none(self, quiet: ReferenceFile, file: ReferenceFile) {
-  require not @has_reached(file.date), file.date == quiet.date, @agrees_with(quiet)
-  require file.rows.size == quiet.rows.size
-  require every at, row in file.rows {
-    id = quiet.rows[at].security_id
-    row.security_id == id or (@number_of(row.security_id) is none and row.previous_id == id)
-  }
-
-  claim not @delists_too_many(file)
-
-  prove every at, row in quiet.rows {
-    @number_for(file.rows[at], file.date) == @number_of(row.security_id)
   }
 }

@@ -1,6 +1,6 @@
 // Every listing that there has ever been, and the ways to look one up.
 
-part applying, finding, mass_delisting, matching, saving
+part applying, changes, finding, mass_delisting, matching, saving
 part proofs/applying, proofs/finding, proofs/mass_delisting, proofs/matching, proofs/saving
 
 import bytes { Bytes }
@@ -393,4 +393,8 @@ pub spec fn Directory.is_same_on(self, date: Date, other: Directory) -> Bool {
     @details_of(number, date) == other.details_of(number, date)
       and @id_of(number, date) == other.id_of(number, date)
   }
+}
+
+spec fn has_each_once<T: Exact>(items: [T]) -> Bool {
+  every j in 0..items.size, i in 0..j { not identical(items[i], items[j]) }
 }

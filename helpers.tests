@@ -44,6 +44,11 @@ pub fn directory_after(files: [ReferenceFile], holidays: [Date] = []) -> Directo
   directory
 }
 
+// It has Acme as number 0 and Bolt as number 1, as of Monday the 1st. The 8th is a holiday.
+pub fn started() -> Directory {
+  directory_after([file_of(1, [acme, bolt])], holidays: [march(8)])
+}
+
 pub fn changes_from(edit directory: Directory, day: Int, rows: [Row]) -> List<Change> {
   directory.apply(file_of(day, rows), today: march(day))
 }

@@ -1,13 +1,10 @@
 import ./helpers {
   acme, bolt, changes_from, directory_after, events_from, file_of, march, maybe_restart, mining,
-  number, reasons_against, restarted, with_new_id,
+  number, reasons_against, restarted, started, with_new_id,
 }
 
 const zen = Row("US1", "ZEN", "XNYS", "Zenith")
 const newcomer = Row("US7", "NEW", "XNYS", "New")
-
-// It has Acme as number 0 and Bolt as number 1, as of Monday the 1st.
-fn monday() -> Directory { directory_after([file_of(1, [acme, bolt])]) }
 
 // Acme after a reverse split.
 const split = with_new_id(acme, "US9")
@@ -21,7 +18,7 @@ fn acme_changes(security_id: SecurityId, events: [Event]) -> List<Change> {
 fn Directory.acme_listing(self) -> Listing { @listing(acme_number) else panic("it was listed") }
 
 test "a listing keeps its number, its history and its ticker when its id changes" {
-  var directory = monday()
+  var directory = started()
   expect changes_from(edit directory, 2, [split, bolt])
     == acme_changes("US9", [:id_changed("US1", "US9")])
   maybe_restart(edit directory)
@@ -41,7 +38,7 @@ test "a listing keeps its number, its history and its ticker when its id changes
 }
 
 test "a file that lacks the previous id is rejected, and can be corrected" {
-  var directory = monday(), rows = [split_unlinked, bolt]
+  var directory = started(), rows = [split_unlinked, bolt]
   expect reasons_against(edit directory, 2, rows) == [:ticker_taken("ACME", "US9", "US1")]
   rows[0].previous_id = "US1"
   expect events_from(edit directory, 2, rows).map(event => "{event}")
@@ -60,7 +57,7 @@ test "a file for a date that has been reached needs the ids of that date" {
 }
 
 test "a new id is reported before the other changes, and the old ticker cools" {
-  var directory = monday()
+  var directory = started()
   zenith = Row("US9", "ZEN", "XNAS", "Zenith", previous_id: "US1")
   expect changes_from(edit directory, 2, [zenith, bolt]) == acme_changes("US9", [
     :id_changed("US1", "US9"),
@@ -76,7 +73,7 @@ test "a new id is reported before the other changes, and the old ticker cools" {
 }
 
 test "a new id doesn't give a listing another's ticker" {
-  var directory = monday()
+  var directory = started()
   expect reasons_against(edit directory, 2, [
     Row("US9", "BOLT", "XNYS", "Acme", previous_id: "US1"),
   ]) == [:ticker_taken("BOLT", "US9", "US2")]
@@ -89,7 +86,7 @@ test "a reason names a ticker's holder by its latest id" {
 }
 
 test "a listing can come back under a new id, return to an old one, and go on from any" {
-  var directory = monday()
+  var directory = started()
   _ = changes_from(edit directory, 2, [bolt])
   expect changes_from(edit directory, 3, [split, bolt])
     == acme_changes("US9", [:id_changed("US1", "US9"), :listed(acme.details)])
@@ -108,13 +105,13 @@ test "a listing can come back under a new id, return to an old one, and go on fr
 }
 
 test "a row can't join two listings" {
-  var directory = monday()
+  var directory = started()
   expect reasons_against(edit directory, 2, [Row { ..bolt, previous_id: "US1" }])
     == [:joins_listings("US2", "US1")]
 }
 
 test "a listing can't have a row under each of two ids, in either order" {
-  var directory = monday()
+  var directory = started()
   var rows = [acme, bolt, with_new_id(zen, "US9")]
   if each(false, true) { rows.reverse() }
   expect reasons_against(edit directory, 2, rows) == [:duplicate_listing("US1", "US9")]
@@ -122,7 +119,7 @@ test "a listing can't have a row under each of two ids, in either order" {
 }
 
 test "a listing can't become two" {
-  var directory = monday()
+  var directory = started()
   expect reasons_against(edit directory, 2, [
     with_new_id(acme, "US8"),
     with_new_id(zen, "US9"),
@@ -140,7 +137,7 @@ test "a listing's old id can't have a row beside its new one, on any date" {
 }
 
 test "a previous id can't be another row's security id, even if both are new" {
-  var directory = monday()
+  var directory = started()
   var rows = [acme, bolt, newcomer, Row { ..zen, security_id: "US9", previous_id: "US7" }]
   if each(false, true) { rows[2].previous_id = "US9" }
   if each(false, true) { rows.reverse() }
@@ -149,7 +146,7 @@ test "a previous id can't be another row's security id, even if both are new" {
 }
 
 test "conflicts of ids are given beside the other reasons" {
-  var directory = monday()
+  var directory = started()
   expect reasons_against(edit directory, 2, [
     acme,
     Row("US2", "ACME", "XNAS", "Bolt", previous_id: "US1"),
@@ -163,7 +160,7 @@ test "conflicts of ids are given beside the other reasons" {
 }
 
 test "a previous id that's the row's own, or that no listing has had, says nothing" {
-  var directory = monday()
+  var directory = started()
   listed = with_new_id(newcomer, "US9")
   rows = [Row { ..acme, previous_id: "US1" }, bolt, listed]
   expect directory.apply(file_of(2, rows), march(2))
@@ -173,14 +170,14 @@ test "a previous id that's the row's own, or that no listing has had, says nothi
 }
 
 test "two rows that have the same unknown previous id are two new listings" {
-  var directory = monday()
+  var directory = started()
   other = Row { ..zen, security_id: "US8", previous_id: "US7" }
   _ = events_from(edit directory, 2, [acme, bolt, other, with_new_id(newcomer, "US9")])
   expect directory.all_numbers().size == 4
 }
 
 test "a file for a date that has been reached has its previous ids ignored" {
-  var directory = monday()
+  var directory = started()
   expect events_from(edit directory, 1, [acme, Row { ..bolt, previous_id: "US1" }]).is_empty()
   expect reasons_against(edit directory, 1, [acme, bolt, with_new_id(zen, "US9")])
     == [:rewrites_history(march(1))]

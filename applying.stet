@@ -116,128 +116,6 @@ pub fn Directory.apply(
   changes
 }
 
-// Makes the directory agree with a file that has no conflicts.
-fn Directory.advance(edit self, file: ReferenceFile, updates: [Update]) -> List<Change> {
-  proved require not @has_reached(file.date) and @has_no_conflict_with(file)
-  proved require @is_diff(file, updates)
-
-  claim @as_of == file.date and @agrees_with(file)
-  claim @file_dates == old @file_dates + [file.date]
-  claim identical(@cooling, old @cooling)
-  claim every id: SecurityId {
-    @number_of(id) == (old self).number_of(id)
-      or ((old self).number_of(id) is none and any row in file.rows { row.security_id == id })
-  }
-
-  claim every row in file.rows { @has_placed(row, old self) }
-  claim every date: Date {
-    if date < file.date { @is_same_on(date, old self) }
-  }
-
-  claim every number: Number {
-    (old self).history_of(number).is_prefix_of(@history_of(number))
-  }
-
-  claim has_each_once(result)
-  claim every change: Change {
-    result.has(change) == @has_changed_from(old self, file.date, change)
-  }
-
-  proof updates_fit(self, file, updates)
-  @reach(file.date)
-  var changes = List<Change>()
-  for at, update in updates {
-    // No two updates share an id, a listing or a ticker, so none disturbs another.
-    invariant @has_recorded(old self, updates, at)
-    invariant has_each_once(changes)
-    invariant every change: Change {
-      changes.has(change) == @has_changed_from(old self, file.date, change)
-    }
-
-    proof is_ready(old self, self, file.date, updates, at)
-    spec before = self
-    events = @events_of(update)
-    number = @record(update.number, update.entry)
-    proof records_one_more(old self, before, self, file.date, updates, at)
-    news = changes_of(number, update.entry.security_id, events)
-    prove before.listing(number) == (old self).listing(number)
-    prove every change in changes { change.number != number }
-    prove every change: Change {
-      if change.number == number {
-        news.has(change) == @has_changed_from(old self, file.date, change)
-      }
-    }
-
-    changes += news
-  }
-
-  proof follows_file(old self, self, file, updates)
-  changes
-}
-
-// A listing's next entry. A new listing has no number yet.
-data Update { number: Number?, entry: Entry }
-
-fn Update.is_delisting(self) -> Bool { @entry.details is none }
-
-// Returns the rows that differ from the directory on the file's date, and then the delistings.
-fn Directory.diff(self, file: ReferenceFile) -> List<Update> {
-  claim result.is_empty() == @agrees_with(file)
-  claim @is_diff(file, result)
-  claim result.count(update => update.is_delisting()) == @count_left_out(file)
-
-  date = file.date
-  var updates = List<Update>(), in_file = Set<Number>()
-  for at, row in file.rows {
-    invariant every update in updates {
-      any done in file.rows[..at] { update == @update_for(done, date) and not @lists(done, date) }
-    }
-
-    invariant if are_distinct(file.rows) { has_each_id_once(updates) }
-    invariant every known: Number {
-      in_file.has(known) == any done in file.rows[..at] { @number_for(done, date) == known }
-    }
-
-    invariant every done in file.rows[..at] {
-      @lists(done, date) or updates.has(@update_for(done, date))
-    }
-
-    number = @number_for(row, date)
-    if number is some(known) { in_file.add(known) }
-    prove if @id_of(number, date) == row.security_id { @number_of(row.security_id) == number }
-    if @id_of(number, date) != row.security_id or @details_of(number, date) != row.details {
-      entry = Entry { date, security_id: row.security_id, details: row.details }
-      updates.push(Update { number, entry })
-    }
-  }
-
-  numbers = @all_numbers()
-  for at, number in numbers {
-    invariant every update in updates { @calls_for(file, update) }
-    invariant every update in updates {
-      not update.is_delisting() or any done in numbers[..at] { update.number == done }
-    }
-
-    invariant if are_distinct(file.rows) { has_each_id_once(updates) }
-    invariant if @agrees_with(file) { updates.is_empty() }
-    invariant every row in file.rows { @lists(row, date) or updates.has(@update_for(row, date)) }
-    invariant every done in numbers[..at] {
-      in_file.has(done)
-        or @details_of(done, date) is none
-        or any update in updates { update.number == done }
-    }
-
-    if not in_file.has(number) and @id_of(number, date) is some(security_id) {
-      prove @number_of(security_id) == number
-      prove every row in file.rows { row.security_id != security_id }
-      prove every update in updates { update.entry.security_id != security_id }
-      updates.push(Update { number, entry: Entry { date, security_id, details: none } })
-    }
-  }
-
-  updates
-}
-
 // Returns the reasons that a row can't have its ticker from this date on.
 fn Directory.ticker_conflicts(self, row: Row, date: Date) -> List<Reason> {
   proved require not @has_reached(date)
@@ -348,19 +226,6 @@ spec fn Directory.stands_in_way(self, other: Number, row: Row, date: Date, reaso
       and free_on == @cooling.end(freed)
     else => false
   }
-}
-
-// On the file's date, the directory lists each of its rows under that row's id, and nothing else.
-pub spec fn Directory.agrees_with(self, file: ReferenceFile) -> Bool {
-  (every row in file.rows { @lists(row, file.date) }) and every number: Number {
-    @details_of(number, file.date) is none
-      or any row in file.rows { @number_of(row.security_id) == number }
-  }
-}
-
-spec fn Directory.lists(self, row: Row, date: Date) -> Bool {
-  number = @number_of(row.security_id)
-  @id_of(number, date) == row.security_id and @details_of(number, date) == row.details
 }
 
 // The row's listing has its ticker already, or else a whole cooling period lies between `date` and

@@ -1,7 +1,7 @@
 // Every listing that there has ever been, and the ways to look one up.
 
-part applying, changes, finding, mass_delisting, matching, saving
-part proofs/applying, proofs/finding, proofs/mass_delisting, proofs/matching, proofs/saving
+part advancing, applying, changes, diffing, finding, mass_delisting, matching, saving
+part proofs/advancing, proofs/finding, proofs/mass_delisting, proofs/matching, proofs/saving
 
 import bytes { Bytes }
 import idmap { Id, IdMap }

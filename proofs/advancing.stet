@@ -1,43 +1,6 @@
-// Lemmas for the claims in applying.stet.
+// Lemmas for the claims in advancing.stet.
 
 part of directory
-
-spec fn Directory.update_for(self, row: Row, date: Date) -> Update {
-  entry = Entry { date, security_id: row.security_id, details: row.details }
-  Update { number: @number_for(row, date), entry }
-}
-
-// The update is a row's, or else it delists a live listing that has no row.
-spec fn Directory.calls_for(self, file: ReferenceFile, update: Update) -> Bool {
-  entry = update.entry
-  if not update.is_delisting() {
-    return any row in file.rows { update == @update_for(row, file.date) }
-  }
-
-  entry.date == file.date
-    and @id_of(update.number, file.date) == entry.security_id
-    and every row in file.rows { @number_for(row, file.date) != update.number }
-}
-
-// The file calls for each of the updates, and they leave out nothing in which it differs.
-spec fn Directory.is_diff(self, file: ReferenceFile, updates: [Update]) -> Bool {
-  (every update in updates { @calls_for(file, update) })
-    and (if are_distinct(file.rows) { has_each_id_once(updates) })
-    and (every row in file.rows {
-      @lists(row, file.date) or updates.has(@update_for(row, file.date))
-    })
-    and every number: Number {
-      @details_of(number, file.date) is none
-        or (any row in file.rows { @number_for(row, file.date) == number })
-        or any update in updates { update.number == number }
-    }
-}
-
-spec fn has_each_id_once(updates: [Update]) -> Bool {
-  every j in 0..updates.size, i in 0..j {
-    updates[i].entry.security_id != updates[j].entry.security_id
-  }
-}
 
 // An update takes no other listing's id or live ticker.
 spec fn Directory.has_room_for(self, update: Update, date: Date) -> Bool {

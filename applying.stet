@@ -1,4 +1,4 @@
-// Diffs a reference file against the directory, and applies all of it or none.
+// Decides whether a reference file is accepted, and applies all of it or none.
 
 part of directory
 
@@ -87,26 +87,7 @@ pub fn Directory.apply(
     fail Rejected { reasons: reasons + [:rewrites_history(file.date)] }
   }
 
-  for at, row in file.rows {
-    invariant reasons.is_empty()
-      == (are_distinct(file.rows)
-        and not @splits_a_listing(file)
-        and every done in file.rows[..at] {
-          not @joins_listings(done) and @is_safe_to_give(done, file.date)
-        })
-
-    invariant every reason: Reason {
-      reasons.has(reason)
-        == (has_repeat(file.rows, reason)
-          or (any other in file.rows { @is_second_row(file, other, reason) })
-          or any done in file.rows[..at] {
-            @is_reason_not_to_join(done, reason) or @is_reason_to_refuse(done, file.date, reason)
-          })
-    }
-
-    reasons += @id_conflicts(row) + @ticker_conflicts(row, file.date)
-  }
-
+  reasons += @row_conflicts(file)
   updates = @diff(file)
   if not delistings_are_meant { reasons += @reasons_against_delistings(file, updates) }
   if not reasons.is_empty() { fail Rejected { reasons } }
@@ -116,55 +97,24 @@ pub fn Directory.apply(
   changes
 }
 
-// Returns the reasons that a row can't have its ticker from this date on.
-fn Directory.ticker_conflicts(self, row: Row, date: Date) -> List<Reason> {
-  proved require not @has_reached(date)
+// Returns the reasons that a new day's rows can't have their ids or their tickers, row by row.
+fn Directory.row_conflicts(self, file: ReferenceFile) -> List<Reason> {
+  proved require not @has_reached(file.date)
 
-  claim result.is_empty() == @is_safe_to_give(row, date)
+  claim result.is_empty() == every row in file.rows { @accepts_row(row, file.date) }
   claim every reason: Reason {
-    result.has(reason) == @is_reason_to_refuse(row, date, reason)
+    result.has(reason) == any row in file.rows { @is_reason_against_row(row, file.date, reason) }
   }
 
-  ticker = row.details.ticker
-  own = @number_for(row, date)
-
-  // A listing keeps its ticker even if the cooling period has grown since it was given it.
-  if @details_of(own, date)?.ticker == ticker { return [] }
-
   var reasons = List<Reason>()
-  for at, number in @holders_of(ticker) {
-    invariant if @is_safe_to_give(row, date) { reasons.is_empty() }
-    invariant if reasons.is_empty() {
-      every other in @holders_of(ticker)[..at] {
-        every day: Date {
-          if @has_ticker(other, ticker, day) and own != other {
-            @cooling.has_passed_since(day, date)
-          }
-        }
-      }
-    }
-
+  for at, row in file.rows {
+    invariant reasons.is_empty() == every done in file.rows[..at] { @accepts_row(done, file.date) }
     invariant every reason: Reason {
       reasons.has(reason)
-        == any other in @holders_of(ticker)[..at] { @stands_in_way(other, row, date, reason) }
+        == any done in file.rows[..at] { @is_reason_against_row(done, file.date, reason) }
     }
 
-    holder = @listing(number) else panic("a listing is never removed")
-
-    // A listing can take its own ticker back at once, since late reports would still find it.
-    if own == number { continue }
-    if holder.has_ticker_on(ticker, date) {
-      reasons.push(:ticker_taken(ticker, row.security_id, holder.security_id))
-    } else if holder.freed(ticker) is some(freed) {
-      free_on = @cooling.end(freed)
-      proof @cooling.covers_earlier_days(freed, date)
-      prove freed.plus_days(-1) is some(eve)
-        and @has_ticker(number, ticker, eve)
-        and @cooling.has_passed_since(eve, date) == @cooling.has_passed(freed, date)
-      if not (free_on is some(end) and end <= date) {
-        reasons.push(:ticker_cooling(ticker, row.security_id, free_on))
-      }
-    }
+    reasons += @id_conflicts(row) + @ticker_conflicts(row, file.date)
   }
 
   reasons
@@ -178,9 +128,7 @@ pub spec fn Directory.has_no_conflict_with(self, file: ReferenceFile) -> Bool {
     and if @has_reached(file.date) {
       @agrees_with(file)
     } else {
-      every row in file.rows {
-        not @joins_listings(row) and @is_safe_to_give(row, file.date)
-      }
+      every row in file.rows { @accepts_row(row, file.date) }
     }
 }
 
@@ -199,42 +147,15 @@ pub spec fn Directory.is_reason_to_reject(
     or if @has_reached(file.date) {
       reason == :rewrites_history(file.date)
     } else {
-      (any row in file.rows {
-        @is_reason_not_to_join(row, reason) or @is_reason_to_refuse(row, file.date, reason)
-      }) or (not delistings_are_meant and @is_reason_against_delistings(file, reason))
+      (any row in file.rows { @is_reason_against_row(row, file.date, reason) })
+        or (not delistings_are_meant and @is_reason_against_delistings(file, reason))
     }
 }
 
-pub spec fn Directory.is_reason_to_refuse(self, row: Row, date: Date, reason: Reason) -> Bool {
-  @details_of(@number_for(row, date), date)?.ticker != row.details.ticker
-    and any other: Number { @stands_in_way(other, row, date, reason) }
+spec fn Directory.accepts_row(self, row: Row, date: Date) -> Bool {
+  not @joins_listings(row) and @is_safe_to_give(row, date)
 }
 
-// Whether a reason says truly that another listing has the row's ticker, or freed it too recently.
-spec fn Directory.stands_in_way(self, other: Number, row: Row, date: Date, reason: Reason) -> Bool {
-  holder = @listing(other) else return false
-  if @number_for(row, date) == other { return false }
-  match reason {
-    :ticker_taken(ticker, wanted_by, held_by) => ticker == row.details.ticker
-      and wanted_by == row.security_id
-      and held_by == holder.security_id
-      and holder.has_ticker_on(ticker, date)
-    :ticker_cooling(ticker, wanted_by, free_on) => ticker == row.details.ticker
-      and wanted_by == row.security_id
-      and holder.freed(ticker) is some(freed)
-      and not @cooling.has_passed(freed, date)
-      and free_on == @cooling.end(freed)
-    else => false
-  }
-}
-
-// The row's listing has its ticker already, or else a whole cooling period lies between `date` and
-// every day on which another listing had it.
-pub spec fn Directory.is_safe_to_give(self, row: Row, date: Date) -> Bool {
-  @details_of(@number_for(row, date), date)?.ticker == row.details.ticker
-    or every other: Number, day: Date {
-      if @has_ticker(other, row.details.ticker, day) and @number_for(row, date) != other {
-        @cooling.has_passed_since(day, date)
-      }
-    }
+spec fn Directory.is_reason_against_row(self, row: Row, date: Date, reason: Reason) -> Bool {
+  @is_reason_not_to_join(row, reason) or @is_reason_to_refuse(row, date, reason)
 }

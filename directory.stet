@@ -1,6 +1,6 @@
 // Every listing that there has ever been, and the ways to look one up.
 
-part advancing, applying, changes, diffing, finding, mass_delisting, matching, saving
+part advancing, applying, changes, diffing, finding, mass_delisting, matching, saving, ticker_holds
 part proofs/advancing, proofs/finding, proofs/mass_delisting, proofs/matching, proofs/saving
 
 import bytes { Bytes }

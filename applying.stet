@@ -60,11 +60,6 @@ pub fn Directory.apply(
   // A partial export can't take away much of the directory.
   claim delistings_are_meant or @keeps_most_of(old self)
 
-  // No id moves to another listing.
-  claim every id: SecurityId {
-    (old self).number_of(id) is none or @number_of(id) == (old self).number_of(id)
-  }
-
   // Each row is the listing that had its security id, or else its previous id, or else a new one.
   claim if succeeds {
     every row in file.rows { @has_placed(row, old self) }
@@ -73,11 +68,6 @@ pub fn Directory.apply(
   // The only ids that are remembered are the rows' own.
   claim every id: SecurityId {
     @number_of(id) == (old self).number_of(id) or any row in file.rows { row.security_id == id }
-  }
-
-  // The past doesn't change, so a late report still finds the same company.
-  claim every date: Date {
-    if (old self).has_reached(date) { @has_reached(date) and @is_same_on(date, old self) }
   }
 
   if file.date > today { fail Rejected { reasons: [:future_date(file.date)] } }

@@ -88,7 +88,8 @@ pub type Directory {
     }
   }
 
-  // These hold for methods that are added later too.
+  // No call moves an id, changes the past or loses a holiday unasked. That holds for methods that
+  // are added later too.
   claim every pub method { @carries_on_from(old self) }
   claim every pub method except [remove_holiday] {
     every date: Date {

@@ -1,6 +1,79 @@
-// Works out which listing a report's spelling of a ticker means.
+// Finds the listing that a trade report's ticker means, or refuses to guess.
 
 part of directory
+
+// The failure for a question about a date whose file hasn't been applied yet.
+pub data NotKnownYet { date: Date }
+
+NotKnownYet is Shown {
+  fn text(self) -> Text { "the directory hasn't reached {@date} yet" }
+}
+
+// The failure for a question that the files which were applied can't settle. Waiting won't help.
+pub data Unconfirmed { ticker: Text, date: Date, cause: Doubt }
+
+// If the spelling could mean two companies on the date, that's the cause, even on a skipped day.
+pub type Doubt = no_file | two_companies
+
+Unconfirmed is Shown {
+  fn text(self) -> Text {
+    match @cause {
+      :no_file => "no file confirms who had {@ticker} on {@date}"
+      :two_companies => "{@ticker} could mean two companies on {@date}"
+    }
+  }
+}
+
+// Returns the listing that had a ticker on a date, which is the one that a trade of that date is
+// in. If a business day has gone by without a file, the files on both sides have to agree. Once the
+// date has been reached, no later file changes the answer or the refusal.
+//
+// A dot, a space, a slash and a hyphen inside the ticker count as the same mark. An exact spelling
+// comes first, and any other is refused if it could mean two companies.
+pub fn Directory.find(self, ticker: Str, date: Date) -> Number? fails NotKnownYet | Unconfirmed {
+  claim never panics
+  claim (fails NotKnownYet) == not @has_reached(date)
+  claim (fails Unconfirmed) == @is_in_doubt(ticker, date)
+  claim if fails Unconfirmed(refusal) {
+    (refusal.cause is :two_companies) == @is_ambiguous(ticker, date)
+  }
+
+  // No refusal sends anyone after a file that was applied.
+  claim if fails Unconfirmed(refusal) and refusal.cause is :no_file { not @has_file_for(date) }
+
+  claim if succeeds {
+    every number: Number { (result == number) == @answers_to(number, ticker, date) }
+  }
+
+  // No other spelling takes a live ticker from its listing.
+  claim if succeeds {
+    every number: Number {
+      if @has_ticker(number, ticker, date) { result == number }
+    }
+  }
+
+  // Every answer rests on a file, even an answer of nobody.
+  claim if succeeds {
+    any filed: Date { @has_file_for(filed) and filed <= date }
+  }
+
+  if not @has_reached(date) { fail NotKnownYet { date } }
+  next = @file_dates.partition_point(filed => filed <= date)
+  if next == 0 { fail Unconfirmed { ticker, date, cause: :no_file } }
+
+  found = @match_on(ticker, date)
+  if found is :several | :contested(_) { fail Unconfirmed { ticker, date, cause: :two_companies } }
+
+  proof answers_as_filed(self, ticker, @file_dates[next - 1], date)
+  if @cooling.calendar.has_business_day_since(@file_dates[next - 1], date) {
+    later = @match_on(ticker, @file_dates[next])
+    if later is :several or later.number() != found.number() {
+      fail Unconfirmed { ticker, date, cause: :no_file }
+    }
+  }
+
+  found.number()
+}
 
 // Who had a ticker on a date, in the very spelling that was asked for or else in another. One
 // that's `contested` is the only one to have it, but a rival is still cooling it.
@@ -130,6 +203,27 @@ fn Directory.reserves(self, number: Number, ticker: Str, date: Date) -> Bool {
 }
 
 // The claims above are written in terms of these definitions, which are never compiled.
+
+pub spec fn Directory.has_file_for(self, date: Date) -> Bool { @file_dates.has(date) }
+
+// The date comes before the first file, or the spelling could mean two companies on it. Or it lies
+// between two files that disagree about the ticker, and a business day has gone by since the
+// earlier one.
+pub spec fn Directory.is_in_doubt(self, ticker: Str, date: Date) -> Bool {
+  if @file_dates.first() is some(first) and date < first { return true }
+  if @has_reached(date) and @is_ambiguous(ticker, date) { return true }
+  any at in 1..@file_dates.size {
+    before = @file_dates[at - 1]
+    after = @file_dates[at]
+    date < after
+      and (any day: Date {
+        before < day <= date and @cooling.calendar.is_business_day(day)
+      })
+      and any number: Number {
+        @answers_to(number, ticker, before) != @answers_to(number, ticker, after)
+      }
+  }
+}
 
 // The listing has the ticker as it's spelled. Or nobody has, and the listing's own is alike.
 pub spec fn Directory.answers_to(self, number: Number, ticker: Str, date: Date) -> Bool {

@@ -1,4 +1,4 @@
-// Lemmas for the claims in matching.stet.
+// Lemmas for the claims in identifying.stet.
 
 part of directory
 

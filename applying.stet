@@ -40,7 +40,7 @@ pub fn Directory.apply(
   claim if fails Rejected(rejected) {
     not rejected.reasons.is_empty() and every reason: Reason {
       rejected.reasons.has(reason)
-        == (old self).is_reason_to_reject(file, today, delistings_are_meant, reason)
+        == (old self).is_reason_against_file(file, today, delistings_are_meant, reason)
     }
   }
 
@@ -124,7 +124,7 @@ pub spec fn Directory.has_no_conflict_with(self, file: ReferenceFile) -> Bool {
 
 // A file from the future isn't looked at any further, and nor are the cooling and the delistings
 // for a date that has been reached.
-pub spec fn Directory.is_reason_to_reject(
+pub spec fn Directory.is_reason_against_file(
   self,
   file: ReferenceFile,
   today: Date,
@@ -147,5 +147,5 @@ spec fn Directory.accepts_row(self, row: Row, date: Date) -> Bool {
 }
 
 spec fn Directory.is_reason_against_row(self, row: Row, date: Date, reason: Reason) -> Bool {
-  @is_reason_not_to_join(row, reason) or @is_reason_to_refuse(row, date, reason)
+  @is_reason_against_ids(row, reason) or @is_reason_against_ticker(row, date, reason)
 }

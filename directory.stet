@@ -1,15 +1,8 @@
 // Every listing that there has ever been, and the rules that hold whatever is done to them.
 
-part advancing
-part applying
-part changes
-part diffing
-part finding
-part mass_delisting
-part identifying
-part saving
-part ticker_holds
-part proofs/advancing, proofs/finding, proofs/mass_delisting, proofs/identifying, proofs/saving
+part applying, identifying, ticker_holds, diffing, mass_delisting, advancing, changes
+part finding, saving, former_names
+part proofs/advancing, proofs/finding, proofs/identifying, proofs/mass_delisting, proofs/saving
 
 import bytes { Bytes }
 import idmap { Id, IdMap }

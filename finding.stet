@@ -35,7 +35,7 @@ pub fn Directory.find(self, ticker: Str, date: Date) -> Number? fails NotKnownYe
   claim (fails NotKnownYet) == not @has_reached(date)
   claim (fails Unconfirmed) == @is_in_doubt(ticker, date)
   claim if fails Unconfirmed(refusal) {
-    (refusal.cause is :two_companies) == @is_ambiguous(ticker, date)
+    (refusal.cause is :two_companies) == @could_mean_two_companies(ticker, date)
   }
 
   // No refusal sends anyone after a file that was applied.
@@ -62,42 +62,44 @@ pub fn Directory.find(self, ticker: Str, date: Date) -> Number? fails NotKnownYe
   if next == 0 { fail Unconfirmed { ticker, date, cause: :no_file } }
 
   found = @match_on(ticker, date)
-  if found is :several | :contested(_) { fail Unconfirmed { ticker, date, cause: :two_companies } }
+  if found is :two_companies(_) { fail Unconfirmed { ticker, date, cause: :two_companies } }
 
   proof answers_as_filed(self, ticker, @file_dates[next - 1], date)
   if @cooling.calendar.has_business_day_since(@file_dates[next - 1], date) {
+    // Only who has the ticker in the later file counts, and not who is cooling it then.
     later = @match_on(ticker, @file_dates[next])
-    if later is :several or later.number() != found.number() {
+    if later is :two_companies(sole_holder: none) or later.sole_holder() != found.sole_holder() {
       fail Unconfirmed { ticker, date, cause: :no_file }
     }
   }
 
-  found.number()
+  found.sole_holder()
 }
 
-// Who had a ticker on a date, in the very spelling that was asked for or else in another. One
-// that's `contested` is the only one to have it, but a rival is still cooling it.
-type Match = nobody | one(Number) | contested(Number) | several
+// Who had a ticker on a date, in the very spelling that was asked for or else in another. Two
+// companies have a `sole_holder` if just one of them has the ticker, and the other is cooling it.
+type Match = nobody | one_company(Number) | two_companies(sole_holder: Number?)
 
-fn Match.number(self) -> Number? {
+fn Match.sole_holder(self) -> Number? {
   match self {
-    :one(number) | :contested(number) => number
-    :nobody | :several => none
+    :nobody => none
+    :one_company(number) => number
+    :two_companies(sole_holder) => sole_holder
   }
 }
 
 // The venue may give BRK.B and BRK-B to two companies, and each has to lead to its own.
 fn Directory.match_on(self, ticker: Str, date: Date) -> Match {
-  claim (result is :several | :contested(_)) == @is_ambiguous(ticker, date)
-  claim (result is :several) == any a: Number, b: Number {
+  claim (result is :two_companies(_)) == @could_mean_two_companies(ticker, date)
+  claim (result is :two_companies(sole_holder: none)) == any a: Number, b: Number {
     a != b and @answers_to(a, ticker, date) and @answers_to(b, ticker, date)
   }
 
-  claim result is :several or every number: Number {
-    (result.number() == number) == @answers_to(number, ticker, date)
+  claim result is :two_companies(sole_holder: none) or every number: Number {
+    (result.sole_holder() == number) == @answers_to(number, ticker, date)
   }
 
-  if @holder_on(ticker, date) is some(number) { return :one(number) }
+  if @holder_on(ticker, date) is some(number) { return :one_company(number) }
   spellings = @spellings.like(ticker)
   proof finds_each_alike(self, ticker, date)
   prove every number: Number {
@@ -113,7 +115,7 @@ fn Directory.match_on(self, ticker: Str, date: Date) -> Match {
     number = @holder_on(spelling, date) else continue
     if found is some(first) and first != number {
       prove @answers_to(first, ticker, date) and @answers_to(number, ticker, date)
-      return :several
+      return :two_companies(sole_holder: none)
     }
 
     found = number
@@ -128,8 +130,11 @@ fn Directory.match_on(self, ticker: Str, date: Date) -> Match {
   }
 
   // The venue seldom has a second spelling, and without one there's no rival to look for.
-  if spellings.size > 1 and @has_rival(holder, ticker, date) { return :contested(holder) }
-  :one(holder)
+  if spellings.size > 1 and @has_rival(holder, ticker, date) {
+    return :two_companies(sole_holder: holder)
+  }
+
+  :one_company(holder)
 }
 
 // Returns true if another listing has, or is still cooling, a different spelling of the ticker that
@@ -211,7 +216,7 @@ pub spec fn Directory.has_file_for(self, date: Date) -> Bool { @file_dates.has(d
 // earlier one.
 pub spec fn Directory.is_in_doubt(self, ticker: Str, date: Date) -> Bool {
   if @file_dates.first() is some(first) and date < first { return true }
-  if @has_reached(date) and @is_ambiguous(ticker, date) { return true }
+  if @has_reached(date) and @could_mean_two_companies(ticker, date) { return true }
   any at in 1..@file_dates.size {
     before = @file_dates[at - 1]
     after = @file_dates[at]
@@ -237,7 +242,7 @@ pub spec fn Directory.has_alike(self, number: Number, ticker: Str, date: Date) -
 }
 
 // A listing has the ticker, but not as it's spelled, and so has or lately had a second one.
-pub spec fn Directory.is_ambiguous(self, ticker: Str, date: Date) -> Bool {
+pub spec fn Directory.could_mean_two_companies(self, ticker: Str, date: Date) -> Bool {
   opaque
 
   any number: Number, other: Number, day: Date {

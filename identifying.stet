@@ -16,7 +16,7 @@ fn Directory.previous_id_of(self, row: Row, date: Date) -> read SecurityId? {
 // Returns a reason if the row's two ids belong to different listings.
 fn Directory.id_conflicts(self, row: Row) -> List<Reason> {
   claim result.is_empty() == not @joins_listings(row)
-  claim every reason: Reason { result.has(reason) == @is_reason_not_to_join(row, reason) }
+  claim every reason: Reason { result.has(reason) == @is_reason_against_ids(row, reason) }
 
   previous_id = row.previous_id else return []
   own = @number_of(row.security_id) else return []
@@ -99,7 +99,7 @@ pub spec fn Directory.joins_listings(self, row: Row) -> Bool {
     and own != other
 }
 
-spec fn Directory.is_reason_not_to_join(self, row: Row, reason: Reason) -> Bool {
+spec fn Directory.is_reason_against_ids(self, row: Row, reason: Reason) -> Bool {
   @joins_listings(row)
     and reason is :joins_listings(id, previous)
     and id == row.security_id

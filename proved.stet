@@ -46,7 +46,7 @@ pub fn find_row(
     and directory.has_ticker(own, row.details.ticker, file.date)
     and directory.listing(own)?.security_id_on(file.date) == row.security_id
 
-  prove not directory.is_ambiguous(row.details.ticker, file.date)
+  prove not directory.could_mean_two_companies(row.details.ticker, file.date)
   found = directory.find(row.details.ticker, file.date) catch _ { return proof_only(was_skipped) }
   number = found else return proof_only(false)
   prove directory.number_of(row.security_id) == number
@@ -131,7 +131,7 @@ pub fn change_one_id(
 pub proof fn needs_no_spelling(directory: Directory, ticker: Str, date: Date) {
   require not has_mark(ticker)
 
-  claim not directory.is_ambiguous(ticker, date)
+  claim not directory.could_mean_two_companies(ticker, date)
   claim every number: Number {
     directory.answers_to(number, ticker, date) == directory.has_ticker(number, ticker, date)
   }
@@ -197,7 +197,8 @@ pub fn report_late(
     invariant if (old directory).has_reached(traded) {
       directory.has_reached(traded)
         and directory.is_in_doubt(ticker, traded) == (old directory).is_in_doubt(ticker, traded)
-        and directory.is_ambiguous(ticker, traded) == (old directory).is_ambiguous(ticker, traded)
+        and directory.could_mean_two_companies(ticker, traded)
+          == (old directory).could_mean_two_companies(ticker, traded)
         and every number: Number {
           directory.answers_to(number, ticker, traded)
             == (old directory).answers_to(number, ticker, traded)
@@ -232,19 +233,19 @@ pub fn report_between_files(
   }
 
   before = directory.find(ticker, latest) catch _ {
-    return proof_only(directory.is_ambiguous(ticker, latest))
+    return proof_only(directory.could_mean_two_companies(ticker, latest))
   }
 
   _ = directory.apply(file, today, is_meant) catch _ { return proof_only(true) }
   proof directory.keeps_answer(old directory, ticker, latest)
   proof directory.doubts_last_gap(latest, file.date, ticker, traded)
   after = directory.find(ticker, file.date) catch _ {
-    return proof_only(directory.is_ambiguous(ticker, file.date))
+    return proof_only(directory.could_mean_two_companies(ticker, file.date))
   }
 
   found = directory.find(ticker, traded) catch _ {
     return proof_only(
-      (is_unconfirmed and before != after) or directory.is_ambiguous(ticker, traded)
+      (is_unconfirmed and before != after) or directory.could_mean_two_companies(ticker, traded)
     )
   }
 

@@ -116,7 +116,7 @@ pub proof fn Directory.loads_as_saved(self) {
 pub proof fn Directory.loads_with_same_doubts(self, ticker: Str, date: Date) {
   claim if bytes.try_decode<Directory>(bytes.encode(self)) is some(loaded) {
     loaded.is_in_doubt(ticker, date) == @is_in_doubt(ticker, date)
-      and loaded.is_ambiguous(ticker, date) == @is_ambiguous(ticker, date)
+      and loaded.could_mean_two_companies(ticker, date) == @could_mean_two_companies(ticker, date)
   }
 
   @loads_as_saved()

@@ -8,7 +8,7 @@ fn Directory.ticker_conflicts(self, row: Row, date: Date) -> List<Reason> {
 
   claim result.is_empty() == @is_safe_to_give(row, date)
   claim every reason: Reason {
-    result.has(reason) == @is_reason_to_refuse(row, date, reason)
+    result.has(reason) == @is_reason_against_ticker(row, date, reason)
   }
 
   ticker = row.details.ticker
@@ -58,7 +58,7 @@ fn Directory.ticker_conflicts(self, row: Row, date: Date) -> List<Reason> {
 
 // The claims are written in terms of these definitions, which are never compiled.
 
-pub spec fn Directory.is_reason_to_refuse(self, row: Row, date: Date, reason: Reason) -> Bool {
+pub spec fn Directory.is_reason_against_ticker(self, row: Row, date: Date, reason: Reason) -> Bool {
   @details_of(@number_for(row, date), date)?.ticker != row.details.ticker
     and any other: Number { @stands_in_way(other, row, date, reason) }
 }

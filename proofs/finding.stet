@@ -36,8 +36,8 @@ proof fn same_answers(a: Directory, a_date: Date, b: Directory, b_date: Date, ti
   }
 }
 
-// Whether a spelling is ambiguous only depends on the days up to its date.
-proof fn same_ambiguity(a: Directory, b: Directory, ticker: Str, date: Date) {
+// Whether a spelling could mean two companies only depends on the days up to its date.
+proof fn agree_on_two_companies(a: Directory, b: Directory, ticker: Str, date: Date) {
   require every number: Number, day: Date {
     if day <= date { a.details_of(number, day) == b.details_of(number, day) }
   }
@@ -46,7 +46,7 @@ proof fn same_ambiguity(a: Directory, b: Directory, ticker: Str, date: Date) {
     a.cooling.has_passed_since(day, date) == b.cooling.has_passed_since(day, date)
   }
 
-  claim a.is_ambiguous(ticker, date) == b.is_ambiguous(ticker, date)
+  claim a.could_mean_two_companies(ticker, date) == b.could_mean_two_companies(ticker, date)
 
   same_answers(a, date, b, date, ticker)
   prove every number: Number {
@@ -73,7 +73,7 @@ proof fn finds_each_alike(directory: Directory, ticker: Str, date: Date) {
 // A listing that had the very spelling is a rival to one that only has another, until it has
 // cooled.
 pub proof fn Directory.counts_as_rival(self, number: Number, ticker: Str, date: Date) {
-  require @answers_to(number, ticker, date), not @is_ambiguous(ticker, date)
+  require @answers_to(number, ticker, date), not @could_mean_two_companies(ticker, date)
 
   claim @has_ticker(number, ticker, date) or every other: Number, day: Date {
     if other != number and day <= date and @has_ticker(other, ticker, day) {
@@ -83,7 +83,7 @@ pub proof fn Directory.counts_as_rival(self, number: Number, ticker: Str, date: 
 
   if @has_ticker(number, ticker, date) { return }
   only_marks_differ(ticker)
-  unfold @is_ambiguous(ticker, date)
+  unfold @could_mean_two_companies(ticker, date)
 }
 
 // Later files don't change who had a ticker on a date that had been reached, or put it in doubt.
@@ -91,7 +91,7 @@ pub proof fn Directory.keeps_answer(self, earlier: Directory, ticker: Str, date:
   require @carries_on_from(earlier), identical(@cooling, earlier.cooling), earlier.has_reached(date)
 
   claim @is_in_doubt(ticker, date) == earlier.is_in_doubt(ticker, date)
-  claim @is_ambiguous(ticker, date) == earlier.is_ambiguous(ticker, date)
+  claim @could_mean_two_companies(ticker, date) == earlier.could_mean_two_companies(ticker, date)
   claim every number: Number {
     @answers_to(number, ticker, date) == earlier.answers_to(number, ticker, date)
   }
@@ -104,7 +104,7 @@ pub proof fn Directory.keeps_answer(self, earlier: Directory, ticker: Str, date:
     if earlier.has_reached(day) { same_answers(self, day, earlier, day, ticker) }
   }
 
-  same_ambiguity(self, earlier, ticker, date)
+  agree_on_two_companies(self, earlier, ticker, date)
 }
 
 // What's known of a date that lies between the last two files.
@@ -115,7 +115,7 @@ pub proof fn Directory.doubts_last_gap(self, before: Date, after: Date, ticker: 
   }
 
   claim @is_in_doubt(ticker, date)
-    == (@is_ambiguous(ticker, date)
+    == (@could_mean_two_companies(ticker, date)
       or ((any day: Date {
         before < day <= date and @cooling.calendar.is_business_day(day)
       })

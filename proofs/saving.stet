@@ -29,7 +29,7 @@ proof fn same_doubts(a: Directory, b: Directory, ticker: Str, date: Date) {
   require a.has_same_listings(b), a.file_dates == b.file_dates, a.cooling == b.cooling
 
   claim a.is_in_doubt(ticker, date) == b.is_in_doubt(ticker, date)
-  claim a.is_ambiguous(ticker, date) == b.is_ambiguous(ticker, date)
+  claim a.could_mean_two_companies(ticker, date) == b.could_mean_two_companies(ticker, date)
 
   prove every day: Date {
     a.cooling.calendar.is_business_day(day) == b.cooling.calendar.is_business_day(day)
@@ -42,5 +42,5 @@ proof fn same_doubts(a: Directory, b: Directory, ticker: Str, date: Date) {
   }
 
   a.cooling.calendar.counts_as(b.cooling.calendar, date.day_number())
-  same_ambiguity(a, b, ticker, date)
+  agree_on_two_companies(a, b, ticker, date)
 }

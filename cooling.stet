@@ -32,7 +32,7 @@ pub data Cooling { business_days: BusinessDays, calendar: Calendar = Calendar {}
 // past the last Date.
 pub fn Cooling.end(self, freed: Date) -> Date? {
   claim every date: Date {
-    (result is some(end) and end <= date) == @has_passed(freed, date)
+    (result is some(end) and end <= date) == @has_passed_including(freed, date)
   }
 
   var left: Int = @business_days
@@ -52,15 +52,15 @@ pub fn Cooling.end(self, freed: Date) -> Date? {
 
 const last_day = time.date(Moment.from_ms(time.max_millis)).day_number()
 
-// Whether a whole cooling period fits between `freed` and the start of `date`.
-pub spec fn Cooling.has_passed(self, freed: Date, date: Date) -> Bool {
+// Whether a whole cooling period has passed by the start of `date`, counting `freed` itself.
+pub spec fn Cooling.has_passed_including(self, freed: Date, date: Date) -> Bool {
   claim if result { freed < date }
 
   @calendar.count(freed.day_number(), date.day_number()) >= @business_days
 }
 
-// Whether a whole cooling period fits after `day` and before `date`.
-pub spec fn Cooling.has_passed_since(self, day: Date, date: Date) -> Bool {
+// The same, counting from the day after `day`, which is one on which the ticker was still held.
+pub spec fn Cooling.has_passed_excluding(self, day: Date, date: Date) -> Bool {
   day < date and @calendar.count(day.day_number() + 1, date.day_number()) >= @business_days
 }
 
@@ -75,7 +75,7 @@ pub spec fn Calendar.count(self, first: time.DayNumber, end: time.DayNumber) -> 
 
 pub proof fn Cooling.covers_earlier_days(self, freed: Date, date: Date) {
   claim every day: Date {
-    if day < freed and @has_passed(freed, date) { @has_passed_since(day, date) }
+    if day < freed and @has_passed_including(freed, date) { @has_passed_excluding(day, date) }
   }
 }
 
@@ -90,4 +90,14 @@ proof fn count_only_grows(calendar: Calendar, first: time.DayNumber, end: time.D
     (if other <= end { calendar.count(first, other) <= calendar.count(first, end) })
       and if other >= end { calendar.count(first, other) >= calendar.count(first, end) }
   }
+}
+
+// These are earlier names. They're kept because an importer's claims may use them.
+
+pub spec fn Cooling.has_passed(self, freed: Date, date: Date) -> Bool {
+  @has_passed_including(freed, date)
+}
+
+pub spec fn Cooling.has_passed_since(self, day: Date, date: Date) -> Bool {
+  @has_passed_excluding(day, date)
 }

@@ -162,7 +162,7 @@ fn Directory.has_rival(self, number: Number, ticker: Str, date: Date) -> Bool {
         prove every day: Date {
           if day <= date
               and @has_ticker(other, spelling, day)
-              and not @cooling.has_passed_since(day, date) {
+              and not @cooling.has_passed_excluding(day, date) {
             @is_rival(other, day, number, ticker, date)
           }
         }
@@ -183,7 +183,9 @@ fn Directory.has_rival(self, number: Number, ticker: Str, date: Date) -> Bool {
 // `Listing.freed`, it ignores what the listing has held since, so no later file changes the answer.
 fn Directory.reserves(self, number: Number, ticker: Str, date: Date) -> Bool {
   claim result == any day: Date {
-    day <= date and @has_ticker(number, ticker, day) and not @cooling.has_passed_since(day, date)
+    day <= date
+      and @has_ticker(number, ticker, day)
+      and not @cooling.has_passed_excluding(day, date)
   }
 
   listing = @listing(number) else return false
@@ -202,7 +204,7 @@ fn Directory.reserves(self, number: Number, ticker: Str, date: Date) -> Bool {
   prove freed > date
     or (freed.plus_days(-1) is some(eve)
       and @has_ticker(number, ticker, eve)
-      and @cooling.has_passed_since(eve, date) == @cooling.has_passed(freed, date))
+      and @cooling.has_passed_excluding(eve, date) == @cooling.has_passed_including(freed, date))
   proof @cooling.covers_earlier_days(freed, date)
   not (@cooling.end(freed) is some(end) and end <= date)
 }
@@ -264,7 +266,7 @@ spec fn Directory.is_rival(
 ) -> Bool {
   other != number
     and day <= date
-    and not @cooling.has_passed_since(day, date)
+    and not @cooling.has_passed_excluding(day, date)
     and @has_alike(other, ticker, day)
     and @details_of(other, day)?.ticker != @details_of(number, date)?.ticker
 }

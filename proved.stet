@@ -157,7 +157,7 @@ pub fn report_while_cooling(directory: Directory, ticker: Str, date: Date) -> Nu
   claim if succeeds and result is some(number) {
     directory.has_ticker(number, ticker, date) or every other: Number, day: Date {
       if other != number and day <= date and directory.has_ticker(other, ticker, day) {
-        directory.cooling.has_passed_since(day, date)
+        directory.cooling.has_passed_excluding(day, date)
       }
     }
   }

@@ -24,7 +24,7 @@ fn Directory.ticker_conflicts(self, row: Row, date: Date) -> List<Reason> {
       every other in @holders_of(ticker)[..at] {
         every day: Date {
           if @has_ticker(other, ticker, day) and own != other {
-            @cooling.has_passed_since(day, date)
+            @cooling.has_passed_excluding(day, date)
           }
         }
       }
@@ -46,7 +46,7 @@ fn Directory.ticker_conflicts(self, row: Row, date: Date) -> List<Reason> {
       proof @cooling.covers_earlier_days(freed, date)
       prove freed.plus_days(-1) is some(eve)
         and @has_ticker(number, ticker, eve)
-        and @cooling.has_passed_since(eve, date) == @cooling.has_passed(freed, date)
+        and @cooling.has_passed_excluding(eve, date) == @cooling.has_passed_including(freed, date)
       if not (free_on is some(end) and end <= date) {
         reasons.push(:ticker_cooling(ticker, row.security_id, free_on))
       }
@@ -75,7 +75,7 @@ spec fn Directory.stands_in_way(self, other: Number, row: Row, date: Date, reaso
     :ticker_cooling(ticker, wanted_by, free_on) => ticker == row.details.ticker
       and wanted_by == row.security_id
       and holder.freed(ticker) is some(freed)
-      and not @cooling.has_passed(freed, date)
+      and not @cooling.has_passed_including(freed, date)
       and free_on == @cooling.end(freed)
     else => false
   }
@@ -87,7 +87,7 @@ pub spec fn Directory.is_safe_to_give(self, row: Row, date: Date) -> Bool {
   @details_of(@number_for(row, date), date)?.ticker == row.details.ticker
     or every other: Number, day: Date {
       if @has_ticker(other, row.details.ticker, day) and @number_for(row, date) != other {
-        @cooling.has_passed_since(day, date)
+        @cooling.has_passed_excluding(day, date)
       }
     }
 }

@@ -43,7 +43,7 @@ proof fn agree_on_two_companies(a: Directory, b: Directory, ticker: Str, date: D
   }
 
   require every day: Date {
-    a.cooling.has_passed_since(day, date) == b.cooling.has_passed_since(day, date)
+    a.cooling.has_passed_excluding(day, date) == b.cooling.has_passed_excluding(day, date)
   }
 
   claim a.could_mean_two_companies(ticker, date) == b.could_mean_two_companies(ticker, date)
@@ -77,7 +77,7 @@ pub proof fn Directory.counts_as_rival(self, number: Number, ticker: Str, date: 
 
   claim @has_ticker(number, ticker, date) or every other: Number, day: Date {
     if other != number and day <= date and @has_ticker(other, ticker, day) {
-      @cooling.has_passed_since(day, date)
+      @cooling.has_passed_excluding(day, date)
     }
   }
 

@@ -158,7 +158,7 @@ fn Directory.has_rival(self, number: Number, ticker: Str, date: Date) -> Bool {
         not (@is_rival(done, day, number, ticker, date) and @has_ticker(done, spelling, day))
       }
 
-      if other != number and @reserves(other, spelling, date) {
+      if other != number and @hold_on(other, spelling, date) is not :free {
         prove every day: Date {
           if day <= date
               and @has_ticker(other, spelling, day)
@@ -177,36 +177,6 @@ fn Directory.has_rival(self, number: Number, ticker: Str, date: Date) -> Bool {
   }
 
   false
-}
-
-// Returns true if a listing has a ticker on a date, or is still cooling it then. Unlike
-// `Listing.freed`, it ignores what the listing has held since, so no later file changes the answer.
-fn Directory.reserves(self, number: Number, ticker: Str, date: Date) -> Bool {
-  claim result == any day: Date {
-    day <= date
-      and @has_ticker(number, ticker, day)
-      and not @cooling.has_passed_excluding(day, date)
-  }
-
-  listing = @listing(number) else return false
-  history = listing.history
-  held =
-    history.find_last_where(entry => entry.date <= date and entry.has(ticker)) else return false
-  prove if every later in history[held + 1..] { date < later.date } {
-    @has_ticker(number, ticker, date)
-  }
-
-  freed = history.get(held + 1)?.date else return true
-  prove every day: Date {
-    if day <= date and listing.has_ticker_on(ticker, day) { day < freed }
-  }
-
-  prove freed > date
-    or (freed.plus_days(-1) is some(eve)
-      and @has_ticker(number, ticker, eve)
-      and @cooling.has_passed_excluding(eve, date) == @cooling.has_passed_including(freed, date))
-  proof @cooling.covers_earlier_days(freed, date)
-  not (@cooling.end(freed) is some(end) and end <= date)
 }
 
 // The claims above are written in terms of these definitions, which are never compiled.

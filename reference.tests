@@ -1,12 +1,13 @@
-import ./helpers { acme, bolt, directory_after, file_of, march }
+import ./helpers { acme, bolt, file_of, march }
 
-const top = "date,2027-03-01\nsecurity_id,ticker,venue,name\n"
-const sample = top + "US1,ACME,XNYS,\"Acme, Inc.\"\nUS2,BRK B,XNAS,Société Brick\nend,2\n"
-
+// columns.tests uses this too.
 fn reasons_for(bytes: [u8]) -> List<Reason> {
   _ = ReferenceFile.parse(bytes) catch e { return e.reasons }
   []
 }
+
+const top = "date,2027-03-01\nsecurity_id,ticker,venue,name\n"
+const sample = top + "US1,ACME,XNYS,\"Acme, Inc.\"\nUS2,BRK B,XNAS,Société Brick\nend,2\n"
 
 test "a file is read, and written back the same" {
   file = ReferenceFile.parse(sample)
@@ -54,93 +55,6 @@ test "a file with no previous id is written with four columns" {
 test "a previous id has to be a valid security id" {
   expect reasons_for(with_previous_id(each("É1", "\u{a0}")))
     == [:malformed(3, :bad_cell("previous_id"))]
-}
-
-test "a second column of previous ids is malformed" {
-  text = "date,2027-03-02\nprevious_id,security_id,ticker,venue,name,previous_id\n"
-    + "US1,US9,ACME,XNYS,Acme,US1\n,US2,BOLT,XNAS,Bolt,\nend,2\n"
-  expect reasons_for(text) == [:malformed(2, :needs_column("previous_id"))]
-}
-
-// US9 was US1, if the fifth column is read as its previous id.
-fn with_heading(heading: Str) -> Text {
-  "date,2027-03-02\nsecurity_id,ticker,venue,name,{heading}\nUS9,ZEN,XNYS,Zenith,US1\nend,1\n"
-}
-
-test "a mistyped heading for the previous ids is malformed, and is named as it's written" {
-  heading = each("Previous_ID", "previous id", "previous-id", "PreviousId")
-  expect reasons_for(with_heading(heading)) == [:malformed(2, :mistyped_heading(heading))]
-
-  with_both = "date,2027-03-02\nsecurity_id,ticker,venue,name,previous_id,{heading}\n"
-    + "US9,ZEN,XNYS,Zenith,US1,US1\nend,1\n"
-  expect reasons_for(with_both) == [:malformed(2, :mistyped_heading(heading))]
-}
-
-test "each mistyped heading is named, along with the file's other flaws" {
-  expect reasons_for("date,2027-03-02\nPrevious_ID,Security_ID,ticker,venue,name\nend,0") == [
-    :malformed(2, :needs_column("security_id")),
-    :malformed(2, :mistyped_heading("Previous_ID")),
-  ]
-
-  expect reasons_for(with_heading("_previous_id,PREVIOUS_ID")) == [
-    :malformed(2, :mistyped_heading("_previous_id")),
-    :malformed(2, :mistyped_heading("PREVIOUS_ID")),
-    :malformed(3, :wrong_cell_count),
-  ]
-}
-
-fn number_under(heading: Str) -> u64? {
-  var directory = directory_after([file_of(1, [acme])])
-  _ = directory.apply(ReferenceFile.parse(with_heading(heading)), march(2))
-  directory.number_of("US9").map(number => number.number())
-}
-
-test number_under {
-  "previous_id"   => 0
-  " previous_id " => 0
-  "previous_isin" => 1
-}
-
-table Joint  | written: Str {
-  tight      | ""
-  space      | " "
-  hyphen     | "-"
-  underscore | "_"
-  several    | " _- "
-  tab        | "\t"
-  no_break   | "\u{a0}"
-  zero_width | "\u{200b}"
-}
-
-data Letter { before: Joint, is_capital: Bool }
-
-// One way to write some letters, with the same case and joints whatever they are.
-data Style { letters: [Letter; 12], after: Joint }
-
-fn Style.heading(self, letters: Str) -> Text {
-  var heading = ""
-  for at, style in @letters.first_items(letters.size) {
-    letter = letters[at..at + 1]
-    heading += style.before.written
-    heading += if style.is_capital { letter.upper_ascii() } else { copy letter }
-  }
-
-  heading + @after.written
-}
-
-test "however their heading is written, previous ids are never dropped unnoticed" (style: Style) {
-  heading: Text = if each(false, true) { style.heading("previousid") } else { "previous_id" }
-  file = ReferenceFile.parse(with_heading(heading)) catch e {
-    expect e.reasons is [:malformed(2, flaw)] and "{flaw}".contains(heading.trim())
-    return
-  }
-
-  expect file.rows[0].previous_id == "US1"
-}
-
-test "a heading that differs in anything else is ignored" (style: Style) {
-  letters = each("previousisin", "previousids", "previous", "previd", "previous.id", "idprevious")
-  expect ReferenceFile.parse(with_heading(style.heading(letters))).rows[0].previous_id is none
 }
 
 fn from_spreadsheet(first: Str = "date,2027-03-01,,", last: Str = "end,1,,") -> Text {
@@ -249,22 +163,4 @@ test reasons_for {
 test "a rejection says what's wrong in words" {
   expect "{Rejected { reasons: reasons_for(top + "US1,ACME\nend,2") }}"
     == "line 3: the row doesn't have one cell for each column; line 4: the row count is 2, but the file has 1"
-}
-
-test "each row that repeats a security or a ticker is reported" {
-  rows = [
-    Row("US1", "ACME", "XNYS", "Acme"),
-    Row("US2", "ACME", "XNAS", "Acme Mining"),
-    Row("US3", "BOLT", "XNYS", "Bolt"),
-    Row("US3", "BLT", "XNYS", "Bolt"),
-    Row("US4", "ACME", "XNYS", "Acme Foods"),
-  ]
-
-  expect ReferenceFile { date: march(1), rows }.duplicates() == [
-    :duplicate_ticker("ACME", "US1", "US2"),
-    :duplicate_security("US3"),
-    :duplicate_ticker("ACME", "US1", "US4"),
-  ]
-
-  expect ReferenceFile { date: march(1), rows: [rows[0], rows[2]] }.duplicates().is_empty()
 }

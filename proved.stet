@@ -101,6 +101,13 @@ pub fn keep_apart(edit directory: Directory, file: ReferenceFile, today: Date, i
       }
     }
   }
+
+  // So whoever had a row's ticker is that row's listing.
+  prove every row in file.rows, before: Number {
+    if (old directory).has_ticker(before, row.details.ticker, file.date) {
+      directory.number_of(row.security_id) == before
+    }
+  }
 }
 
 // A reverse split holds nothing up. Take a file that changes nothing, and give one of its rows an

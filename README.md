@@ -1,38 +1,108 @@
 # symbols
-A Stet package that keeps a directory of listed securities up to date from a venue's daily reference file. It finds new listings, renames, ticker changes, id changes and delistings, and gives each listing a permanent number. A freed ticker can't go to another company until it has cooled, so a late trade report can't land on the wrong one. A file that conflicts is rejected whole, with the reasons.
+This Stet package keeps a back office's directory of listed securities up to date from a venue's daily reference file, and tells you which listing a trade is in. It finds each day's new listings, renames, ticker changes, id changes and delistings. You can rely on these rules:
+
+1. On any date, a ticker belongs to at most one listing.
+2. A freed ticker goes to no other company until a cooling period of business days has passed.
+3. A listing keeps its internal number and its history for good.
+4. A late trade report gets the listing that had the ticker on the day of the trade, or a refusal.
+5. A file is applied whole, or rejected with its reasons. A rejected or repeated file changes nothing.
+
+"What's proved" and "Limits" below say where each one stops.
 
 ## Start here
-Add the package to your program. It needs no grants.
+Create a program, and add the package to it. The package needs no grants.
 
+    stet new office tool empty
+    cd office
     stet add PATH/TO/THIS/FOLDER backoffice/symbols
 
+Put this in src/main.stet. It's a morning's job, which applies each file that's due, saves the directory and then looks up a trade.
+
 ```stet
+import bytes
+import io
+import net { Host }
 import time { Date }
 import backoffice/symbols { Calendar, Cooling, Directory }
 import backoffice/symbols/feed { Feed }
 
-fn new_directory(holidays: [Date]) -> Directory {
-  Directory(Cooling { business_days: 5, calendar: Calendar { holidays: Set.of(holidays) } })
+const save_path: Path = "directory.bin"
+const good_friday = Date { year: 2027, month: 3, day: 26 }
+
+type Problem = damaged_save | needs_todays_date
+
+fn load() -> Directory {
+  if not io.exists(save_path) {
+    calendar = Calendar { holidays: Set.of([good_friday]) }
+    return Directory(Cooling { business_days: 3, calendar })
+  }
+
+  bytes.try_decode<Directory>(io.read(save_path)) else fail Problem.damaged_save
 }
 
 // Fails at the first file that's late or rejected. It's safe to call again.
-fn catch_up(edit directory: Directory, today: Date) {
+fn catch_up(today: Date) {
+  var directory = load()
   for date in feed.due_dates(directory, today) {
     file = feed.file_for(date, Feed.fetch("reference.venue.example", date))
-    for change in directory.apply(file, today) {
-      Console.print("{change.security_id}: {change.event}")
-    }
+    changes = directory.apply(file, today)
+
+    // A new number is only permanent once it's saved, so nobody may see it before.
+    io.save(save_path, bytes.encode(directory))
+    for change in changes { Console.print("#{change.number.number()} {change.event}") }
   }
 }
-```
-You write the provider of `Feed` that downloads from your venue, and each fetch has five minutes. demo/main.stet is a whole program with a small one, and `stet run demo/main.stet` runs it.
 
+fn book_trade(directory: Directory, ticker: Str, traded: Date) {
+  match directory.find(ticker, traded) {
+    some(number) => Console.print("A trade in {ticker} on {traded} goes to #{number.number()}")
+    none => Console.print("Nobody had {ticker} on {traded}")
+  }
+}
+
+// Your own provider would download the file from the venue.
+type SampleFeed {}
+
+SampleFeed is Feed {
+  fn fetch(self, _venue: Host, date: Date) -> Feed.fetch {
+    row = if date.day == 1 { "US1,ACME,XNYS,Acme" } else { "US1,ZEN,XNYS,Zenith" }
+    :file("date,{date}\nsecurity_id,ticker,venue,name\n{row}\nend,1\n".into_bytes())
+  }
+}
+
+fn main() {
+  [argument] = Env.args() else fail Problem.needs_todays_date
+  today = Date.parse("{argument}") else fail Problem.needs_todays_date
+  with Feed = SampleFeed {} { catch_up(today) }
+  book_trade(load(), "ACME", Date { year: 2027, month: 3, day: 1 })
+}
+```
+Run `stet needs --fix` to let it write directory.bin, and then run it on two mornings. Monday's trade still finds its listing after the ticker has changed.
+
+```text
+$ stet run -- 2027-03-01
+#0 listed as ACME (Acme)
+A trade in ACME on 2027-03-01 goes to #0
+$ stet run -- 2027-03-02
+#0 renamed from Acme to Zenith
+#0 changed its ticker from ACME to ZEN
+A trade in ACME on 2027-03-01 goes to #0
+```
+
+**Save before you hand out a number.** New listings are numbered in the order of the file's rows. Suppose that a file adds US2 and then US3, which get 1 and 2, and your program stops before it saves. If the venue then sends those rows in the other order, US3 gets 1, and a trade that you booked to 1 is in the wrong company. Once the directory is saved, that second file changes nothing.
+
+**Stop at the first failure,** as `catch_up` does, since going on to the next date skips the one that failed for good.
+
+That program is example/main.stet. To see a whole week with a holiday, a reused ticker and a rejected file, run `stet run demo/main.stet` in this folder.
+
+## The calls
 | Call | What it does |
 |-|-|
 | `directory.apply(file, today)` | Applies a file and returns its changes, or fails with `Rejected { reasons }`. A repeat returns no changes. |
-| `directory.apply(file, today, delistings_are_meant: true)` | The same, for a file that's meant to delist many listings. |
-| `feed.due_dates(directory, today)` | Returns the business days whose files are due, oldest first. It fails with `AheadOfToday { as_of, today }` if the directory has reached a date after today. |
-| `directory.find(ticker, date)` | Returns the number of the listing that had the ticker on that date, however its share class is spelled. It fails with `NotKnownYet` for a date after `directory.as_of`, and with `Unconfirmed` if it's in doubt. That failure's `cause` is `two_companies` if the spelling could mean two on that date, even a skipped one, and otherwise `no_file`. |
+| `directory.apply(file, today, delistings_are_meant: true)` | Does the same for a file that's meant to delist many listings. |
+| `feed.due_dates(directory, today)` | Returns the business days whose files are due, oldest first. For a new directory, only today can be due. It fails with `AheadOfToday { as_of, today }` if the directory has reached a date after today. |
+| `feed.file_for(date, answer)` | Reads what your provider of `Feed` fetched, for which it has five minutes. It fails with `NotArrived` if that date's file hasn't come, and with `Rejected` if the file is malformed or empty. |
+| `directory.find(ticker, date)` | Returns the number of the listing that had the ticker on that date, however its share class is spelled, or none if nobody had it. It fails with `NotKnownYet` for a date after `directory.as_of`, and with `Unconfirmed` if it's in doubt. That failure's `cause` is `two_companies` if the spelling could mean two on that date, even a skipped one, and otherwise `no_file`. |
 | `directory.listing(number)` | Returns a listing, live or delisted, with its latest `security_id`, its `history` and `details_on(date)`. |
 | `listing.security_id_on(date)` | Returns the id that a trade of that date settles under, or none if it wasn't listed. |
 | `directory.number_of(security_id)`, `all_numbers()` | Return the number of the listing that has ever had an id, or every number. |
@@ -40,7 +110,7 @@ You write the provider of `Feed` that downloads from your venue, and each fetch 
 | `directory.set_cooling(cooling)` | Changes the period, or adds holidays. If the calendar leaves out a holiday that the directory has, it changes nothing, and fails with `MissingHolidays { dates }`, oldest first. |
 | `directory.remove_holiday(date)` | Takes away one holiday, which can end a cooling sooner. Any other date changes nothing. |
 | `ReferenceFile.parse(bytes)`, `file.to_csv()` | Read and write a file that doesn't come through the feed. |
-| `bytes.encode(directory)`, `bytes.try_decode<Directory>(saved)` | Save and load. Save before you hand out a new number. Older versions' saves load, but those versions may refuse a new one, and always do once an id has changed. |
+| `bytes.encode(directory)`, `bytes.try_decode<Directory>(saved)` | Save and load a directory. Older versions' saves load, but those versions may refuse a new one, and always do once an id has changed. |
 
 Keep the holidays up to date, since one that's missing shortens the cooling. To add some, or to change the period, start from what the directory has.
 
@@ -82,7 +152,7 @@ Nothing else is forgiven. Case matters, a mark can't be left out, and two marks 
 
 Only `find` does this. `has_ticker`, conflicts and cooling are exact, and changes, reasons and histories keep the venue's spelling. A refusal names the ticker as you wrote it.
 
-So the venue can give `BRK.B` to one company and `BRK-B` to another. Each of those finds its own listing, and `BRK/B` fails with `Unconfirmed`, which reads "BRK/B could mean two companies on 2027-03-01". If `BRK.B` is then freed, only `BRK-B` finds the other company until `BRK.B` has cooled, and the other three spellings fail with `Unconfirmed`. For the dates after that, all four find it.
+So the venue can give `BRK.B` to one company and `BRK-B` to another. Each of those finds its own listing, and `BRK/B` fails with `Unconfirmed`, which reads "BRK/B could mean two companies on 2027-03-01". If `BRK.B` is then freed, only `BRK-B` finds the other company until `BRK.B` has cooled, and the other three spellings fail with `Unconfirmed`. For the dates after that, all four find it. An exact spelling always wins, so if you write `BRK-B` for `BRK.B`, and the venue gives `BRK-B` to another company, you get that one.
 
 ## When a security id changes
 A reverse split gives a company a new ISIN. A file says that it's the same company in a `previous_id` column, whose other cells are empty.
@@ -123,21 +193,40 @@ For such a date, `find` looks at the files on either side. If both give the tick
 Only `find` refuses. `history`, `details_on`, `security_id_on` and `has_ticker` go by the last file on or before the date.
 
 ## Limits
-- Venues that publish separately, or that share tickers, need a directory each, and their numbers overlap.
+**The directory takes the venue's word.**
+- A delisted security id that comes back is the same listing. If the venue reuses an id for another company, that company gets the old one's number, and can take its ticker while it's still cooling.
+- A wrong previous id gives another company the listing's number, its history and its ticker, with no cooling. That can't be undone: the listing can go back to its old id, but the other one leads to it for good.
+- Two listings can't be joined afterwards. If a company changes both its id and its ticker, and the file has no previous id, that's accepted as a delisting and a new listing. There's no warning for a column with another heading, such as `previous_isin`, or for a previous id that the directory never saw, and neither links anything.
 - A partial export still passes if it loses no more than ten listings, or no more than a tenth of them, and it can't be corrected for its day. Those listings come back with their numbers in the next day's file, but that day's trades in them find nobody, for good.
-- The directory takes the file's word for a previous id. A wrong one gives another company the listing's number, its history and its ticker, with no cooling.
-- A wrong link can't be undone. The listing can go back to its old id, but the other one leads to it for good.
-- A column with any other heading, such as `previous_isin`, links nothing, and there's no warning. Nor does a previous id that the directory never saw, such as one from a skipped day.
-- Two listings can't be joined afterwards. If a company changes both its id and its ticker, and the file has no previous id, that's accepted as a delisting and a new listing, with two numbers.
 - If the venue reuses a ticker too soon, the whole file is rejected, and so is each later one that does the same. There is no override. If the old holder leaves in that same file, its ticker doesn't start to cool until you apply the file without the newcomer's row.
+- Names are printed as they are, even with line breaks, so one change can look like two. Escape them if another program reads your output by lines.
+- Venues that publish separately, or that share tickers, need a directory each, and their numbers overlap.
+
+**It only knows the days whose files it applied.**
+- It knows nothing of the tickers that were freed before its first file.
+- Marking a skipped trading day as a holiday turns a refusal into a guess, since `find` then answers from the earlier file alone. So does a save from before the dates of files were kept, which counts as having had every day's file.
+- A file that comes after its day was skipped confirms nothing. Whether it's accepted or rejected, `find` answers and refuses for that day as it did before.
 - `apply` takes your word for `today`. If a wrong one lets in a file from the future, the real files until then can't change anything, and `due_dates` fails. Only going back to an earlier save undoes that.
-- A save has no checksum, so a damaged one may load as a different directory. The program that stores it has to guard it.
+
+**A period of decades is slow,** since its days are counted one by one. That's paid for each row that asks for a ticker which another listing has freed, and each lookup of a spelling that two companies' tickers have resembled. With 25,000 days, a file of 100,000 such rows takes over a minute, against a second with 250 days.
+
+**A save has no checksum,** so a damaged one may load as a different directory. The program that stores it has to guard it.
+
+**An upgrade can stop your build.** If your program saves a directory and has run `stet accept`, upgrading from a version with an older form of save fails with `old-bytes`. The old saves do still load, so answer with `Directory:same`, and never with `Directory:lost`. If it asks whether `Entry` is the same thing as `SavedDetails`, or `Name` as `RecordedName`, it is. Put all the answers in one command, spelled as the errors spell them, and commit saved/. That can take several minutes. The oldest versions need all three:
+
+    stet accept src/main.stet \
+      from_deps/backoffice_symbols/directory.Directory:same \
+      from_deps/backoffice_symbols/listing.Entry=from_deps/backoffice_symbols/directory.SavedDetails \
+      from_deps/backoffice_symbols/listing.Name=from_deps/backoffice_symbols/listing.RecordedName
 
 ## Testing your program against a bad feed
-A test that says `with feed` gets a fake venue. Each fetch meets the next fault that you list, and then the file arrives. The faults are `late`, `slow`, `down`, `twice`, `truncated`, `lost_row`, `garbled` and `error_page`, and `Feed.publish_bytes` serves anything else.
+A test that says `with feed` gets a fake venue. Each fetch meets the next fault that you list, and then the file arrives. The faults are `late`, `slow`, `down`, `twice`, `truncated`, `lost_row`, `garbled` and `error_page`, and `Feed.publish_bytes` serves anything else. This src/main.tests tries the program above against each fault.
 
 ```stet
+import system { FakeDisk }
 import backoffice/symbols { ReferenceFile, Row }
+
+with Fs, Disk, FileInfo, FileControl = FakeDisk.new()
 
 test "a bad delivery is put right on the next try" with feed {
   monday = Date { year: 2027, month: 3, day: 1 }
@@ -148,69 +237,50 @@ test "a bad delivery is put right on the next try" with feed {
     faults: [each(feed.Fault.all)],
   )
 
-  var directory = new_directory([])
-  catch_up(edit directory, monday)
-  catch_up(edit directory, tuesday) catch _ {}
-  expect directory.as_of == monday
-  catch_up(edit directory, tuesday)
-  expect directory.find("ZEN", tuesday) == directory.find("ACME", monday)
+  catch_up(monday)
+  catch_up(tuesday) catch _ {}
+  expect load().as_of == monday
+  catch_up(tuesday)
+  expect load().find("ZEN", tuesday) == load().find("ACME", monday)
 }
 ```
 
 ## What's proved
-These rules go by the files that were applied. They can't see what happened before the first file or between two, and they take a file's word for which rows are the same company.
+The proofs start from parsed files, and assume the claims of Stet's own libraries. They can't see what happened before the first file or between two, and they take a file's word for which rows are the same company.
 
-**Tickers**
-- On any date, a ticker, spelled exactly, belongs to at most one listing, and `find` returns that listing unless it fails. That holds for a loaded directory too.
-- If nobody has a ticker just as it's spelled, `find` returns the listing whose ticker differs only in how its inner marks are written, or nobody if there's none, unless it fails. A ticker with no mark inside it only matches exactly.
-- On the date of a file, every spelling of a live ticker finds its listing, if no other listing has ever had one of them. A file that came after its day was skipped doesn't count.
-- The venue's own spelling of a ticker that one company has, or is cooling, never finds another company whose ticker is only alike. Your spelling can: if you write `BRK-B` for `BRK.B`, and the venue gives `BRK-B` to another company, you get that one.
-- `find` never panics, and fails in these cases and no others:
-  - `NotKnownYet`, for a date that hasn't been reached.
-  - `Unconfirmed`, for a date before the first file.
-  - `Unconfirmed`, for an unconfirmed date whose files on either side disagree about the ticker.
-  - `Unconfirmed`, for a spelling that could mean two companies. Nobody has it exactly, one company has it in another spelling, and a second company has or is cooling it in a spelling that isn't the first company's.
-- The cause of an `Unconfirmed` is `two_companies` whenever that last case applies, and otherwise `no_file`. It's never `no_file` for a date whose file was applied in its turn.
-- When a file gives a listing a ticker, a whole cooling period of business days has passed since any other listing had it. Once that period has passed, the ticker isn't refused. Only the exact spelling cools, so `BRK-B` can be given out while `BRK.B` is live or cooling.
-- The period and the holidays are just those that `set_cooling` last accepted, or the first ones, less any holiday that you've taken away since. No file changes them. Whether they're the venue's real ones is up to you.
-- The directory loses a holiday only through `remove_holiday`, which takes just that date. `set_cooling` fails if its calendar leaves one out, and only then. It names just the missing dates, oldest first, and changes nothing.
+1. **A ticker has one listing.** On any date, a ticker, spelled exactly, belongs to at most one listing, even in a directory that was loaded.
+2. **A freed ticker cools.** A file only gives a listing a ticker once a whole period has passed since any other listing had that exact spelling, and the ticker isn't refused after that. No file changes the period or the holidays, and only `remove_holiday` takes a holiday away. Whether they're the venue's real ones is up to you.
+3. **Numbers and histories last.** Once a listing has had a security id, that id leads to its number for good, and its history is only ever added to. If a save that this version wrote loads, it has the same numbers, histories and answers. That it does load is only tested.
+4. **A trade finds its own listing, or is refused.** `find` returns the listing that had the exact ticker on the date, or else the one that had another spelling of it, or else nobody. It refuses just a date that hasn't been reached or is before the first file, an unconfirmed date whose files disagree, and a spelling that could mean two companies. Once a date has been reached, no later file changes its answers or its refusals, though new holidays or a new period can.
+5. **A file is applied whole or not at all.** It's accepted unless it has a conflict, is dated after today, or is a mass delisting that you haven't said is meant. The directory then lists exactly its rows, and each change is reported once. A rejection gives every reason that applies, and no other. A rejected file changes nothing, and a repeat is accepted and changes nothing.
+6. **A bad feed can't skip a day or empty the directory.** The dates that are due are just the business days after `as_of` and up to today. Whatever the venue sends, passing the oldest through `file_for` and `apply` skips no business day since the first file, and leaves the directory as it was or with a live listing. The loop around them is yours.
 
-**Numbers and histories**
-- Once a listing has had a security id, that id leads to it for good. No call and no restart moves an id, joins two listings or splits one.
-- The ids that lead to a listing are exactly those in its history, and it shows the latest. No later file changes the id that it had on a date that has been reached.
-- A history is only ever added to. It's oldest first, with at most one entry for a day.
-- Once `find` has answered or refused for a date that has been reached, no later file changes that, or the refusal's cause. Changing the holidays can, and so can changing the period, for a spelling that could mean two companies.
-- If a save that this version wrote loads, it has the saved directory's numbers, ids, histories, cooling and `as_of`, and `find` answers and refuses as it did. That it does load is only tested. A save has no checksum, so this says nothing of one that was altered.
-
-**Applying a file**
-- A file is accepted if it has no conflict, isn't dated after today and isn't a mass delisting that you haven't said is meant. Otherwise it's rejected. A conflict is a repeated id, ticker or listing, a row whose two ids belong to different listings, a ticker that's taken or cooling, or a change to a date that has been reached. No file makes `apply` panic.
-- No file delists more than ten listings and more than a tenth of those that were live, unless you say that it's meant. Saying so lifts no other reason.
-- After a file is accepted, the directory lists exactly its rows on its date, each under that row's id. If that date is new, it becomes `as_of`.
-- Each row of an accepted file is the listing that had its security id, or else the one that had its previous id, or else a new one. No two rows are one listing, and no id is remembered but the rows' own security ids.
-- No previous id passes a live ticker to another number.
-- If a new day's file only gives one listing an id that's new, and its only previous id is that listing's old one, it's accepted, and the listing keeps its number.
-- `apply` reports each new listing, id change, rename, ticker change, move to another venue and delisting once, with the right number, latest id and details, and reports nothing else.
-- A file that has just been accepted is accepted again, and changes nothing, even if only the first time was said to be meant. No file for a date that has already been reached changes anything.
-- A rejected file changes nothing. Its rejection has at least one reason, has every one that applies, and has no other. NOTES.md says which apply to a file that's dated in the past or the future, and which pairs are named when several rows are one listing.
-
-**The feed**
-- The dates that are due are just the business days after `as_of` and up to today, oldest first. For a new directory, only today can be due. `due_dates` fails if `as_of` is after today, and only then, and gives both dates.
-- `file_for` returns a well-formed file as it was parsed, if it's for the date that was asked for and has a row. It returns no other, and rejects an empty one for that date with `lists_nothing`.
-- Whatever the venue sends, `file_for` and `apply` leave the directory either as it was or with at least one live listing. A file that leaves out all the others still delists them, if they're ten or fewer or you say that it's meant.
-- Once a directory has had a file, passing the oldest due date through `file_for` and `apply` never skips a business day, whatever the venue sends. The loop around them is yours: stop at the first failure, as `catch_up` does, since going on to the next date skips the one that failed.
-- No bytes make `ReferenceFile.parse` panic.
-
-The proofs about files start from a parsed `ReferenceFile`. They assume the claims of Stet's own libraries.
+It's also proved that no input makes `ReferenceFile.parse`, `apply` or `find` panic. `stet prove --list-claims` prints each claim in full.
 
 ## What's only tested
-- That a file is read and written correctly, and that a malformed one is rejected with the right reasons. That includes a mistyped `previous_id` heading.
-- The order of the changes and of the reasons, their wording, and that numbers are given out in order from 0.
-- That a refusal names the ticker as you wrote it, and the wording of each failure.
-- That every save loads, including those that earlier versions wrote, and which days an old one counts as having had a file.
-- That a file for another date, or a download that failed, gives `NotArrived` with the right cause.
-- The fake feed.
+These have tests, but no proof:
+- A file is read and written correctly, and a malformed one is rejected with the right reasons. That includes a mistyped `previous_id` heading.
+- Changes and reasons come in the right order, and numbers are given out in order from 0.
+- Each change and failure has the right words, and a refusal names the ticker as you wrote it.
+- Every save loads, including those that earlier versions wrote, and an old one counts the right days as having had a file.
+- A file for another date, or a download that failed, gives `NotArrived` with the right cause.
+- The fake feed and the example work as this page says.
 
 The package is also compared with a slow model of the spec, on its changes, reasons, numbers, ids, histories and refusals, while ids change, tickers are spelled in several ways, days are skipped, the cooling changes and the program restarts. A second model, with some 200 companies, covers mass delistings. The package is run with 100,000 listings, where a day's file takes about a fifth of a second, with a file that changes all of their ids, with one that delists all but one, and with as many share classes that are found by another spelling.
 
 ## What's checked at run time
 A ticker, venue, id or name that your own code puts in a `Row` is checked at run time, and a bad one panics. Use `Ticker.of(text)`, `Name.of(text)` and the like for text from outside. The same goes for a period of less than one day, and a `Rejected` that you build with no reasons.
+
+## Where things are
+| To change | Read |
+|-|-|
+| What a program can import | symbols.stet, feed.stet and feed.fakes |
+| The directory and its histories | directory.stet and listing.stet |
+| How a file is read | reference.stet and columns.stet |
+| Whether a file is accepted | applying.stet, and its rules in duplicates.stet, identifying.stet, ticker_holds.stet and mass_delisting.stet |
+| What an accepted file does | diffing.stet, advancing.stet and changes.stet |
+| When a ticker has cooled | cooling.stet and ticker_holds.stet |
+| How a trade is looked up | finding.stet and spelling.stet |
+| What's saved | saving.stet. A change to any code that it calls can bring users an `old-bytes` error. |
+
+Each file's tests are beside it, and share helpers.tests and old_saves.tests. The slow models are in models/, the large runs in test/, the laws about several calls in proved.stet, and the lemmas in proofs/. To check a change, run `stet prove --thorough` and then `stet test --thorough --scripts`.

@@ -1,4 +1,5 @@
-// A back office that follows a venue for a week, in which Friday is a holiday.
+// A back office that follows a venue for a week, in which Friday is a holiday. It saves nothing,
+// so start a real one from example/main.stet, which saves each number before it prints it.
 
 import net { Host }
 import time { Date }

@@ -77,7 +77,7 @@ pub fn Directory.apply(
     fail Rejected { reasons: reasons + [:rewrites_history(file.date)] }
   }
 
-  reasons += @row_conflicts(file)
+  reasons.append(@row_conflicts(file))
   updates = @diff(file)
   if not delistings_are_meant { reasons += @reasons_against_delistings(file, updates) }
   if not reasons.is_empty() { fail Rejected { reasons } }
@@ -104,7 +104,8 @@ fn Directory.row_conflicts(self, file: ReferenceFile) -> List<Reason> {
         == any done in file.rows[..at] { @is_reason_against_row(done, file.date, reason) }
     }
 
-    reasons += @id_conflicts(row) + @ticker_conflicts(row, file.date)
+    reasons.append(@id_conflicts(row))
+    reasons.append(@ticker_conflicts(row, file.date))
   }
 
   reasons

@@ -8,7 +8,7 @@ type Hold = live | cooling(free_on: Date?) | free
 
 // Only the files up to `date` count, so a later one can't change a lookup's answer. That makes no
 // difference to `apply`, which asks about a date that's after every file.
-fn Directory.hold_on(self, number: Number, ticker: Str, date: Date) -> Hold {
+inline fn Directory.hold_on(self, number: Number, ticker: Str, date: Date) -> Hold {
   claim (result is :live) == @has_ticker(number, ticker, date)
   claim (result is not :free) == any day: Date {
     day <= date

@@ -98,6 +98,7 @@ fn Directory.row_conflicts(self, file: ReferenceFile) -> List<Reason> {
 
   var reasons = List<Reason>()
   for at, row in file.rows {
+    // Both claims hold of the rows that are done.
     invariant reasons.is_empty() == every done in file.rows[..at] { @accepts_row(done, file.date) }
     invariant every reason: Reason {
       reasons.has(reason)
